@@ -23,6 +23,16 @@ test "anyone who is signed in can start a class" with scenarios {
   })
 }
 
+test "anyone can read the catalog" with scenarios {
+  with_server(() => {
+    catalog = anonymous().get("/catalog")
+    expect catalog.int_at("species.size") == 8
+    expect catalog.text_at("species.2.name") == "water_fleas"
+    expect catalog.text_at("species.2.eats") == "green_algae"
+    expect catalog.text_at("places.3.name") == "windowsill"
+  })
+}
+
 test "an old session needs the password to delete the account" with scenarios {
   with_server(() => {
     ann = sign_up("ann")
@@ -40,7 +50,7 @@ fn set_up_customer(name: Str) -> Customer {
 
 test "each route keeps classes apart" with scenarios {
   set_time_limit(5m)
-  access_test.run(with_server, set_up_customer)
+  access_test.run(with_server, set_up_customer, [:shared("/catalog")])
 }
 
 // This sends thousands of generated requests, and fails if one breaks a rule in state.stet, causes
