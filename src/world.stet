@@ -1,0 +1,193 @@
+// The inside of a sealed jar, and what happens there in an hour. Everything is a whole number of
+// units, and each step only moves units from one place to another.
+import ./population { Population }
+import ./sharing
+import ./species { carbon_per_tissue, Food, Species }
+import ./stock { carbon_per_carbonate, nitrogen_per_nitrate, Stock }
+import ./window { Place }
+
+pub type Liters = Int where 1 <= it <= 10
+
+// What a jar holds for each liter before it's stocked. The water starts with all the oxygen that it
+// can hold.
+const water_carbon = 600_000
+const water_nitrogen = 20_000
+const water_oxygen = 360_000
+const air_oxygen = 1_200_000
+
+// The tissue in a liter at which half of what's wanted can be found, or half of the light gets in.
+const half_minerals = 60_000
+const half_algae = 150_000
+const half_detritus = 300_000
+const half_shade = 2_000_000
+
+// The algae in a liter that grow where nothing can graze them.
+const refuge = 10_000
+
+// The ten-thousandths of the detritus that are buried in each hour. Nothing comes back from the
+// sediment, so every jar runs down in the end.
+const burial_rate = 8
+
+// In an hour, the air makes up one part in this many of the oxygen that the water lacks.
+const airing_hours = 20
+
+pub type World {
+  pub readonly liters: Liters,
+  pub readonly hour: Size = 0,  // since it was sealed
+  pub readonly populations: List<Population>,
+  pub readonly dissolved_carbon: Size,
+  pub readonly dissolved_nitrogen: Size,
+  pub readonly dissolved_oxygen: Size,
+  pub readonly oxygen_in_air: Size,
+  pub readonly detritus: Size = 0,  // dead tissue that can still be eaten
+  pub readonly sediment: Size = 0,  // dead tissue that can't
+}
+  // Nothing that happens in a jar changes its carbon or its nitrogen by a single unit.
+  claim every method { all_carbon(self) == all_carbon(old self) }
+  claim every method { all_nitrogen(self) == all_nitrogen(old self) }
+
+spec fn living(populations: [Population]) -> Int { populations.sum(one => one.tissue) }
+
+pub spec fn all_carbon(world: World) -> Int {
+  world.dissolved_carbon + 6 * (living(world.populations) + world.detritus + world.sediment)
+}
+
+pub spec fn all_nitrogen(world: World) -> Int {
+  world.dissolved_nitrogen + living(world.populations) + world.detritus + world.sediment
+}
+
+pub fn World.new(liters: Liters, stock: Stock) -> World {
+  stocked = Species.all.filter(species => stock.of(species) > 0)
+  World {
+    liters,
+    populations: stocked.map(species => Population(species, stock.of(species))),
+    dissolved_carbon: liters * water_carbon + stock.carbonate * carbon_per_carbonate,
+    dissolved_nitrogen: liters * water_nitrogen + stock.nitrate * nitrogen_per_nitrate,
+    dissolved_oxygen: liters * water_oxygen,
+    oxygen_in_air: liters * air_oxygen,
+  }
+}
+
+pub fn World.total_carbon(self) -> Int {
+  claim result == all_carbon(self)
+
+  @dissolved_carbon + carbon_per_tissue * @total_tissue()
+}
+
+pub fn World.total_nitrogen(self) -> Int {
+  claim result == all_nitrogen(self)
+
+  @dissolved_nitrogen + @total_tissue()
+}
+
+fn World.total_tissue(self) -> Int { @populations.sum(one => one.tissue) + @detritus + @sediment }
+
+pub fn World.tissue_of(self, species: Species) -> Size {
+  @populations.first_where(one => one.species == species)?.tissue else 0
+}
+
+pub fn World.pass_hour(edit self, place: Place) {
+  claim @hour == old @hour + 1
+
+  @photosynthesize(place)
+  @graze(:green_algae, on: :green_algae)
+  @graze(:film_algae, on: :film_algae)
+  @decay()
+  @breathe(place)
+  @age()
+  @bury()
+  @exchange_air()
+  @hour += 1
+}
+
+// Algae grow by as much as the scarcest of light, carbon and nitrogen allows, and give off oxygen.
+fn World.photosynthesize(edit self, place: Place) {
+  needs = @appetites(:light_and_minerals)
+  wanted = needs.sum()
+  clear_water = @liters * half_shade
+  shade = @tissue_of(:green_algae) + @tissue_of(:film_algae)
+  light = wanted * place.brightness * clear_water / (100 * (clear_water + shade))
+  carbon = within_reach(wanted, @dissolved_carbon / carbon_per_tissue, @liters * half_minerals)
+  nitrogen = within_reach(wanted, @dissolved_nitrogen, @liters * half_minerals)
+
+  grown = serve(edit @populations, sharing.by_need(min(light, min(carbon, nitrogen)), needs))
+  @dissolved_carbon -= grown * carbon_per_tissue
+  @dissolved_nitrogen -= grown
+  @dissolved_oxygen += grown * carbon_per_tissue
+}
+
+fn World.graze(edit self, food: Food, on: Species) {
+  at = @populations.find_where(one => one.species == on) else return
+  needs = @appetites(food)
+  exposed = max(@populations[at].tissue - @liters * refuge, 0)
+  meals = sharing.by_need(within_reach(needs.sum(), exposed, @liters * half_algae), needs)
+
+  eaten = meals.sum()
+  @populations[at].be_grazed(eaten)
+  kept = serve(edit @populations, meals)
+  @detritus += eaten - kept
+}
+
+// Microbes and burrowing snails eat dead matter. What they don't digest stays where it was.
+fn World.decay(edit self) {
+  needs = @appetites(:detritus)
+  meals = sharing.by_need(within_reach(needs.sum(), @detritus, @liters * half_detritus), needs)
+  kept = serve(edit @populations, meals)
+  @detritus -= kept
+}
+
+// Everything burns tissue with oxygen, which returns its carbon and nitrogen to the water.
+fn World.breathe(edit self, place: Place) {
+  needs = @populations.map<Size>(one => one.breath(place))
+  burned = sharing.by_need(@dissolved_oxygen / carbon_per_tissue, needs)
+  for at in 0..needs.size {
+    suffocated = @populations[at].breathe(needs[at], burned[at])
+    @detritus += suffocated
+    @dissolved_oxygen -= burned[at] * carbon_per_tissue
+    @dissolved_carbon += burned[at] * carbon_per_tissue
+    @dissolved_nitrogen += burned[at]
+  }
+}
+
+fn World.age(edit self) {
+  for at in 0..@populations.size {
+    dead = @populations[at].age(@liters)
+    @detritus += dead
+  }
+}
+
+fn World.bury(edit self) {
+  buried = (@detritus * burial_rate).ceil_div(10_000)
+  @detritus -= buried
+  @sediment += buried
+}
+
+// Spare oxygen bubbles out at once, but comes back slowly. So a crowded jar gasps at night.
+fn World.exchange_air(edit self) {
+  lack = @liters * water_oxygen - @dissolved_oxygen
+  into_water = if lack < 0 { lack } else { min(lack / airing_hours, @oxygen_in_air) }
+  @dissolved_oxygen += into_water
+  @oxygen_in_air -= into_water
+}
+
+// What each population needs of `food` in this hour.
+fn World.appetites(self, food: Food) -> List<Size> {
+  @populations.map<Size>(one => if one.species.food == food { one.appetite(@hour) } else { 0 })
+}
+
+// How much of what's wanted can be found in an hour. Food is harder to find as it thins out.
+fn within_reach(wanted: Size, present: Size, half: Size) -> Size {
+  require half > 0
+
+  min(present, wanted * present / (present + half))
+}
+
+// Gives each population its meal, and returns how much they grew in all.
+fn serve(edit populations: List<Population>, meals: [Size]) -> Size {
+  require meals.size == populations.size
+  claim living(populations) == living(old populations) + result
+
+  var grown = 0
+  for at, meal in meals { grown += populations[at].eat(meal) }
+  grown
+}

@@ -1,0 +1,95 @@
+import random
+
+const balanced = Stock {
+  green_algae: 3,
+  film_algae: 3,
+  water_fleas: 10,
+  ramshorn_snails: 2,
+  bacteria: 3,
+  carbonate: 12,
+  nitrate: 10,
+}
+
+fn World.pass_hours(edit self, hours: Int, place: Place) {
+  for _ in 0..hours { @pass_hour(place) }
+}
+
+fn after_hours(stock: Stock, hours: Int, place: Place) -> World {
+  var world = World(2, stock)
+  world.pass_hours(hours, place)
+  world
+}
+
+test "a new jar holds its water's minerals and what was put in" {
+  world = World(2, Stock { water_fleas: 3, carbonate: 1, nitrate: 2 })
+  expect world.total_carbon() == 2 * 600_000 + 1_200_000 + 3 * 60_000
+  expect world.total_nitrogen() == 2 * 20_000 + 2 * 200_000 + 3 * 10_000
+}
+
+test "algae grow and make oxygen by day, and use it up by night" {
+  algae = Stock { green_algae: 3, carbonate: 10, nitrate: 10 }
+  (dusk, dawn) = (after_hours(algae, 12, :desk), after_hours(algae, 24, :desk))
+  expect dusk.tissue_of(:green_algae) > dawn.tissue_of(:green_algae) > 300_000
+  expect dusk.oxygen_in_air > 2 * 1_200_000
+  expect dawn.dissolved_oxygen < dusk.dissolved_oxygen
+}
+
+test "algae don't grow in the dark" {
+  expect after_hours(balanced, 12, :cupboard).tissue_of(:film_algae) < 300_000
+}
+
+test "each grazer eats its own algae" {
+  algae = Stock { green_algae: 3, film_algae: 3 }
+  alone = after_hours(algae, 24, :cupboard)
+  with_fleas = after_hours(Stock { ..algae, water_fleas: 10 }, 24, :cupboard)
+  with_snails = after_hours(Stock { ..algae, ramshorn_snails: 1 }, 24, :cupboard)
+  expect with_fleas.tissue_of(:green_algae) < alone.tissue_of(:green_algae)
+  expect with_fleas.tissue_of(:film_algae) == alone.tissue_of(:film_algae)
+  expect with_snails.tissue_of(:green_algae) == alone.tissue_of(:green_algae)
+  expect with_snails.tissue_of(:film_algae) < alone.tissue_of(:film_algae)
+}
+
+test "without microbes, the nutrients end up in dead matter" {
+  recycled = after_hours(balanced, 60 * 24, :desk)
+  clogged = after_hours(Stock { ..balanced, bacteria: 0 }, 60 * 24, :desk)
+  expect clogged.detritus + clogged.sediment > 3 * (recycled.detritus + recycled.sediment)
+}
+
+test "grazers split scarce algae by appetite" {
+  var world = World(1, Stock { green_algae: 1, water_fleas: 100, copepods: 100 })
+  world.graze(:green_algae, on: :green_algae)
+
+  // They need 40,000 and 22,000, and find 62,000 * 90,000 / 240,000 = 23,250. They digest half.
+  expect world.tissue_of(:green_algae) == 100_000 - 23_250
+  expect world.tissue_of(:water_fleas) == 1_000_000 + 15_000 / 2
+  expect world.tissue_of(:copepods) == 1_000_000 + 8_250 / 2
+}
+
+test "scarce oxygen is split by need, and those who go short suffocate" {
+  var world = World(1, Stock { water_fleas: 100, ramshorn_snails: 10 })
+  world.dissolved_oxygen = 6 * (4_500 + 1_200) / 2
+  world.breathe(:desk)
+
+  // Each gets half of its need, and so dies at half of its rate with no oxygen.
+  expect world.dissolved_oxygen == 0
+  expect world.tissue_of(:water_fleas) == 1_000_000 - 2_250 - 74_831
+  expect world.tissue_of(:ramshorn_snails) == 1_000_000 - 600 - 9_994
+}
+
+test "any jar keeps its carbon and nitrogen" (liters: Liters, stock: Stock, places: List<Place>) {
+  var world = World(liters, stock)
+  (carbon, nitrogen) = (world.total_carbon(), world.total_nitrogen())
+  for place in places {
+    world.pass_hours(7, place)
+    expect world.total_carbon() == carbon and world.total_nitrogen() == nitrogen
+  }
+}
+
+test "the order of the populations makes no difference" (stock: Stock, place: Place, seed: u64) {
+  var world = World(1, stock), shuffled = World(1, stock), rng = random.new(seed)
+  rng.shuffle(edit shuffled.populations)
+  world.pass_hours(72, place)
+  shuffled.pass_hours(72, place)
+  shuffled.populations.sort_by(one => Int(one.species))
+  expect shuffled == world
+}
