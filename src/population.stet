@@ -1,41 +1,81 @@
 // All the members of one species in a jar, as one amount of living tissue.
+import ./hardship { Hardship, Shortage }
 import ./species { Species }
 import ./window { Place }
 
-pub type Population { pub readonly species: Species, pub readonly tissue: Size }
+pub data Extinction { hour: Size, shortage: Shortage }
+
+pub type Population {
+  pub readonly species: Species,
+  pub readonly tissue: Size,
+  pub readonly extinction: Extinction? = none,
+  hardship: Hardship = Hardship(),
+}
+  // A species is gone exactly when its extinction is on record, along with a shortage.
+  claim (@tissue == 0) == (@extinction is not none)
+  claim every method { follows(old self, self) }
+
+pub Population is Equal
+
+// `later` is the same species as `earlier`, and if that had died out, it's still gone.
+pub spec fn follows(earlier: Population, later: Population) -> Bool {
+  later.species == earlier.species
+    and if earlier.tissue == 0 { later.tissue == 0 and later.extinction == earlier.extinction }
+}
 
 // Crowding adds a ten-thousandth to the hourly death rate for each this much tissue in a liter.
 const crowding_step = 100_000
 const max_crowding_rate = 500
 
+// The least tissue from which algae or microbes can recover.
+const smallest_colony = 2_000
+
 pub fn Population.new(species: Species, portions: Size) -> Population {
+  proved require portions > 0
   claim result.species == species and result.tissue == portions * species.portion
 
   Population { species, tissue: portions * species.portion }
 }
 
-// The food that it needs in this hour, to grow as fast as it can. Algae follow the sun.
+// The food that it needs in this hour, to grow as fast as it can.
 pub fn Population.appetite(self, hour: Size) -> Size {
+  claim if @tissue == 0 { result == 0 }
+
+  @for_hour(@species.appetite, hour)
+}
+
+// Spreads an hourly rate over the day. Algae follow the sun, and the rest never pause.
+fn Population.for_hour(self, rate: Size, hour: Size) -> Size {
   activity = if @species.kind is :algae { window.sunshine(hour) } else { 100 }
-  @tissue * @species.appetite * activity / 1_000_000
+  @tissue * rate * activity / 1_000_000
 }
 
 // The tissue that it needs to burn in an hour.
 pub fn Population.breath(self, place: Place) -> Size {
+  claim result <= @tissue / 2
+
   @tissue * @species.breath * place.warmth / 1_000_000
 }
 
-// Returns how much of the meal became its own tissue.
-pub fn Population.eat(edit self, meal: Size) -> Size {
+// When and where a meal is served, and what's to blame if it's too small.
+pub data Serving { hour: Size, place: Place, scarcest: Shortage }
+
+// Returns how much of the meal became its own tissue. It has gone short if that doesn't make up for
+// what breathing and old age take.
+pub fn Population.eat(edit self, meal: Size, serving: Serving) -> Size {
+  proved require if @tissue == 0 { meal == 0 }
   claim result <= meal and @tissue == old @tissue + result
 
   kept = meal * @species.digests / 100
+  upkeep = @for_hour(@species.breath * serving.place.warmth / 100 + @species.death, serving.hour)
+  if kept < upkeep { @hardship.add(serving.scarcest, upkeep - kept, @tissue) }
   @tissue += kept
   kept
 }
 
+// Grazing never takes the last of a species, so there's a shortage behind every extinction.
 pub fn Population.be_grazed(edit self, eaten: Size) {
-  require eaten <= @tissue
+  proved require eaten == 0 or eaten < @tissue
   claim @tissue == old @tissue - eaten
 
   @tissue -= eaten
@@ -43,7 +83,7 @@ pub fn Population.be_grazed(edit self, eaten: Size) {
 
 // Burns the tissue that it got oxygen for. Returns how much more suffocated for want of the rest.
 pub fn Population.breathe(edit self, needed: Size, burned: Size) -> Size {
-  require burned <= needed <= @tissue
+  proved require burned <= needed <= @tissue / 2
   claim @tissue == old @tissue - burned - result
 
   @tissue -= burned
@@ -51,17 +91,36 @@ pub fn Population.breathe(edit self, needed: Size, burned: Size) -> Size {
 
   at_risk = @tissue * @species.suffocation / 10_000
   suffocated = at_risk * (needed - burned) / needed
+  @hardship.add(:oxygen, suffocated, @tissue)
   @tissue -= suffocated
   suffocated
 }
 
-// Returns the tissue that died of old age and crowding.
-pub fn Population.age(edit self, liters: Size) -> Size {
+// Returns the tissue that died in this hour: of old age and crowding, or all of it if a shortage
+// has left too little to carry on.
+pub fn Population.age(edit self, liters: Size, hour: Size) -> Size {
   require liters > 0
   claim @tissue == old @tissue - result
+
+  // An extinction is dated now, and blamed on the shortage that has cost the most.
+  claim if old @tissue > 0 and @extinction is some(end) {
+    end.hour == hour and (old @hardship).worst() == end.shortage
+  }
+
+  if @tissue == 0 { return 0 }
+  if @is_too_small() and @hardship.worst() is some(shortage) {
+    @extinction = Extinction { hour, shortage }
+    return replace(edit @tissue, 0)
+  }
 
   crowding = min(@tissue / (liters * crowding_step), max_crowding_rate)
   dead = @tissue * (@species.death + crowding) / 10_000
   @tissue -= dead
+  @hardship.fade()
   dead
+}
+
+// The last animal dies once it has wasted to half of its size.
+fn Population.is_too_small(self) -> Bool {
+  @tissue < if @species.is_animal() { @species.portion / 2 } else { smallest_colony }
 }

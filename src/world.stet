@@ -1,6 +1,7 @@
 // The inside of a sealed jar, and what happens there in an hour. Everything is a whole number of
 // units, and each step only moves units from one place to another.
-import ./population { Population }
+import ./hardship { Shortage }
+import ./population { follows, Population, Serving }
 import ./sharing
 import ./species { carbon_per_tissue, Food, Species }
 import ./stock { carbon_per_carbonate, nitrogen_per_nitrate, Stock }
@@ -46,6 +47,13 @@ pub type World {
   claim every method { all_carbon(self) == all_carbon(old self) }
   claim every method { all_nitrogen(self) == all_nitrogen(old self) }
 
+  // No species is ever added, and one that has died out never returns.
+  claim every method { all_follow(old @populations, @populations) }
+
+pub spec fn all_follow(earlier: [Population], later: [Population]) -> Bool {
+  later.size == earlier.size and every i, one in earlier { follows(one, later[i]) }
+}
+
 spec fn living(populations: [Population]) -> Int { populations.sum(one => one.tissue) }
 
 pub spec fn all_carbon(world: World) -> Int {
@@ -90,9 +98,9 @@ pub fn World.pass_hour(edit self, place: Place) {
   claim @hour == old @hour + 1
 
   @photosynthesize(place)
-  @graze(:green_algae, on: :green_algae)
-  @graze(:film_algae, on: :film_algae)
-  @decay()
+  @graze(:green_algae, :green_algae, place)
+  @graze(:film_algae, :film_algae, place)
+  @decay(place)
   @breathe(place)
   @age()
   @bury()
@@ -110,29 +118,43 @@ fn World.photosynthesize(edit self, place: Place) {
   carbon = within_reach(wanted, @dissolved_carbon / carbon_per_tissue, @liters * half_minerals)
   nitrogen = within_reach(wanted, @dissolved_nitrogen, @liters * half_minerals)
 
-  grown = serve(edit @populations, sharing.by_need(min(light, min(carbon, nitrogen)), needs))
+  supply = min(light, min(carbon, nitrogen))
+  scarcest: Shortage = if supply == light {
+    :light
+  } else if supply == carbon {
+    :carbon
+  } else {
+    :nitrogen
+  }
+
+  meals = sharing.by_need(supply, needs)
+  grown =
+    serve(edit @populations, :light_and_minerals, meals, Serving { hour: @hour, place, scarcest })
   @dissolved_carbon -= grown * carbon_per_tissue
   @dissolved_nitrogen -= grown
   @dissolved_oxygen += grown * carbon_per_tissue
 }
 
-fn World.graze(edit self, food: Food, on: Species) {
-  at = @populations.find_where(one => one.species == on) else return
+// `food` is the diet of those who eat `prey`.
+fn World.graze(edit self, food: Food, prey: Species, place: Place) {
   needs = @appetites(food)
-  exposed = max(@populations[at].tissue - @liters * refuge, 0)
+  exposed = max(@tissue_of(prey) - @liters * refuge, 0)
   meals = sharing.by_need(within_reach(needs.sum(), exposed, @liters * half_algae), needs)
 
   eaten = meals.sum()
-  @populations[at].be_grazed(eaten)
-  kept = serve(edit @populations, meals)
+  if @populations.find_where(one => one.species == prey) is some(at) {
+    @populations[at].be_grazed(eaten)
+  }
+
+  kept = serve(edit @populations, food, meals, Serving { hour: @hour, place, scarcest: :food })
   @detritus += eaten - kept
 }
 
 // Microbes and burrowing snails eat dead matter. What they don't digest stays where it was.
-fn World.decay(edit self) {
+fn World.decay(edit self, place: Place) {
   needs = @appetites(:detritus)
   meals = sharing.by_need(within_reach(needs.sum(), @detritus, @liters * half_detritus), needs)
-  kept = serve(edit @populations, meals)
+  kept = serve(edit @populations, :detritus, meals, Serving { hour: @hour, place, scarcest: :food })
   @detritus -= kept
 }
 
@@ -151,7 +173,7 @@ fn World.breathe(edit self, place: Place) {
 
 fn World.age(edit self) {
   for at in 0..@populations.size {
-    dead = @populations[at].age(@liters)
+    dead = @populations[at].age(@liters, @hour)
     @detritus += dead
   }
 }
@@ -182,12 +204,20 @@ fn within_reach(wanted: Size, present: Size, half: Size) -> Size {
   min(present, wanted * present / (present + half))
 }
 
-// Gives each population its meal, and returns how much they grew in all.
-fn serve(edit populations: List<Population>, meals: [Size]) -> Size {
-  require meals.size == populations.size
+// Gives the populations that eat `food` their meals, and returns how much they grew in all.
+fn serve(edit populations: List<Population>, food: Food, meals: [Size], serving: Serving) -> Size {
+  proved require meals.size == populations.size
+  proved require every i, one in populations {
+    if one.tissue == 0 { meals[i] == 0 }
+  }
+
+  claim all_follow(old populations, populations)
   claim living(populations) == living(old populations) + result
 
   var grown = 0
-  for at, meal in meals { grown += populations[at].eat(meal) }
+  for at, meal in meals {
+    if populations[at].species.food == food { grown += populations[at].eat(meal, serving) }
+  }
+
   grown
 }

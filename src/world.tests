@@ -57,7 +57,7 @@ test "without microbes, the nutrients end up in dead matter" {
 
 test "grazers split scarce algae by appetite" {
   var world = World(1, Stock { green_algae: 1, water_fleas: 100, copepods: 100 })
-  world.graze(:green_algae, on: :green_algae)
+  world.graze(:green_algae, :green_algae, :desk)
 
   // They need 40,000 and 22,000, and find 62,000 * 90,000 / 240,000 = 23,250. They digest half.
   expect world.tissue_of(:green_algae) == 100_000 - 23_250
@@ -74,6 +74,47 @@ test "scarce oxygen is split by need, and those who go short suffocate" {
   expect world.dissolved_oxygen == 0
   expect world.tissue_of(:water_fleas) == 1_000_000 - 2_250 - 74_831
   expect world.tissue_of(:ramshorn_snails) == 1_000_000 - 600 - 9_994
+}
+
+fn World.killer_of(self, species: Species) -> Shortage? {
+  (try @populations.first_where(one => one.species == species)).extinction?.shortage
+}
+
+test "grazers with nothing to graze starve" {
+  world = after_hours(Stock { water_fleas: 5, ramshorn_snails: 1 }, 30 * 24, :desk)
+  expect world.killer_of(:water_fleas) == :food and world.killer_of(:ramshorn_snails) == :food
+}
+
+test "algae die of whichever of their needs runs out" {
+  (carbonate, nitrate, place, shortage) = each(
+    (3, 3, Place.cupboard, Shortage.light),
+    (0, 9, Place.desk, Shortage.carbon),
+    (9, 0, Place.desk, Shortage.nitrogen),
+  )
+
+  world = after_hours(Stock { green_algae: 1, carbonate, nitrate }, 300 * 24, place)
+  expect world.killer_of(:green_algae) == shortage
+}
+
+test "too many minerals make a bloom that suffocates the animals" {
+  world = after_hours(Stock { ..balanced, carbonate: 30, nitrate: 30 }, 60 * 24, :desk)
+  expect world.killer_of(:water_fleas) == :oxygen and world.killer_of(:green_algae) is none
+}
+
+test "a balanced jar keeps every species for a year" {
+  expect after_hours(balanced, 365 * 24, :desk).populations.all(one => one.extinction is none)
+}
+
+test "grazers never take the last of the algae" {
+  world = after_hours(Stock { ..balanced, green_algae: 1, water_fleas: 100 }, 10 * 24, :desk)
+  expect world.tissue_of(:green_algae) > 0
+}
+
+test "a species stays extinct when good times return" {
+  var world = after_hours(Stock { green_algae: 1, carbonate: 9, nitrate: 9 }, 60 * 24, :cupboard)
+  dead = world.populations
+  world.pass_hours(30 * 24, :windowsill)
+  expect world.tissue_of(:green_algae) == 0 and world.populations == dead
 }
 
 test "any jar keeps its carbon and nitrogen" (liters: Liters, stock: Stock, places: List<Place>) {

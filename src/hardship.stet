@@ -1,0 +1,39 @@
+// What a population has been short of lately, so that its extinction can be explained.
+import json { Json }
+
+// A Hardship is saved by these cases' positions, so add a new one at the end.
+pub type Shortage = food | oxygen | light | carbon | nitrogen
+pub Shortage is Json
+
+// An hour takes away one part in this many of every cost, which halves it in about four days.
+const memory_hours = 128
+
+// What each shortage has cost, in millionths of the population. Costs are relative to its size at
+// the time, so that what finished off the last few counts as much as what thinned out the many.
+pub type Hardship { costs: [Size; 5] = [0; 5] }
+pub Hardship is Equal
+
+pub fn Hardship.new() -> Hardship { Hardship {} }
+
+pub fn Hardship.cost_of(self, shortage: Shortage) -> Size { @costs[Int(shortage)] }
+
+// Records that a shortage cost `lost` tissue, in a population of `tissue`.
+pub fn Hardship.add(edit self, shortage: Shortage, lost: Size, tissue: Size) {
+  require tissue > 0
+
+  @costs[Int(shortage)] += (lost * 1_000_000).ceil_div(tissue)
+}
+
+pub fn Hardship.fade(edit self) { for edit cost in @costs { cost -= cost / memory_hours } }
+
+// Returns the shortage that has cost the most, or none if nothing has ever been short.
+pub fn Hardship.worst(self) -> Shortage? {
+  claim if result is some(worst) {
+    @cost_of(worst) > 0 and every other: Shortage { @cost_of(other) <= @cost_of(worst) }
+  } else {
+    every other: Shortage { @cost_of(other) == 0 }
+  }
+
+  worst = Shortage.all.max_by(shortage => @cost_of(shortage)) else never
+  if @cost_of(worst) > 0 { worst } else { none }
+}
