@@ -94,6 +94,8 @@ pub fn World.tissue_of(self, species: Species) -> Size {
   @populations.first_where(one => one.species == species)?.tissue else 0
 }
 
+pub fn World.has_life(self) -> Bool { @populations.any(one => one.tissue > 0) }
+
 pub fn World.pass_hour(edit self, place: Place) {
   claim @hour == old @hour + 1
 

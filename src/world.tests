@@ -1,14 +1,5 @@
 import random
-
-const balanced = Stock {
-  green_algae: 3,
-  film_algae: 3,
-  water_fleas: 10,
-  ramshorn_snails: 2,
-  bacteria: 3,
-  carbonate: 12,
-  nitrate: 10,
-}
+import ./samples { balanced }
 
 fn World.pass_hours(edit self, hours: Int, place: Place) {
   for _ in 0..hours { @pass_hour(place) }

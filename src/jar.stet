@@ -1,0 +1,121 @@
+// A jar's life: it's stocked, sealed, left by the window and finally opened.
+//
+// Nothing runs while nobody is looking. Whatever touches a sealed jar first lives out every hour
+// that has passed, one by one, which gives exactly what following it live would have.
+import error
+import ./stock { Stock }
+import ./window { hours_per_day, Place }
+import ./world { all_carbon, all_follow, all_nitrogen, Liters, World }
+
+// A jar's clock stops after ten years, which limits the work and the storage that it can take.
+pub const max_age = 3_650 * hours_per_day
+
+// Hours in the jar for each real hour. The fastest is a year a second.
+pub type Speed = Int where 1 <= it <= 31_536_000
+
+// What the teacher decides. `choice` is the most of each thing that the student may put in.
+pub data Design { liters: Liters, speed: Speed, choice: Stock }
+
+// `age` is in the jar's hours. The world's own hour stops when the last life in it dies.
+pub data Sealed { at: Moment, age: Size, world: World }
+
+pub type Jar {
+  pub readonly design: Design,
+  pub readonly stock: Stock = Stock {},
+  pub readonly place: Place = :desk,
+  pub readonly sealed: Sealed? = none,
+  pub readonly is_opened: Bool = false,
+}
+  // Once a jar is sealed it stays so, with the same stock, and its world only moves on.
+  claim every method {
+    if old @sealed is some(before) {
+      @stock == old @stock and @sealed is some(after) and continues(before, after)
+    }
+  }
+
+  claim every method { @design == old @design }
+  claim every method {
+    if old @is_opened { identical(self, old self) }
+  }
+
+pub Jar is Equal
+
+spec fn continues(before: Sealed, after: Sealed) -> Bool {
+  after.at == before.at
+    and after.age >= before.age
+    and all_carbon(after.world) == all_carbon(before.world)
+    and all_nitrogen(after.world) == all_nitrogen(before.world)
+    and all_follow(before.world.populations, after.world.populations)
+}
+
+pub fn Jar.new(design: Design) -> Jar { Jar { design } }
+
+pub fn Jar.restock(edit self, stock: Stock) {
+  @refuse_if_sealed()
+  if stock.excess_over(@design.choice) is some(name) {
+    fail error.with_field(
+      error.bad_request("that's more than you were given", code: "too_much"),
+      name,
+    )
+  }
+
+  @stock = stock
+}
+
+pub fn Jar.seal(edit self, now: Moment) {
+  @refuse_if_sealed()
+  if not @stock.has_life() {
+    fail error.conflict("put something alive in first", code: "no_life")
+  }
+
+  @sealed = Sealed { at: now, age: 0, world: World(@design.liters, @stock) }
+}
+
+// Lives out the hours up to `now`. If the clock has been set back, the jar waits for it.
+pub fn Jar.catch_up(edit self, now: Moment) {
+  claim @place == old @place and @is_opened == old @is_opened
+
+  if @is_opened { return }
+  edit sealed = @sealed else return
+  sealed.age = max(sealed.age, age_after(now - sealed.at, @design.speed))
+  while sealed.world.hour < sealed.age and sealed.world.has_life() {
+    sealed.world.pass_hour(@place)
+  }
+}
+
+// The hours that have already passed are spent in the old place.
+pub fn Jar.move(edit self, place: Place, now: Moment) {
+  @refuse_if_opened()
+  @catch_up(now)
+  @place = place
+}
+
+pub fn Jar.open(edit self, now: Moment) {
+  @refuse_unless_closed()
+  @catch_up(now)
+  @is_opened = true
+}
+
+fn Jar.refuse_if_sealed(self) {
+  @refuse_if_opened()
+  if @sealed is not none { fail error.conflict("the jar is sealed", code: "sealed") }
+}
+
+fn Jar.refuse_if_opened(self) {
+  if @is_opened {
+    fail error.conflict("the jar has been opened", code: "opened")
+  }
+}
+
+fn Jar.refuse_unless_closed(self) {
+  @refuse_if_opened()
+  if @sealed is none {
+    fail error.conflict("the jar hasn't been sealed", code: "not_sealed")
+  }
+}
+
+// How many whole hours a jar lives through in `elapsed` of real time.
+fn age_after(elapsed: Duration, speed: Speed) -> Size {
+  if elapsed < 0s { return 0 }
+  Int(min(i128(elapsed.ms()) * speed / 1h.ms(), max_age))
+}

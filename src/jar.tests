@@ -1,0 +1,86 @@
+import ./samples { balanced, sealed_jar, start }
+import ./stock { usual_choice }
+
+fn Jar.age(self) -> Int { (@sealed else panic("it isn't sealed")).age }
+fn Jar.world(self) -> World { (@sealed else panic("it isn't sealed")).world }
+
+fn empty_jar() -> Jar { Jar(Design { liters: 2, speed: 1, choice: usual_choice }) }
+
+test "a jar is stocked from its teacher's choice" {
+  var jar = empty_jar()
+  jar.restock(balanced)
+  expect jar.restock(Stock { ramshorn_snails: 7 }) fails error.Error { code: "too_much", .. }
+  expect jar.stock == balanced
+}
+
+test "a jar needs life to be sealed, and has to be sealed to be opened" {
+  var jar = empty_jar()
+  jar.restock(Stock { nitrate: 1 })
+  expect jar.seal(start) fails error.Error { code: "no_life", .. }
+  expect jar.open(start) fails error.Error { code: "not_sealed", .. }
+}
+
+test "a sealed jar can only be moved or opened" {
+  var jar = sealed_jar(balanced)
+  expect jar.restock(Stock {}) fails error.Error { code: "sealed", .. }
+  expect jar.seal(start + 1h) fails error.Error { code: "sealed", .. }
+  jar.move(:bookshelf, start + 1h)
+  jar.open(start + 5h)
+  expect jar.place == :bookshelf and jar.age() == 5
+}
+
+test "nothing changes an opened jar" {
+  var jar = sealed_jar(balanced)
+  jar.open(start + 5h)
+  opened = jar
+  expect jar.restock(Stock {}) fails error.Error { code: "opened", .. }
+  expect jar.seal(start + 9h) fails error.Error { code: "opened", .. }
+  expect jar.move(:cupboard, start + 9h) fails error.Error { code: "opened", .. }
+  expect jar.open(start + 9h) fails error.Error { code: "opened", .. }
+  jar.catch_up(start + 9h)
+  expect jar == opened
+}
+
+test "a jar lives through whole hours at its speed, for up to ten years" {
+  expect age_after(59m, 1) == 0 and age_after(1h, 1) == 1
+  expect age_after(149s, 24) == 0 and age_after(150s, 24) == 1
+  expect age_after(1s, 31_536_000) == 365 * 24
+  expect age_after(0s - 1h, 24) == 0
+  expect age_after(24h * 365 * 10_000, each(1, 31_536_000)) == 3_650 * 24
+}
+
+test "a move doesn't change the hours before it" {
+  var moved = sealed_jar(balanced), left = sealed_jar(balanced)
+  moved.move(:cupboard, start + 30h)
+  left.catch_up(start + 30h)
+  expect moved.world() == left.world()
+  moved.catch_up(start + 31h)
+  left.catch_up(start + 31h)
+  expect moved.world() != left.world()
+}
+
+test "setting the clock back doesn't bring anything back" {
+  var jar = sealed_jar(Stock { water_fleas: 1 })
+  jar.catch_up(start + 500h)
+  dead = jar
+  jar.catch_up(each(start + 1h, start - 1h))
+  expect jar == dead and not jar.world().has_life()
+}
+
+test "a dead jar's age goes on, so that it gives nothing away" {
+  var jar = sealed_jar(Stock { bacteria: 1 })
+  jar.catch_up(start + 5_000h)
+  expect jar.age() == 5_000 and jar.world().hour < 1_000
+}
+
+test "visits make no difference to how a jar fares" (stock: Stock, minutes_apart: List<u8>) {
+  var visited = sealed_jar(Stock { ..stock, bacteria: 1 }), now = start
+  var left = copy visited
+  for minutes in minutes_apart {
+    now += minutes * 1m
+    visited.catch_up(now)
+  }
+
+  left.catch_up(now)
+  expect visited == left
+}

@@ -1,0 +1,24 @@
+// Jars that the tests share.
+import ./jar { Design, Jar }
+import ./stock { Stock }
+
+// In two liters on the desk, this keeps all of its species for over a year.
+pub const balanced = Stock {
+  green_algae: 3,
+  film_algae: 3,
+  water_fleas: 10,
+  ramshorn_snails: 2,
+  bacteria: 3,
+  carbonate: 12,
+  nitrate: 10,
+}
+
+pub const start = Moment.epoch()
+
+// A jar of two liters that was sealed at `start`, and runs in real time.
+pub fn sealed_jar(stock: Stock) -> Jar {
+  var jar = Jar(Design { liters: 2, speed: 1, choice: stock })
+  jar.restock(stock)
+  jar.seal(start)
+  jar
+}
