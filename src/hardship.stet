@@ -24,7 +24,9 @@ pub fn Hardship.add(edit self, shortage: Shortage, lost: Size, tissue: Size) {
   @costs[Int(shortage)] += (lost * 1_000_000).ceil_div(tissue)
 }
 
-pub fn Hardship.fade(edit self) { for edit cost in @costs { cost -= cost / memory_hours } }
+pub fn Hardship.fade(edit self) {
+  for edit cost in @costs { cost -= cost / memory_hours }
+}
 
 // Returns the shortage that has cost the most, or none if nothing has ever been short.
 pub fn Hardship.worst(self) -> Shortage? {

@@ -8,11 +8,16 @@ import server/auth
 import server/config
 import server/http
 import server/members
+import server/private_rows
 import server/saved_state
+import ./access
 import ./accounts
 import ./catalog
 import ./classes
 import ./state { database }
+
+// Private rows are only read by these functions, whose claims say who for.
+claim never uses private_rows.read_as except [access.class]
 
 fn add_routes(edit router: http.Router<Text>) {
   accounts.add_routes(edit router)

@@ -1,7 +1,8 @@
 // These tests run the real server on a simulated network, disk and clock.
+import json
 import server/access_test { Customer }
 import server/request_search
-import server/scenarios { TestClient, anonymous, as_user, day, wait }
+import server/scenarios { Reply, TestClient, anonymous, as_user, day, wait }
 
 fn with_server(scenario: fn()) { scenarios.run(main, scenario) }
 
@@ -20,6 +21,56 @@ test "anyone who is signed in can start a class" with scenarios {
     expect ann.post("/classes", `{"name":"Biology"}`).text_at("code").size == 16
     expect ann.post("/classes", `{"name":" "}`).status() == 400
     expect anonymous().post("/classes", `{"name":"Biology"}`).status() == 401
+  })
+}
+
+// A teacher and a student in one class. `path` is the class's.
+data Classroom {
+  teacher: TestClient,
+  student: TestClient,
+  student_id: Text,
+  path: Text,
+  code: Text,
+}
+
+fn enroll(student: TestClient, code: Str) -> Reply {
+  student.post("/enrollments", json.object().put("code", code).finish())
+}
+
+fn new_classroom(teacher_name: Str = "ann", student_name: Str = "bo") -> Classroom {
+  (teacher, student) = (sign_up(teacher_name), sign_up(student_name))
+  class = teacher.post("/classes", json.object().put("name", "{teacher_name}'s class").finish())
+  (path, code) = ("/classes/{class.text_at("id")}", class.text_at("code"))
+  expect enroll(student, code).status() == 201
+  student_id = teacher.get("{path}/students").text_at("students.0.id")
+  Classroom { teacher, student, student_id, path, code }
+}
+
+test "a student joins with the code, which only the teacher is shown" with scenarios {
+  with_server(() => {
+    room = new_classroom()
+    expect room.teacher.get("{room.path}/students").text_at("students.0.name") == "bo"
+    expect room.teacher.get("/classes").text_at("classes.0.code") == room.code
+    expect room.student.get("/classes").text_at("classes.0.role") == "student"
+    expect not room.student.get("/classes").contains(room.code)
+    expect room.student.get("{room.path}/students").status() == 403
+    expect enroll(room.teacher, room.code).status() == 409
+    expect enroll(sign_up("cy"), each("", "wrong", "x".repeat(50_000))).status() == 404
+  })
+}
+
+test "a student who leaves can come back, and one who's sent away can't" with scenarios {
+  with_server(() => {
+    room = new_classroom()
+    seat = "{room.path}/students/{room.student_id}"
+    expect room.student.delete(seat).status() == 204
+    expect enroll(room.student, room.code).status() == 201
+
+    expect room.teacher.delete(room.path).status() == 409
+    expect room.teacher.delete(seat).status() == 204
+    expect enroll(room.student, room.code).status() == 404
+    expect room.student.get("/classes").int_at("classes.size") == 0
+    expect room.teacher.delete(room.path).status() == 204
   })
 }
 
@@ -42,15 +93,23 @@ test "an old session needs the password to delete the account" with scenarios {
   })
 }
 
-// A customer is a teacher. The next two tests find each route by themselves.
+// A customer is a class. The next two tests find each route by themselves.
 fn set_up_customer(name: Str) -> Customer {
-  (teacher, spare) = (sign_up(name), log_in(name))
-  Customer { people: [teacher], leavers: [(spare, spare.new_request("POST", "/logout", ""))] }
+  room = new_classroom(name, "{name}-student")
+  _ = room.teacher.post("/classes", `{"name":"An empty class"}`)
+  spare = log_in(name)
+  Customer {
+    people: [room.teacher, room.student],
+    leavers: [(spare, spare.new_request("POST", "/logout", ""))],
+  }
 }
 
 test "each route keeps classes apart" with scenarios {
   set_time_limit(5m)
-  access_test.run(with_server, set_up_customer, [:shared("/catalog")])
+  access_test.run(with_server, set_up_customer, [
+    :shared("/catalog"),
+    :shared_input("POST /enrollments", "code"),
+  ])
 }
 
 // This sends thousands of generated requests, and fails if one breaks a rule in state.stet, causes

@@ -3,7 +3,8 @@ import server/private_rows { Private }
 import server/saved_state { Tx }
 import server/store
 
-const max_classes_per_teacher = 50
+const max_classes_per_member = 50  // taught, and as many again taken
+const max_students_per_class = 500
 
 pub type ClassName = Text
   where not it.is_blank() and it.size <= 200, "must have 1 to 200 bytes, and not be blank"
@@ -11,10 +12,20 @@ pub type ClassName = Text
 // Students join a class with its code.
 pub data Class { name: ClassName, code: Text }
 
-pub data ClassIndexes { teacher: store.Index<Text> }
+pub data ClassIndexes { teacher: store.Index<Text>, code: store.Index<Text> }
 
 pub ClassIndexes is store.Indexes<Text, Private<Class>> {
-  fn add_keys(edit self, _id: Text, class: Private<Class>) { @teacher.add(class.owner) }
+  fn add_keys(edit self, _id: Text, class: Private<Class>) {
+    @teacher.add(class.owner)
+    @code.add_unique(class.read_for_index(@code).code)
+  }
+}
+
+pub data Enrollment {}
+pub data EnrollmentIndexes { student: store.Index<Text> }
+
+pub EnrollmentIndexes is store.Indexes<(Text, Text), Enrollment> {
+  fn add_keys(edit self, key: (Text, Text), _enrollment: Enrollment) { @student.add(key.1) }
 }
 
 // Any module can find, count, save and remove a `Private` row, but can only look inside one through
@@ -22,16 +33,51 @@ pub ClassIndexes is store.Indexes<Text, Private<Class>> {
 pub type State {
   // A class is owned by its teacher.
   pub classes: store.Table<Text, Private<Class>, store.InMemory, ClassIndexes> = store.Table(),
+
+  // The key is a class and a student.
+  pub students: store.Table<(Text, Text), Enrollment, store.InMemory, EnrollmentIndexes> =
+    store.Table(),
 }
 
 pub State is store.Tables
 
 pub const database = saved_state.Database<State>.new()
 
-// Deletes a removed member's rows. The library calls it as that member.
-pub fn State.remove_member(edit self, edit tx: Tx, _member_id: Str) {
-  State { classes: _ } = self  // A new table won't compile until it's listed here.
-  for class in @classes.all_with_key(it => it.teacher, tx.user_id).keys() { @classes.remove(class) }
+pub fn State.teaches(self, member: Str, class: Str) -> Bool {
+  claim result == (@classes.get(class) is some(row) and row.owner == member)
+
+  @classes.get(class)?.owner == member
+}
+
+pub fn State.classes_taught_by(self, teacher: Str) -> List<Text> {
+  @classes.all_with_key(it => it.teacher, teacher).keys()
+}
+
+pub fn State.classes_taken_by(self, student: Str) -> List<Text> {
+  @students.all_with_key(it => it.student, student).keys().map(((class, _)) => class)
+}
+
+pub fn State.remove_student(edit self, class: Str, student: Str) {
+  @students.remove((class, student))
+}
+
+// Deletes one part of a removed member's data, and returns whether to call it again. The library
+// calls it as that member.
+pub fn State.remove_member(edit self, edit tx: Tx, _member_id: Str) -> Bool {
+  State { classes: _, students: _ } = self  // A new table won't compile until it's listed here.
+
+  if @classes_taken_by(tx.user_id).first() is some(class) {
+    @remove_student(class, tx.user_id)
+    return true
+  }
+
+  class = @classes_taught_by(tx.user_id).first() else return false
+  match @students.all().under(class).limit(1).keys().first() {
+    some((_, student)) => @remove_student(class, student)
+    none => @classes.remove(class)
+  }
+
+  true
 }
 
 pub State is saved_state.Stored {
@@ -39,17 +85,35 @@ pub State is saved_state.Stored {
 
   // This runs after every change, whichever route made it. If a rule is broken, nothing is saved.
   fn rules(before: State, after: State, edit tx: Tx) {
-    State { classes } = after  // A new table won't compile until it's listed here.
+    State { classes, students } = after  // A new table won't compile until it's listed here.
     user = tx.user_id
 
     only_own_classes = classes.all_old_rows(before.classes, class => class.owner == user)
       and classes.all_new_values(before.classes, class => class.owner, owner => owner == user)
     tx.guard_rule("only its teacher can change a class", only_own_classes)
 
+    only_own_enrollment = students.all_changes(before.students, ((class, student), _, new) => {
+      student == user or (new is none and before.teaches(user, class))
+    })
+
     tx.guard_rule(
-      "a teacher has a limited number of classes",
-      classes.count_by(it => it.teacher, user) <= max_classes_per_teacher,
+      "students enroll themselves, and only they or their teacher can undo it",
+      only_own_enrollment,
+    )
+
+    tx.guard_rule(
+      "a member has a limited number of classes",
+      classes.count_by(it => it.teacher, user) <= max_classes_per_member
+        and students.count_by(it => it.student, user) <= max_classes_per_member,
       message: "You have too many classes.",
+    )
+
+    tx.guard_rule(
+      "a class has a limited number of students",
+      students.all_changes(before.students, ((class, _), _, _) => {
+        students.count_under(class) <= max_students_per_class
+      }),
+      message: "The class is full.",
     )
   }
 }

@@ -1,11 +1,16 @@
 // These tests break each rule in `State.rules` on purpose. The routes never do, so nothing else
 // would notice if a rule were weakened or removed.
 
-// Ann teaches the class "bio".
+// Ann teaches the class "bio" to Bo and Cy.
 fn school() -> State {
   var state = State {}
   add_class(edit state, "bio", "ann")
+  for student in ["bo", "cy"] { enroll(edit state, "bio", student) }
   state
+}
+
+fn enroll(edit state: State, class: Str, student: Str) {
+  state.students.put((class, student), Enrollment {})
 }
 
 fn add_class(edit state: State, id: Str, teacher: Str) {
@@ -14,7 +19,10 @@ fn add_class(edit state: State, id: Str, teacher: Str) {
 
 // Returns whether the rules let `user_id` make this edit to the school.
 fn is_allowed(user_id: Str, make_edit: fn(edit State)) -> Bool {
-  before = school()
+  is_allowed_in(school(), user_id, make_edit)
+}
+
+fn is_allowed_in(before: State, user_id: Str, make_edit: fn(edit State)) -> Bool {
   var after = copy before, tx = saved_state.fake_tx(user_id, Moment.epoch())
   make_edit(edit after)
   saved_state.run_rules(before, after, edit tx)
@@ -33,9 +41,39 @@ test "a teacher has at most 50 classes" {
   expect not is_allowed("ann", state => for i in 1..51 { add_class(edit state, "{i}", "ann") })
 }
 
+test "students enroll themselves, and only they or their teacher can undo it" {
+  expect is_allowed("di", state => enroll(edit state, "bio", "di"))
+  expect not is_allowed("ann", state => enroll(edit state, "bio", "di"))
+  expect is_allowed(each("ann", "bo"), state => state.remove_student("bio", "bo"))
+  expect not is_allowed("cy", state => state.remove_student("bio", "bo"))
+}
+
+test "a student takes at most 50 classes" {
+  expect is_allowed("bo", state => for i in 1..50 { enroll(edit state, "{i}", "bo") })
+  expect not is_allowed("bo", state => for i in 1..51 { enroll(edit state, "{i}", "bo") })
+}
+
+test "a class has at most 500 students" {
+  var before = school()
+  classmates = each(499, 500)
+  for i in 2..classmates { enroll(edit before, "bio", "{i}") }
+  expect is_allowed_in(before, "di", state => enroll(edit state, "bio", "di")) == (classmates < 500)
+}
+
+fn State.remove_all_of(edit self, member: Str) {
+  var tx = saved_state.fake_tx(member, Moment.epoch())
+  while @remove_member(edit tx, member) {}
+}
+
 test "a removed teacher's classes are deleted, and nobody else's are" {
-  var state = school(), tx = saved_state.fake_tx("ann", Moment.epoch())
+  var state = school()
   add_class(edit state, "art", "bo")
-  state.remove_member(edit tx, "ann")
-  expect state.classes.all().keys() == ["art"]
+  state.remove_all_of("ann")
+  expect state.classes.all().keys() == ["art"] and state.students.size() == 0
+}
+
+test "a removed student leaves their classes" {
+  var state = school()
+  state.remove_all_of("bo")
+  expect state.students.all().keys() == [("bio", "cy")]
 }

@@ -1,0 +1,50 @@
+// Who may do what. Handlers look inside rows only through these functions, and don't test the
+// caller themselves. What someone may not see gets 404, as if it didn't exist.
+import error
+import server/http
+import server/private_rows
+import server/saved_state { Tx }
+import ./state { Class, ClassName, State }
+
+// Who is asking.
+pub check Viewer { pub readonly id: Text }
+
+pub fn viewer_for(caller: http.SignedIn<Text>) -> Viewer {
+  claim result.id == caller.id
+
+  Viewer { id: caller.id }
+}
+
+// Who a change is for, which a handler can't set.
+pub fn writer_for(tx: Tx) -> Viewer {
+  claim result.id == tx.user_id
+
+  Viewer { id: tx.user_id }
+}
+
+// What a member sees of a class. Only its teacher has the `code`.
+pub data ClassView { name: ClassName, teacher: Text, code: Text? }
+
+pub fn class(state: State, viewer: Viewer, id: Str) -> ClassView {
+  claim if succeeds {
+    state.teaches(viewer.id, id) or state.students.has((id, viewer.id))
+  }
+
+  claim if succeeds and result.code is not none { state.teaches(viewer.id, id) }
+
+  stored = error.found(state.classes.get(id))
+  is_teacher = stored.owner == viewer.id
+  if not is_teacher and not state.students.has((id, viewer.id)) { fail error.not_found() }
+
+  Class { name, code } = stored.read(private_rows.read_as(stored.owner)) else never
+  ClassView { name, teacher: stored.owner, code: if is_teacher { code } else { none } }
+}
+
+// Fails unless the viewer teaches this class.
+pub fn require_teacher(state: State, viewer: Viewer, class_id: Str) {
+  claim succeeds == state.teaches(viewer.id, class_id)
+
+  if class(state, viewer, class_id).teacher != viewer.id {
+    fail error.forbidden("only the teacher can do that", code: "not_teacher")
+  }
+}
