@@ -2,8 +2,9 @@
 // caller themselves. What someone may not see gets 404, as if it didn't exist.
 import error
 import server/http
-import server/private_rows
+import server/private_rows { Private }
 import server/saved_state { Tx }
+import ./jar { Jar }
 import ./state { Class, ClassName, State }
 
 // Who is asking.
@@ -47,4 +48,36 @@ pub fn require_teacher(state: State, viewer: Viewer, class_id: Str) {
   if class(state, viewer, class_id).teacher != viewer.id {
     fail error.forbidden("only the teacher can do that", code: "not_teacher")
   }
+}
+
+// Returns none unless it's the viewer's own jar, or they teach `class_id`, which is the jar's
+// class.
+pub fn read_jar(state: State, viewer: Viewer, class_id: Str, stored: Private<Jar>) -> Jar? {
+  claim (result is not none) == (stored.owner == viewer.id or state.teaches(viewer.id, class_id))
+
+  if stored.owner != viewer.id and not state.teaches(viewer.id, class_id) { return none }
+  stored.read(private_rows.read_as(stored.owner))
+}
+
+pub data FoundJar { student: Text, jar: Jar }
+
+pub fn jar(state: State, viewer: Viewer, class_id: Str, id: Str) -> FoundJar {
+  claim succeeds
+    == (state.jars.get((class_id, id)) is some(row)
+      and (row.owner == viewer.id or state.teaches(viewer.id, class_id)))
+
+  stored = error.found(state.jars.get((class_id, id)))
+  FoundJar { student: stored.owner, jar: error.found(read_jar(state, viewer, class_id, stored)) }
+}
+
+// Returns a jar that the viewer may stock, seal, move and open.
+pub fn own_jar(state: State, viewer: Viewer, class_id: Str, id: Str) -> Jar {
+  claim succeeds == (state.jars.get((class_id, id))?.owner == viewer.id)
+
+  found = jar(state, viewer, class_id, id)
+  if found.student != viewer.id {
+    fail error.forbidden("only the jar's student can do that", code: "not_yours")
+  }
+
+  found.jar
 }

@@ -1,5 +1,6 @@
 // What a population has been short of lately, so that its extinction can be explained.
 import json { Json }
+import server/store
 
 // A Hardship is saved by these cases' positions, so add a new one at the end.
 pub type Shortage = food | oxygen | light | carbon | nitrogen
@@ -11,7 +12,7 @@ const memory_hours = 128
 // What each shortage has cost, in millionths of the population. Costs are relative to its size at
 // the time, so that what finished off the last few counts as much as what thinned out the many.
 pub type Hardship { costs: [Size; 5] = [0; 5] }
-pub Hardship is Equal
+pub Hardship is Equal, store.Row
 
 pub fn Hardship.new() -> Hardship { Hardship {} }
 

@@ -3,6 +3,7 @@
 // Nothing runs while nobody is looking. Whatever touches a sealed jar first lives out every hour
 // that has passed, one by one, which gives exactly what following it live would have.
 import error
+import server/store
 import ./stock { Stock }
 import ./window { hours_per_day, Place }
 import ./world { all_carbon, all_follow, all_nitrogen, Liters, World }
@@ -38,7 +39,7 @@ pub type Jar {
     if old @is_opened { identical(self, old self) }
   }
 
-pub Jar is Equal
+pub Jar is Equal, store.Row
 
 spec fn continues(before: Sealed, after: Sealed) -> Bool {
   after.at == before.at

@@ -14,15 +14,17 @@ import ./access
 import ./accounts
 import ./catalog
 import ./classes
+import ./jars
 import ./state { database }
 
 // Private rows are only read by these functions, whose claims say who for.
-claim never uses private_rows.read_as except [access.class]
+claim never uses private_rows.read_as except [access.class, access.read_jar]
 
 fn add_routes(edit router: http.Router<Text>) {
   accounts.add_routes(edit router)
   catalog.add_routes(edit router)
   classes.add_routes(edit router)
+  jars.add_routes(edit router)
   router.health("/healthz", () => true)
 }
 

@@ -74,6 +74,49 @@ test "a student who leaves can come back, and one who's sent away can't" with sc
   })
 }
 
+// Gives the student a jar, and returns its path. By default, a day in it takes an hour.
+fn Classroom.give_jar(self, speed: Int = 24) -> Text {
+  body = json.object().put("student", @student_id).put("speed", speed).finish()
+  "{@path}/jars/{@teacher.post("{@path}/jars", body).text_at("id")}"
+}
+
+test "a student stocks a jar, a little at a time, from the teacher's choice" with scenarios {
+  with_server(() => {
+    room = new_classroom()
+    choice = json.object().put("green_algae", 2).put("nitrate", 5)
+    body = json.object().put("student", room.student_id).object("choice", choice).finish()
+    jar = "{room.path}/jars/{room.teacher.post("{room.path}/jars", body).text_at("id")}"
+
+    expect room.student.patch("{jar}/stock", `{"green_algae":2}`).status() == 200
+    expect room.student.patch("{jar}/stock", `{"nitrate":4}`).status() == 200
+    for bad in [`{"nitrate":6}`, `{"copepods":1}`, `{"nitrate":-1}`, `{"sharks":1}`] {
+      expect room.student.patch("{jar}/stock", bad).status() == 400
+    }
+
+    shown = room.student.get(jar)
+    expect shown.int_at("stock.green_algae") == 2 and shown.int_at("stock.nitrate") == 4
+    expect shown.text_at("stage") == "stocking"
+  })
+}
+
+test "a jar is seen only by its student and their teacher" with scenarios {
+  with_server(() => {
+    (room, classmate) = (new_classroom(), sign_up("cy"))
+    _ = enroll(classmate, room.code)
+    jar = room.give_jar()
+    for (client, count) in [(room.teacher, 1), (room.student, 1), (classmate, 0)] {
+      expect client.get("{room.path}/jars").int_at("jars.size") == count
+    }
+
+    expect classmate.get(jar).status() == 404
+    expect classmate.patch("{jar}/stock", `{"nitrate":1}`).status() == 404
+    expect room.teacher.patch("{jar}/stock", `{"nitrate":1}`).status() == 403
+    expect room.student.delete(jar).status() == 403
+    expect room.teacher.delete(jar).status() == 204
+    expect room.student.get(jar).status() == 404
+  })
+}
+
 test "anyone can read the catalog" with scenarios {
   with_server(() => {
     catalog = anonymous().get("/catalog")
@@ -97,6 +140,7 @@ test "an old session needs the password to delete the account" with scenarios {
 fn set_up_customer(name: Str) -> Customer {
   room = new_classroom(name, "{name}-student")
   _ = room.teacher.post("/classes", `{"name":"An empty class"}`)
+  _ = room.student.patch("{room.give_jar()}/stock", `{"green_algae":1}`)
   spare = log_in(name)
   Customer {
     people: [room.teacher, room.student],

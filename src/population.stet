@@ -1,4 +1,5 @@
 // All the members of one species in a jar, as one amount of living tissue.
+import server/store
 import ./hardship { Hardship, Shortage }
 import ./species { Species }
 import ./window { Place }
@@ -15,7 +16,7 @@ pub type Population {
   claim (@tissue == 0) == (@extinction is not none)
   claim every method { follows(old self, self) }
 
-pub Population is Equal
+pub Population is Equal, store.Row
 
 // `later` is the same species as `earlier`, and if that had died out, it's still gone.
 pub spec fn follows(earlier: Population, later: Population) -> Bool {

@@ -2,9 +2,11 @@
 import server/private_rows { Private }
 import server/saved_state { Tx }
 import server/store
+import ./jar { Jar }
 
 const max_classes_per_member = 50  // taught, and as many again taken
 const max_students_per_class = 500
+const max_jars_per_student = 20  // in one class
 
 pub type ClassName = Text
   where not it.is_blank() and it.size <= 200, "must have 1 to 200 bytes, and not be blank"
@@ -28,6 +30,12 @@ pub EnrollmentIndexes is store.Indexes<(Text, Text), Enrollment> {
   fn add_keys(edit self, key: (Text, Text), _enrollment: Enrollment) { @student.add(key.1) }
 }
 
+pub data JarIndexes { student: store.Index<(Text, Text)> }
+
+pub JarIndexes is store.Indexes<(Text, Text), Private<Jar>> {
+  fn add_keys(edit self, key: (Text, Text), jar: Private<Jar>) { @student.add((key.0, jar.owner)) }
+}
+
 // Any module can find, count, save and remove a `Private` row, but can only look inside one through
 // access.stet.
 pub type State {
@@ -37,6 +45,9 @@ pub type State {
   // The key is a class and a student.
   pub students: store.Table<(Text, Text), Enrollment, store.InMemory, EnrollmentIndexes> =
     store.Table(),
+
+  // The key is a class and an id. A jar is owned by its student.
+  pub jars: store.Table<(Text, Text), Private<Jar>, store.InMemory, JarIndexes> = store.Table(),
 }
 
 pub State is store.Tables
@@ -57,14 +68,22 @@ pub fn State.classes_taken_by(self, student: Str) -> List<Text> {
   @students.all_with_key(it => it.student, student).keys().map(((class, _)) => class)
 }
 
+pub fn State.remove_jar(edit self, class: Str, id: Str) { @jars.remove((class, id)) }
+
+// Their jars go with them.
 pub fn State.remove_student(edit self, class: Str, student: Str) {
+  for (_, id) in @jars.all_with_key(it => it.student, (class, student)).keys() {
+    @remove_jar(class, id)
+  }
+
   @students.remove((class, student))
 }
 
 // Deletes one part of a removed member's data, and returns whether to call it again. The library
 // calls it as that member.
 pub fn State.remove_member(edit self, edit tx: Tx, _member_id: Str) -> Bool {
-  State { classes: _, students: _ } = self  // A new table won't compile until it's listed here.
+  // A new table won't compile until it's listed here.
+  State { classes: _, students: _, jars: _ } = self
 
   if @classes_taken_by(tx.user_id).first() is some(class) {
     @remove_student(class, tx.user_id)
@@ -85,7 +104,7 @@ pub State is saved_state.Stored {
 
   // This runs after every change, whichever route made it. If a rule is broken, nothing is saved.
   fn rules(before: State, after: State, edit tx: Tx) {
-    State { classes, students } = after  // A new table won't compile until it's listed here.
+    State { classes, students, jars } = after  // A new table won't compile until it's listed here.
     user = tx.user_id
 
     only_own_classes = classes.all_old_rows(before.classes, class => class.owner == user)
@@ -99,6 +118,26 @@ pub State is saved_state.Stored {
     tx.guard_rule(
       "students enroll themselves, and only they or their teacher can undo it",
       only_own_enrollment,
+    )
+
+    only_own_jars = jars.all_changes(before.jars, ((class, _), was, now) => {
+      is_teacher = before.teaches(user, class)
+      match (was, now) {
+        (none, some(jar)) => is_teacher and students.has((class, jar.owner))
+        (some(jar), none) => is_teacher or jar.owner == user
+        (_, _) => was?.owner == user and now?.owner == user
+      }
+    })
+
+    tx.guard_rule("a jar is given by the teacher, and looked after by its student", only_own_jars)
+
+    tx.guard_rule(
+      "a student has a limited number of jars",
+      jars.all_changes(before.jars, ((class, _), _, now) => {
+        jar = now else return true
+        jars.count_by(it => it.student, (class, jar.owner)) <= max_jars_per_student
+      }),
+      message: "That student has too many jars.",
     )
 
     tx.guard_rule(

@@ -1,12 +1,19 @@
 // These tests break each rule in `State.rules` on purpose. The routes never do, so nothing else
 // would notice if a rule were weakened or removed.
 
-// Ann teaches the class "bio" to Bo and Cy.
+import ./samples { balanced, sealed_jar }
+
+// Ann teaches the class "bio" to Bo and Cy, and Bo has the jar "j".
 fn school() -> State {
   var state = State {}
   add_class(edit state, "bio", "ann")
   for student in ["bo", "cy"] { enroll(edit state, "bio", student) }
+  put_jar(edit state, "j", "bo")
   state
+}
+
+fn put_jar(edit state: State, id: Str, student: Str, jar: Jar = sealed_jar(balanced)) {
+  state.jars.put(("bio", id), Private(student, jar))
 }
 
 fn enroll(edit state: State, class: Str, student: Str) {
@@ -48,6 +55,22 @@ test "students enroll themselves, and only they or their teacher can undo it" {
   expect not is_allowed("cy", state => state.remove_student("bio", "bo"))
 }
 
+test "a jar is given by the teacher, to one of their students" {
+  expect is_allowed("ann", state => put_jar(edit state, "k", "cy"))
+  expect not is_allowed("ann", state => put_jar(edit state, "k", "di"))
+  expect not is_allowed("cy", state => put_jar(edit state, "k", "cy"))
+}
+
+test "nobody takes another student's jar" {
+  expect not is_allowed(each("ann", "bo", "cy"), state => put_jar(edit state, "j", "cy"))
+  expect not is_allowed("cy", state => state.remove_jar("bio", "j"))
+}
+
+test "a student has at most 20 jars in a class" {
+  expect is_allowed("ann", state => for i in 1..20 { put_jar(edit state, "{i}", "bo") })
+  expect not is_allowed("ann", state => for i in 1..21 { put_jar(edit state, "{i}", "bo") })
+}
+
 test "a student takes at most 50 classes" {
   expect is_allowed("bo", state => for i in 1..50 { enroll(edit state, "{i}", "bo") })
   expect not is_allowed("bo", state => for i in 1..51 { enroll(edit state, "{i}", "bo") })
@@ -69,11 +92,13 @@ test "a removed teacher's classes are deleted, and nobody else's are" {
   var state = school()
   add_class(edit state, "art", "bo")
   state.remove_all_of("ann")
-  expect state.classes.all().keys() == ["art"] and state.students.size() == 0
+  expect state.classes.all().keys() == ["art"]
+    and state.students.size() == 0
+    and state.jars.size() == 0
 }
 
-test "a removed student leaves their classes" {
+test "a removed student leaves their classes, and their jars go too" {
   var state = school()
   state.remove_all_of("bo")
-  expect state.students.all().keys() == [("bio", "cy")]
+  expect state.students.all().keys() == [("bio", "cy")] and state.jars.size() == 0
 }

@@ -1,5 +1,6 @@
 // The inside of a sealed jar, and what happens there in an hour. Everything is a whole number of
 // units, and each step only moves units from one place to another.
+import server/store
 import ./hardship { Shortage }
 import ./population { follows, Population, Serving }
 import ./sharing
@@ -49,6 +50,8 @@ pub type World {
 
   // No species is ever added, and one that has died out never returns.
   claim every method { all_follow(old @populations, @populations) }
+
+pub World is store.Row
 
 pub spec fn all_follow(earlier: [Population], later: [Population]) -> Bool {
   later.size == earlier.size and every i, one in earlier { follows(one, later[i]) }
