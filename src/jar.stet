@@ -4,6 +4,7 @@
 // that has passed, one by one, which gives exactly what following it live would have.
 import error
 import server/store
+import ./sight { Sight }
 import ./stock { Stock }
 import ./window { hours_per_day, Place }
 import ./world { all_carbon, all_follow, all_nitrogen, Liters, World }
@@ -18,13 +19,13 @@ pub type Speed = Int where 1 <= it <= 31_536_000
 pub data Design { liters: Liters, speed: Speed, choice: Stock }
 
 // `age` is in the jar's hours. The world's own hour stops when the last life in it dies.
-pub data Sealed { at: Moment, age: Size, world: World }
+data Sealed { at: Moment, age: Size, world: World }
 
 pub type Jar {
   pub readonly design: Design,
   pub readonly stock: Stock = Stock {},
   pub readonly place: Place = :desk,
-  pub readonly sealed: Sealed? = none,
+  sealed: Sealed? = none,  // This is private, so that nobody can look inside.
   pub readonly is_opened: Bool = false,
 }
   // Once a jar is sealed it stays so, with the same stock, and its world only moves on.
@@ -51,6 +52,8 @@ spec fn continues(before: Sealed, after: Sealed) -> Bool {
 
 pub fn Jar.new(design: Design) -> Jar { Jar { design } }
 
+pub fn Jar.sealed_at(self) -> Moment? { @sealed?.at }
+
 pub fn Jar.restock(edit self, stock: Stock) {
   @refuse_if_sealed()
   if stock.excess_over(@design.choice) is some(name) {
@@ -73,7 +76,7 @@ pub fn Jar.seal(edit self, now: Moment) {
 }
 
 // Lives out the hours up to `now`. If the clock has been set back, the jar waits for it.
-pub fn Jar.catch_up(edit self, now: Moment) {
+fn Jar.catch_up(edit self, now: Moment) {
   claim @place == old @place and @is_opened == old @is_opened
 
   if @is_opened { return }
@@ -82,6 +85,13 @@ pub fn Jar.catch_up(edit self, now: Moment) {
   while sealed.world.hour < sealed.age and sealed.world.has_life() {
     sealed.world.pass_hour(@place)
   }
+}
+
+pub fn Jar.visit(edit self, now: Moment) -> Sight {
+  @refuse_unless_closed()
+  @catch_up(now)
+  sealed = @sealed else never
+  sight.look(sealed.world, sealed.age)
 }
 
 // The hours that have already passed are spent in the old place.
@@ -95,6 +105,12 @@ pub fn Jar.open(edit self, now: Moment) {
   @refuse_unless_closed()
   @catch_up(now)
   @is_opened = true
+}
+
+// Whether the two agree in all that a student decides.
+pub fn Jar.is_arranged_like(self, other: Jar) -> Bool {
+  (@stock, @place, @sealed_at(), @is_opened)
+    == (other.stock, other.place, other.sealed_at(), other.is_opened)
 }
 
 fn Jar.refuse_if_sealed(self) {

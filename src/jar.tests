@@ -17,6 +17,7 @@ test "a jar needs life to be sealed, and has to be sealed to be opened" {
   var jar = empty_jar()
   jar.restock(Stock { nitrate: 1 })
   expect jar.seal(start) fails error.Error { code: "no_life", .. }
+  expect jar.visit(start) fails error.Error { code: "not_sealed", .. }
   expect jar.open(start) fails error.Error { code: "not_sealed", .. }
 }
 
@@ -37,6 +38,7 @@ test "nothing changes an opened jar" {
   expect jar.seal(start + 9h) fails error.Error { code: "opened", .. }
   expect jar.move(:cupboard, start + 9h) fails error.Error { code: "opened", .. }
   expect jar.open(start + 9h) fails error.Error { code: "opened", .. }
+  expect jar.visit(start + 9h) fails error.Error { code: "opened", .. }
   jar.catch_up(start + 9h)
   expect jar == opened
 }

@@ -17,6 +17,9 @@ pub fn add_routes(edit router: http.Router<Text>) {
   router.read("GET /classes/:class/jars/:id", show)
   router.write("DELETE /classes/:class/jars/:id", take_back)
   router.write("PATCH /classes/:class/jars/:id/stock", restock)
+  router.write("POST /classes/:class/jars/:id/seal", seal)
+  router.write("PUT /classes/:class/jars/:id/place", move)
+  router.write("POST /classes/:class/jars/:id/visit", visit)
 }
 
 type Stage = stocking | sealed | opened
@@ -35,7 +38,7 @@ data JarResponse is Json {
 }
 
 fn describe(id: Str, student: Str, jar: Jar) -> JarResponse {
-  sealed_at = jar.sealed?.at
+  sealed_at = jar.sealed_at()
   JarResponse {
     id,
     student,
@@ -114,6 +117,27 @@ fn restock(
   amounts: http.Patch<Stock>,
 ) -> Response {
   tend(caller, request, class, id, (jar, _) => jar.restock(amounts.applied_to(jar.stock)))
+}
+
+fn seal(caller: SignedIn<Text>, request: Request, class: Str, id: Str) -> Response {
+  tend(caller, request, class, id, (jar, now) => jar.seal(now))
+}
+
+data NewPlace is Json { place: Place }
+
+fn move(caller: SignedIn<Text>, request: Request, class: Str, id: Str, new: NewPlace) -> Response {
+  tend(caller, request, class, id, (jar, now) => jar.move(new.place, now))
+}
+
+// A visit saves the hours that it shows, so that what was seen stays true even if the machine's
+// clock is set back.
+fn visit(caller: SignedIn<Text>, request: Request, class: Str, id: Str) -> Response {
+  database.write(request, caller, (state, tx) => {
+    var found = access.jar(state, access.writer_for(tx), class, id)
+    sight = found.jar.visit(tx.now)
+    state.jars.put((class, id), Private(found.student, found.jar))
+    http.json_of(200, sight)
+  })
 }
 
 // Makes a change that only the jar's own student may make.

@@ -1,8 +1,13 @@
 // These tests run the real server on a simulated network, disk and clock.
 import json
+import tasks
 import server/access_test { Customer }
 import server/request_search
-import server/scenarios { Reply, TestClient, anonymous, as_user, day, wait }
+import server/scenarios {
+  Reply, TestClient, anonymous, as_user, day, kill, move_clock, start, wait,
+}
+import ./samples { balanced }
+import ./stock { Stock }
 
 fn with_server(scenario: fn()) { scenarios.run(main, scenario) }
 
@@ -117,6 +122,87 @@ test "a jar is seen only by its student and their teacher" with scenarios {
   })
 }
 
+fn Classroom.sealed_jar(self, stock: Stock = balanced, speed: Int = 24) -> Text {
+  jar = @give_jar(speed)
+  expect @student.patch("{jar}/stock", json.encode(stock)).status() == 200
+  expect @student.post("{jar}/seal", "").text_at("stage") == "sealed"
+  jar
+}
+
+fn visit(client: TestClient, jar: Str) -> Reply { client.post("{jar}/visit", "") }
+
+test "a visit shows cloudiness and animals, and nothing else of what's inside" with scenarios {
+  with_server(() => {
+    room = new_classroom()
+    jar = room.sealed_jar()
+    expect visit(each(room.student, room.teacher), jar).body
+      == `{"day":1,"time":"06:00","is_daytime":true,"cloudiness":23,"water":"hazy","animals":`
+        + `[{"species":"water_fleas","count":7},{"species":"ramshorn_snails","count":2}]}`
+
+    label = room.student.get(jar).body
+    wait(day)
+    expect visit(room.student, jar).int_at("day") == 25
+    expect room.student.get(jar).body == label
+  })
+}
+
+test "a sealed jar can be moved, but not restocked" with scenarios {
+  with_server(() => {
+    room = new_classroom()
+    jar = room.sealed_jar()
+    expect room.student.patch("{jar}/stock", `{"nitrate":11}`).status() == 409
+    expect room.student.post("{jar}/seal", "").status() == 409
+    expect room.student.put("{jar}/place", `{"place":"roof"}`).status() == 400
+    expect room.teacher.put("{jar}/place", `{"place":"cupboard"}`).status() == 403
+    expect room.student.put("{jar}/place", `{"place":"cupboard"}`).text_at("place") == "cupboard"
+    wait(2 * day)
+    expect visit(room.student, jar).int_at("animals.size") == 0
+  })
+}
+
+test "a jar lives on while the server is down" with scenarios {
+  with_server(() => {
+    room = new_classroom()
+    jar = room.sealed_jar()
+    kill()
+    wait(10h)
+    start([])
+    expect visit(room.student, jar).int_at("day") == 11
+  })
+}
+
+test "dead animals stay dead when the server's clock is set back" with scenarios {
+  with_server(() => {
+    room = new_classroom()
+    jar = room.sealed_jar(Stock { water_fleas: 5 })
+    wait(day)
+    seen = visit(room.student, jar)
+    expect seen.int_at("animals.size") == 0
+    move_clock(0s - 23h)
+    expect visit(room.student, jar).body == seen.body
+  })
+}
+
+test "stock that races with the seal is either in the jar or refused" with scenarios {
+  with_server(() => {
+    room = new_classroom()
+    jar = room.give_jar()
+    _ = room.student.patch("{jar}/stock", `{"ramshorn_snails":1}`)
+    statuses = simulate(only: [], () => tasks.map_index(3, i => {
+      if i == 0 {
+        return room.student.patch("{jar}/stock", `{"ramshorn_snails":5}`).status()
+      }
+
+      room.student.post("{jar}/seal", "").status()
+    }))
+
+    expect statuses[1..].sorted() == [200, 409]
+    snails = if statuses[0] == 200 { 5 } else { 1 }
+    expect visit(room.student, jar).int_at("animals.0.count") == snails
+    expect room.student.get(jar).int_at("stock.ramshorn_snails") == snails
+  })
+}
+
 test "anyone can read the catalog" with scenarios {
   with_server(() => {
     catalog = anonymous().get("/catalog")
@@ -141,6 +227,7 @@ fn set_up_customer(name: Str) -> Customer {
   room = new_classroom(name, "{name}-student")
   _ = room.teacher.post("/classes", `{"name":"An empty class"}`)
   _ = room.student.patch("{room.give_jar()}/stock", `{"green_algae":1}`)
+  _ = visit(room.student, room.sealed_jar())
   spare = log_in(name)
   Customer {
     people: [room.teacher, room.student],

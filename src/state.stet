@@ -99,6 +99,9 @@ pub fn State.remove_member(edit self, edit tx: Tx, _member_id: Str) -> Bool {
   true
 }
 
+// The rules read every student's jars. This is private, so that nothing else can.
+fn jar_in(row: Private<Jar>) -> Jar { row.read(private_rows.read_as(row.owner)) else never }
+
 pub State is saved_state.Stored {
   keeps_members = true
 
@@ -125,7 +128,12 @@ pub State is saved_state.Stored {
       match (was, now) {
         (none, some(jar)) => is_teacher and students.has((class, jar.owner))
         (some(jar), none) => is_teacher or jar.owner == user
-        (_, _) => was?.owner == user and now?.owner == user
+        (some(earlier), some(later)) => {
+          // The teacher's visits move its clock on, and do nothing else.
+          is_visit = jar_in(earlier).is_arranged_like(jar_in(later))
+          earlier.owner == later.owner and (later.owner == user or (is_teacher and is_visit))
+        }
+        (none, none) => true
       }
     })
 

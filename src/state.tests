@@ -1,7 +1,7 @@
 // These tests break each rule in `State.rules` on purpose. The routes never do, so nothing else
 // would notice if a rule were weakened or removed.
 
-import ./samples { balanced, sealed_jar }
+import ./samples { balanced, sealed_jar, start }
 
 // Ann teaches the class "bio" to Bo and Cy, and Bo has the jar "j".
 fn school() -> State {
@@ -64,6 +64,15 @@ test "a jar is given by the teacher, to one of their students" {
 test "nobody takes another student's jar" {
   expect not is_allowed(each("ann", "bo", "cy"), state => put_jar(edit state, "j", "cy"))
   expect not is_allowed("cy", state => state.remove_jar("bio", "j"))
+}
+
+test "the teacher may visit a jar, but only its student may move it" {
+  var visited = sealed_jar(balanced), moved = sealed_jar(balanced)
+  _ = visited.visit(start + 5h)
+  moved.move(:cupboard, start + 5h)
+  user = each("ann", "bo", "cy")
+  expect is_allowed(user, state => put_jar(edit state, "j", "bo", visited)) == (user != "cy")
+  expect is_allowed(user, state => put_jar(edit state, "j", "bo", moved)) == (user == "bo")
 }
 
 test "a student has at most 20 jars in a class" {
