@@ -107,6 +107,20 @@ pub fn Jar.open(edit self, now: Moment) {
   @is_opened = true
 }
 
+// Whether a saved jar may be replaced by `later`. The claims on Jar cover its methods, and this is
+// for code that would swap the whole jar for another.
+pub fn Jar.may_become(self, later: Jar) -> Bool {
+  if @is_opened { return later == self }
+  if later.design != @design { return false }
+
+  before = @sealed else return true
+  after = later.sealed else return false
+  later.stock == @stock
+    and after.at == before.at
+    and after.age >= before.age
+    and before.world.may_become(after.world)
+}
+
 // Whether the two agree in all that a student decides.
 pub fn Jar.is_arranged_like(self, other: Jar) -> Bool {
   (@stock, @place, @sealed_at(), @is_opened)

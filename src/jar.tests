@@ -75,6 +75,26 @@ test "a dead jar's age goes on, so that it gives nothing away" {
   expect jar.age() == 5_000 and jar.world().hour < 1_000
 }
 
+test "a saved jar can't be swapped for one with another past" {
+  jar = sealed_jar(balanced)
+  sealed = jar.sealed else panic("it isn't sealed")
+  var later = copy jar
+  later.open(start + 9h)
+  expect jar.may_become(later) and later.may_become(later)
+  expect not later.may_become(Jar { ..later, place: :cupboard })
+  expect not Jar { ..later, is_opened: false }.may_become(jar)
+
+  expect not jar.may_become(
+    each(
+      Jar { ..jar, sealed: none },
+      Jar { ..jar, stock: Stock {} },
+      Jar { ..jar, design: Design { ..jar.design, speed: 2 } },
+      Jar { ..jar, sealed: Sealed { ..sealed, at: start + 1h } },
+      Jar { ..jar, sealed: Sealed { ..sealed, world: World(3, balanced) } },
+    )
+  )
+}
+
 test "visits make no difference to how a jar fares" (stock: Stock, minutes_apart: List<u8>) {
   var visited = sealed_jar(Stock { ..stock, bacteria: 1 }), now = start
   var left = copy visited

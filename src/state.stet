@@ -139,6 +139,12 @@ pub State is saved_state.Stored {
 
     tx.guard_rule("a jar is given by the teacher, and looked after by its student", only_own_jars)
 
+    stays_sealed = jars.all_changes(before.jars, (_, was, now) => {
+      jar_in(was else return true).may_become(jar_in(now else return true))
+    })
+
+    tx.guard_rule("a sealed jar keeps its stock, its matter and its extinctions", stays_sealed)
+
     tx.guard_rule(
       "a student has a limited number of jars",
       jars.all_changes(before.jars, ((class, _), _, now) => {

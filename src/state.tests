@@ -2,6 +2,7 @@
 // would notice if a rule were weakened or removed.
 
 import ./samples { balanced, sealed_jar, start }
+import ./stock { Stock }
 
 // Ann teaches the class "bio" to Bo and Cy, and Bo has the jar "j".
 fn school() -> State {
@@ -73,6 +74,11 @@ test "the teacher may visit a jar, but only its student may move it" {
   user = each("ann", "bo", "cy")
   expect is_allowed(user, state => put_jar(edit state, "j", "bo", visited)) == (user != "cy")
   expect is_allowed(user, state => put_jar(edit state, "j", "bo", moved)) == (user == "bo")
+}
+
+test "not even its student can swap a sealed jar for another" {
+  other = sealed_jar(Stock { ..balanced, nitrate: 11 })
+  expect not is_allowed("bo", state => put_jar(edit state, "j", "bo", other))
 }
 
 test "a student has at most 20 jars in a class" {

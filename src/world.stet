@@ -99,6 +99,14 @@ pub fn World.tissue_of(self, species: Species) -> Size {
 
 pub fn World.has_life(self) -> Bool { @populations.any(one => one.tissue > 0) }
 
+// Whether `later` has the same carbon, nitrogen and species, with the extinct ones still gone.
+pub fn World.may_become(self, later: World) -> Bool {
+  later.total_carbon() == @total_carbon()
+    and later.total_nitrogen() == @total_nitrogen()
+    and later.populations.map(one => one.species) == @populations.map(one => one.species)
+    and @populations.all(one => one.extinction is none or later.populations.has(one))
+}
+
 pub fn World.pass_hour(edit self, place: Place) {
   claim @hour == old @hour + 1
 

@@ -108,6 +108,15 @@ test "a species stays extinct when good times return" {
   expect world.tissue_of(:green_algae) == 0 and world.populations == dead
 }
 
+test "a world may only become one with the same matter and the same dead" {
+  stock = Stock { water_fleas: 1 }
+  (young, dead) = (after_hours(stock, 0, :desk), after_hours(stock, 500, :desk))
+  expect young.may_become(dead) and not dead.may_become(young)
+  expect not young.may_become(World { ..young, dissolved_carbon: young.dissolved_carbon + 1 })
+  expect not young.may_become(World { ..young, dissolved_nitrogen: young.dissolved_nitrogen - 1 })
+  expect not young.may_become(World(2, Stock { copepods: 1 }))
+}
+
 test "any jar keeps its carbon and nitrogen" (liters: Liters, stock: Stock, places: List<Place>) {
   var world = World(liters, stock)
   (carbon, nitrogen) = (world.total_carbon(), world.total_nitrogen())
