@@ -4,6 +4,7 @@
 // that has passed, one by one, which gives exactly what following it live would have.
 import error
 import server/store
+import ./reading { hours_between_readings, Reading }
 import ./sight { Sight }
 import ./stock { Stock }
 import ./window { hours_per_day, Place }
@@ -75,35 +76,37 @@ pub fn Jar.seal(edit self, now: Moment) {
   @sealed = Sealed { at: now, age: 0, world: World(@design.liters, @stock) }
 }
 
-// Lives out the hours up to `now`. If the clock has been set back, the jar waits for it.
-fn Jar.catch_up(edit self, now: Moment) {
+// Lives out the hours up to `now`, and adds their readings to `log`. If the clock has been set
+// back, the jar waits for it.
+fn Jar.catch_up(edit self, now: Moment, edit log: List<Reading>) {
   claim @place == old @place and @is_opened == old @is_opened
 
   if @is_opened { return }
   edit sealed = @sealed else return
   sealed.age = max(sealed.age, age_after(now - sealed.at, @design.speed))
   while sealed.world.hour < sealed.age and sealed.world.has_life() {
+    if sealed.world.hour % hours_between_readings == 0 { log.push(Reading(sealed.world, @place)) }
     sealed.world.pass_hour(@place)
   }
 }
 
-pub fn Jar.visit(edit self, now: Moment) -> Sight {
+pub fn Jar.visit(edit self, now: Moment, edit log: List<Reading>) -> Sight {
   @refuse_unless_closed()
-  @catch_up(now)
+  @catch_up(now, edit log)
   sealed = @sealed else never
   sight.look(sealed.world, sealed.age)
 }
 
 // The hours that have already passed are spent in the old place.
-pub fn Jar.move(edit self, place: Place, now: Moment) {
+pub fn Jar.move(edit self, place: Place, now: Moment, edit log: List<Reading>) {
   @refuse_if_opened()
-  @catch_up(now)
+  @catch_up(now, edit log)
   @place = place
 }
 
-pub fn Jar.open(edit self, now: Moment) {
+pub fn Jar.open(edit self, now: Moment, edit log: List<Reading>) {
   @refuse_unless_closed()
-  @catch_up(now)
+  @catch_up(now, edit log)
   @is_opened = true
 }
 

@@ -14,32 +14,35 @@ test "a jar is stocked from its teacher's choice" {
 }
 
 test "a jar needs life to be sealed, and has to be sealed to be opened" {
+  var log = List<Reading>()
   var jar = empty_jar()
   jar.restock(Stock { nitrate: 1 })
   expect jar.seal(start) fails error.Error { code: "no_life", .. }
-  expect jar.visit(start) fails error.Error { code: "not_sealed", .. }
-  expect jar.open(start) fails error.Error { code: "not_sealed", .. }
+  expect jar.visit(start, edit log) fails error.Error { code: "not_sealed", .. }
+  expect jar.open(start, edit log) fails error.Error { code: "not_sealed", .. }
 }
 
 test "a sealed jar can only be moved or opened" {
+  var log = List<Reading>()
   var jar = sealed_jar(balanced)
   expect jar.restock(Stock {}) fails error.Error { code: "sealed", .. }
   expect jar.seal(start + 1h) fails error.Error { code: "sealed", .. }
-  jar.move(:bookshelf, start + 1h)
-  jar.open(start + 5h)
+  jar.move(:bookshelf, start + 1h, edit log)
+  jar.open(start + 5h, edit log)
   expect jar.place == :bookshelf and jar.age() == 5
 }
 
 test "nothing changes an opened jar" {
+  var log = List<Reading>()
   var jar = sealed_jar(balanced)
-  jar.open(start + 5h)
+  jar.open(start + 5h, edit log)
   opened = jar
   expect jar.restock(Stock {}) fails error.Error { code: "opened", .. }
   expect jar.seal(start + 9h) fails error.Error { code: "opened", .. }
-  expect jar.move(:cupboard, start + 9h) fails error.Error { code: "opened", .. }
-  expect jar.open(start + 9h) fails error.Error { code: "opened", .. }
-  expect jar.visit(start + 9h) fails error.Error { code: "opened", .. }
-  jar.catch_up(start + 9h)
+  expect jar.move(:cupboard, start + 9h, edit log) fails error.Error { code: "opened", .. }
+  expect jar.open(start + 9h, edit log) fails error.Error { code: "opened", .. }
+  expect jar.visit(start + 9h, edit log) fails error.Error { code: "opened", .. }
+  jar.catch_up(start + 9h, edit log)
   expect jar == opened
 }
 
@@ -52,34 +55,47 @@ test "a jar lives through whole hours at its speed, for up to ten years" {
 }
 
 test "a move doesn't change the hours before it" {
+  var log = List<Reading>()
   var moved = sealed_jar(balanced), left = sealed_jar(balanced)
-  moved.move(:cupboard, start + 30h)
-  left.catch_up(start + 30h)
+  moved.move(:cupboard, start + 30h, edit log)
+  left.catch_up(start + 30h, edit log)
   expect moved.world() == left.world()
-  moved.catch_up(start + 31h)
-  left.catch_up(start + 31h)
+  moved.catch_up(start + 31h, edit log)
+  left.catch_up(start + 31h, edit log)
   expect moved.world() != left.world()
 }
 
+test "a reading is taken at each dawn and dusk, with the place that the jar was in" {
+  var jar = sealed_jar(balanced), log = List<Reading>()
+  jar.move(:bookshelf, start + 24h, edit log)
+  jar.open(start + 37h, edit log)
+  expect log.map(one => one.hour) == [0, 12, 24, 36]
+  expect log.map(one => one.place) == [:desk, :desk, :bookshelf, :bookshelf]
+  expect log[0].tissue == [300_000, 300_000, 100_000, 200_000, 60_000]
+}
+
 test "setting the clock back doesn't bring anything back" {
+  var log = List<Reading>()
   var jar = sealed_jar(Stock { water_fleas: 1 })
-  jar.catch_up(start + 500h)
+  jar.catch_up(start + 500h, edit log)
   dead = jar
-  jar.catch_up(each(start + 1h, start - 1h))
+  jar.catch_up(each(start + 1h, start - 1h), edit log)
   expect jar == dead and not jar.world().has_life()
 }
 
 test "a dead jar's age goes on, so that it gives nothing away" {
+  var log = List<Reading>()
   var jar = sealed_jar(Stock { bacteria: 1 })
-  jar.catch_up(start + 5_000h)
+  jar.catch_up(start + 5_000h, edit log)
   expect jar.age() == 5_000 and jar.world().hour < 1_000
 }
 
 test "a saved jar can't be swapped for one with another past" {
+  var log = List<Reading>()
   jar = sealed_jar(balanced)
   sealed = jar.sealed else panic("it isn't sealed")
   var later = copy jar
-  later.open(start + 9h)
+  later.open(start + 9h, edit log)
   expect jar.may_become(later) and later.may_become(later)
   expect not later.may_become(Jar { ..later, place: :cupboard })
   expect not Jar { ..later, is_opened: false }.may_become(jar)
@@ -96,13 +112,14 @@ test "a saved jar can't be swapped for one with another past" {
 }
 
 test "visits make no difference to how a jar fares" (stock: Stock, minutes_apart: List<u8>) {
+  var log = List<Reading>(), log_of_left = List<Reading>()
   var visited = sealed_jar(Stock { ..stock, bacteria: 1 }), now = start
   var left = copy visited
   for minutes in minutes_apart {
     now += minutes * 1m
-    visited.catch_up(now)
+    visited.catch_up(now, edit log)
   }
 
-  left.catch_up(now)
-  expect visited == left
+  left.catch_up(now, edit log_of_left)
+  expect visited == left and log == log_of_left
 }

@@ -6,6 +6,7 @@ import server/private_rows { Private }
 import server/verbs { Verbs }
 import ./access
 import ./jar { Design, Jar, Speed }
+import ./reading { Reading }
 import ./state { database }
 import ./stock { usual_choice, Stock }
 import ./window { Place }
@@ -116,17 +117,17 @@ fn restock(
   id: Str,
   amounts: http.Patch<Stock>,
 ) -> Response {
-  tend(caller, request, class, id, (jar, _) => jar.restock(amounts.applied_to(jar.stock)))
+  tend(caller, request, class, id, (jar, _, _) => jar.restock(amounts.applied_to(jar.stock)))
 }
 
 fn seal(caller: SignedIn<Text>, request: Request, class: Str, id: Str) -> Response {
-  tend(caller, request, class, id, (jar, now) => jar.seal(now))
+  tend(caller, request, class, id, (jar, now, _) => jar.seal(now))
 }
 
 data NewPlace is Json { place: Place }
 
 fn move(caller: SignedIn<Text>, request: Request, class: Str, id: Str, new: NewPlace) -> Response {
-  tend(caller, request, class, id, (jar, now) => jar.move(new.place, now))
+  tend(caller, request, class, id, (jar, now, log) => jar.move(new.place, now, edit log))
 }
 
 // A visit saves the hours that it shows, so that what was seen stays true even if the machine's
@@ -134,8 +135,9 @@ fn move(caller: SignedIn<Text>, request: Request, class: Str, id: Str, new: NewP
 fn visit(caller: SignedIn<Text>, request: Request, class: Str, id: Str) -> Response {
   database.write(request, caller, (state, tx) => {
     var found = access.jar(state, access.writer_for(tx), class, id)
-    sight = found.jar.visit(tx.now)
-    state.jars.put((class, id), Private(found.student, found.jar))
+    var log = List<Reading>()
+    sight = found.jar.visit(tx.now, edit log)
+    state.save_jar(class, id, found.student, found.jar, log)
     http.json_of(200, sight)
   })
 }
@@ -146,12 +148,13 @@ fn tend(
   request: Request,
   class: Str,
   id: Str,
-  change: pure fn(edit Jar, Moment) fails error.Error,
+  change: pure fn(edit Jar, Moment, edit List<Reading>) fails error.Error,
 ) -> Response {
   database.write(request, caller, (state, tx) => {
     var jar = access.own_jar(state, access.writer_for(tx), class, id)
-    change(edit jar, tx.now)
-    state.jars.put((class, id), Private(tx.user_id, jar))
+    var log = List<Reading>()
+    change(edit jar, tx.now, edit log)
+    state.save_jar(class, id, tx.user_id, jar, log)
     http.json_of(200, describe(id, tx.user_id, jar))
   })
 }

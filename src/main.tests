@@ -6,6 +6,7 @@ import server/request_search
 import server/scenarios {
   Reply, TestClient, anonymous, as_user, day, kill, move_clock, start, wait,
 }
+import server/scenarios_disk { disk_store_rows }
 import ./samples { balanced }
 import ./stock { Stock }
 
@@ -200,6 +201,19 @@ test "stock that races with the seal is either in the jar or refused" with scena
     snails = if statuses[0] == 200 { 5 } else { 1 }
     expect visit(room.student, jar).int_at("animals.0.count") == snails
     expect room.student.get(jar).int_at("stock.ramshorn_snails") == snails
+  })
+}
+
+test "when an account is deleted, its jars and their readings go too" with scenarios {
+  with_server(() => {
+    room = new_classroom()
+    jar = room.sealed_jar()
+    wait(5m)
+    _ = visit(room.student, jar)
+    expect disk_store_rows("readings").size == 1
+    expect each(room.teacher, room.student).delete("/me").status() == 204
+    wait(1m)
+    for table in ["students", "jars", "readings"] { expect disk_store_rows(table).is_empty() }
   })
 }
 

@@ -3,6 +3,7 @@ import server/private_rows { Private }
 import server/saved_state { Tx }
 import server/store
 import ./jar { Jar }
+import ./reading { Reading }
 
 const max_classes_per_member = 50  // taught, and as many again taken
 const max_students_per_class = 500
@@ -48,6 +49,11 @@ pub type State {
 
   // The key is a class and an id. A jar is owned by its student.
   pub jars: store.Table<(Text, Text), Private<Jar>, store.InMemory, JarIndexes> = store.Table(),
+
+  // A row has the readings from one catching up. The key is the jar's, and then the first reading's
+  // hour. It's owned by the jar's student.
+  pub readings: store.Table<(Text, Text, Int), Private<List<Reading>>, store.OnDisk> =
+    store.Table(),
 }
 
 pub State is store.Tables
@@ -68,7 +74,24 @@ pub fn State.classes_taken_by(self, student: Str) -> List<Text> {
   @students.all_with_key(it => it.student, student).keys().map(((class, _)) => class)
 }
 
-pub fn State.remove_jar(edit self, class: Str, id: Str) { @jars.remove((class, id)) }
+// Saves a jar along with the readings that it has just taken.
+pub fn State.save_jar(
+  edit self,
+  class: Str,
+  id: Str,
+  student: Str,
+  jar: Jar,
+  take log: List<Reading>,
+) {
+  @jars.put((class, id), Private(student, jar))
+  first_hour = log.first()?.hour else return
+  @readings.insert((class, id, first_hour), Private(student, log))
+}
+
+pub fn State.remove_jar(edit self, class: Str, id: Str) {
+  @jars.remove((class, id))
+  _ = @readings.remove_range(:under((class, id)))
+}
 
 // Their jars go with them.
 pub fn State.remove_student(edit self, class: Str, student: Str) {
@@ -83,20 +106,28 @@ pub fn State.remove_student(edit self, class: Str, student: Str) {
 // calls it as that member.
 pub fn State.remove_member(edit self, edit tx: Tx, _member_id: Str) -> Bool {
   // A new table won't compile until it's listed here.
-  State { classes: _, students: _, jars: _ } = self
+  State { classes: _, students: _, jars: _, readings: _ } = self
 
   if @classes_taken_by(tx.user_id).first() is some(class) {
-    @remove_student(class, tx.user_id)
+    @remove_part_of(class, tx.user_id)
     return true
   }
 
   class = @classes_taught_by(tx.user_id).first() else return false
   match @students.all().under(class).limit(1).keys().first() {
-    some((_, student)) => @remove_student(class, student)
+    some((_, student)) => @remove_part_of(class, student)
     none => @classes.remove(class)
   }
 
   true
+}
+
+// Removes one of a student's jars, or the student once they have none.
+fn State.remove_part_of(edit self, class: Str, student: Str) {
+  match @jars.all_with_key(it => it.student, (class, student)).keys().first() {
+    some((_, id)) => @remove_jar(class, id)
+    none => @remove_student(class, student)
+  }
 }
 
 // The rules read every student's jars. This is private, so that nothing else can.
@@ -107,7 +138,8 @@ pub State is saved_state.Stored {
 
   // This runs after every change, whichever route made it. If a rule is broken, nothing is saved.
   fn rules(before: State, after: State, edit tx: Tx) {
-    State { classes, students, jars } = after  // A new table won't compile until it's listed here.
+    // A new table won't compile until it's listed here.
+    State { classes, students, jars, readings } = after
     user = tx.user_id
 
     only_own_classes = classes.all_old_rows(before.classes, class => class.owner == user)
@@ -144,6 +176,16 @@ pub State is saved_state.Stored {
     })
 
     tx.guard_rule("a sealed jar keeps its stock, its matter and its extinctions", stays_sealed)
+
+    follows_jar = readings.all_changes(before.readings, ((class, id, _), was, now) => {
+      jar = jars.get((class, id))
+      match now {
+        some(row) => was is none and jar?.owner == row.owner and jar != before.jars.get((class, id))
+        none => jar is none
+      }
+    })
+
+    tx.guard_rule("readings are added as their jar lives, and kept until it's removed", follows_jar)
 
     tx.guard_rule(
       "a student has a limited number of jars",

@@ -68,9 +68,10 @@ test "nobody takes another student's jar" {
 }
 
 test "the teacher may visit a jar, but only its student may move it" {
+  var log = List<Reading>()
   var visited = sealed_jar(balanced), moved = sealed_jar(balanced)
-  _ = visited.visit(start + 5h)
-  moved.move(:cupboard, start + 5h)
+  _ = visited.visit(start + 5h, edit log)
+  moved.move(:cupboard, start + 5h, edit log)
   user = each("ann", "bo", "cy")
   expect is_allowed(user, state => put_jar(edit state, "j", "bo", visited)) == (user != "cy")
   expect is_allowed(user, state => put_jar(edit state, "j", "bo", moved)) == (user == "bo")
@@ -79,6 +80,30 @@ test "the teacher may visit a jar, but only its student may move it" {
 test "not even its student can swap a sealed jar for another" {
   other = sealed_jar(Stock { ..balanced, nitrate: 11 })
   expect not is_allowed("bo", state => put_jar(edit state, "j", "bo", other))
+}
+
+// Lets Bo's jar live for a day, and saves its readings as `owner`'s.
+fn pass_day(edit state: State, owner: Str = "bo") {
+  var jar = sealed_jar(balanced), log = List<Reading>()
+  _ = jar.visit(start + 24h, edit log)
+  put_jar(edit state, "j", "bo", jar)
+  state.readings.put(("bio", "j", 0), Private(owner, log))
+}
+
+test "readings are added as their jar lives, and kept until it's removed" {
+  expect is_allowed("bo", state => pass_day(edit state))
+  expect not is_allowed("bo", state => pass_day(edit state, owner: "cy"))
+
+  var before = school()
+  pass_day(edit before)
+  forged = Private("bo", List<Reading>())
+  expect not is_allowed_in(
+    before,
+    "bo",
+    state => state.readings.put(("bio", "j", each(0, 24)), forged),
+  )
+  expect not is_allowed_in(before, "bo", state => state.readings.remove(("bio", "j", 0)))
+  expect is_allowed_in(before, "ann", state => state.remove_jar("bio", "j"))
 }
 
 test "a student has at most 20 jars in a class" {
