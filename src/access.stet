@@ -4,7 +4,8 @@ import error
 import server/http
 import server/private_rows { Private }
 import server/saved_state { Tx }
-import ./jar { Jar }
+import ./jar { Contents, Jar }
+import ./reading { Reading }
 import ./state { Class, ClassName, State }
 
 // Who is asking.
@@ -80,4 +81,26 @@ pub fn own_jar(state: State, viewer: Viewer, class_id: Str, id: Str) -> Jar {
   }
 
   found.jar
+}
+
+pub data OpenedJar { contents: Contents, log: List<Reading> }
+
+// Returns everything about a jar, but only once it has been opened.
+pub fn opened_jar(state: State, viewer: Viewer, class_id: Str, id: Str) -> OpenedJar {
+  claim before private_rows.read_as(owner) {
+    owner == viewer.id or state.teaches(viewer.id, class_id)
+  }
+
+  claim if succeeds { last jar returned found and found.jar.is_opened }
+
+  found = jar(state, viewer, class_id, id)
+  contents =
+    found.jar.contents() else fail error.conflict("the jar hasn't been opened", code: "not_opened")
+  reader = private_rows.read_as(found.student)
+  var log = List<Reading>()
+  for row in state.readings.all().under((class_id, id)).values() {
+    log.extend(row.read(reader) else panic("readings are owned by their jar's student"))
+  }
+
+  OpenedJar { contents, log }
 }

@@ -55,6 +55,17 @@ pub fn Jar.new(design: Design) -> Jar { Jar { design } }
 
 pub fn Jar.sealed_at(self) -> Moment? { @sealed?.at }
 
+pub data Contents { age: Size, place: Place, world: World }
+
+// Returns what's inside, once the jar has been opened.
+pub fn Jar.contents(self) -> Contents? {
+  claim if not @is_opened { result is none }
+
+  if not @is_opened { return none }
+  Sealed { age, world, .. } = try @sealed
+  Contents { age, place: @place, world }
+}
+
 pub fn Jar.restock(edit self, stock: Stock) {
   @refuse_if_sealed()
   if stock.excess_over(@design.choice) is some(name) {

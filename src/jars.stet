@@ -7,6 +7,7 @@ import server/verbs { Verbs }
 import ./access
 import ./jar { Design, Jar, Speed }
 import ./reading { Reading }
+import ./report { Report }
 import ./state { database }
 import ./stock { usual_choice, Stock }
 import ./window { Place }
@@ -21,11 +22,13 @@ pub fn add_routes(edit router: http.Router<Text>) {
   router.write("POST /classes/:class/jars/:id/seal", seal)
   router.write("PUT /classes/:class/jars/:id/place", move)
   router.write("POST /classes/:class/jars/:id/visit", visit)
+  router.write("POST /classes/:class/jars/:id/open", open)
+  router.read("GET /classes/:class/jars/:id/report", show_report)
 }
 
 type Stage = stocking | sealed | opened
 
-// What can be said of a jar without looking into it.
+// What can be said of a jar without looking into it. Once it's opened, `web_days` is its score.
 data JarResponse is Json {
   id: Text,
   student: Text,
@@ -36,6 +39,7 @@ data JarResponse is Json {
   stock: Stock,
   place: Place,
   sealed_at: Moment?,
+  web_days: Int?,
 }
 
 fn describe(id: Str, student: Str, jar: Jar) -> JarResponse {
@@ -50,6 +54,7 @@ fn describe(id: Str, student: Str, jar: Jar) -> JarResponse {
     stock: jar.stock,
     place: jar.place,
     sealed_at,
+    web_days: jar.contents().map(inside => inside.world.web_days()),
   }
 }
 
@@ -139,6 +144,17 @@ fn visit(caller: SignedIn<Text>, request: Request, class: Str, id: Str) -> Respo
     sight = found.jar.visit(tx.now, edit log)
     state.save_jar(class, id, found.student, found.jar, log)
     http.json_of(200, sight)
+  })
+}
+
+fn open(caller: SignedIn<Text>, request: Request, class: Str, id: Str) -> Response {
+  tend(caller, request, class, id, (jar, now, log) => jar.open(now, edit log))
+}
+
+fn show_report(caller: SignedIn<Text>, request: Request, class: Str, id: Str) -> Report {
+  database.read(request, state => {
+    opened = access.opened_jar(state, access.viewer_for(caller), class, id)
+    Report(opened.contents, opened.log)
   })
 }
 

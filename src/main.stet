@@ -19,7 +19,12 @@ import ./jars
 import ./state { database }
 
 // Private rows are only read by these functions, whose claims say who for, and by the rules.
-claim never uses private_rows.read_as except [access.class, access.read_jar, state.State.rules]
+claim never uses private_rows.read_as except [
+  access.class,
+  access.read_jar,
+  access.opened_jar,
+  state.State.rules,
+]
 
 fn add_routes(edit router: http.Router<Text>) {
   accounts.add_routes(edit router)

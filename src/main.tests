@@ -4,10 +4,10 @@ import tasks
 import server/access_test { Customer }
 import server/request_search
 import server/scenarios {
-  Reply, TestClient, anonymous, as_user, day, kill, move_clock, start, wait,
+  Reply, TestClient, anonymous, as_user, day, kill, move_clock, power_loss, start, wait,
 }
 import server/scenarios_disk { disk_store_rows }
-import ./samples { balanced }
+import ./samples { balanced, report_after }
 import ./stock { Stock }
 
 fn with_server(scenario: fn()) { scenarios.run(main, scenario) }
@@ -204,6 +204,64 @@ test "stock that races with the seal is either in the jar or refused" with scena
   })
 }
 
+test "opening a jar reveals its curves and its extinctions, and ends it" with scenarios {
+  with_server(() => {
+    room = new_classroom()
+    jar = room.sealed_jar(Stock { ..balanced, bacteria: 0 })
+    wait(100h)
+    expect each(room.student, room.teacher).get("{jar}/report").status() == 409
+    expect room.teacher.post("{jar}/open", "").status() == 403
+    expect room.student.post("{jar}/open", "").text_at("stage") == "opened"
+
+    report = room.teacher.get("{jar}/report")
+    expect report.int_at("days_sealed") == 100 and report.int_at("hours.size") == 201
+    expect report.text_at("populations.2.species") == "water_fleas"
+    expect report.text_at("populations.2.extinction.shortage") == "food"
+    expect report.json_at("populations.0.extinction") == "null"
+    expect room.teacher.get("{room.path}/jars").int_at("jars.0.web_days")
+      == report.int_at("web_days")
+
+    wait(10h)
+    expect visit(room.student, jar).status() == 409
+    expect room.student.put("{jar}/place", `{"place":"cupboard"}`).status() == 409
+    expect room.student.get("{jar}/report").body == report.body
+  })
+}
+
+// At this speed, a day in the jar takes a minute.
+const day_a_minute = 1_440
+
+test "whatever fails during visits, a jar ends up like one that was left alone" with scenarios {
+  with_server(() => {
+    room = new_classroom()
+    jar = room.sealed_jar(speed: day_a_minute)
+    wait(2m)
+    _ = simulate(() => tasks.map_index(3, i => {
+      visit(if i == 0 { room.teacher } else { room.student }, jar).end
+    }))
+
+    expect room.student.post("{jar}/open", "").status() == 200
+    report = room.student.get("{jar}/report")
+    age = report.int_at("hours.{report.int_at("hours.size") - 1}")
+    expect age >= 48 and report.body == json.encode(report_after(balanced, age * 1h))
+  })
+}
+
+test "a move that was acknowledged outlasts a power failure" with scenarios {
+  with_server(() => {
+    room = new_classroom()
+    jar = room.sealed_jar(speed: day_a_minute)
+    wait(1m)
+    expect room.student.put("{jar}/place", `{"place":"windowsill"}`).status() == 200
+    power_loss()
+    start([])
+    wait(1m)
+    _ = room.student.post("{jar}/open", "")
+    report = room.student.get("{jar}/report")
+    expect report.text_at("places.1") == "desk" and report.text_at("places.2") == "windowsill"
+  })
+}
+
 test "when an account is deleted, its jars and their readings go too" with scenarios {
   with_server(() => {
     room = new_classroom()
@@ -242,6 +300,9 @@ fn set_up_customer(name: Str) -> Customer {
   _ = room.teacher.post("/classes", `{"name":"An empty class"}`)
   _ = room.student.patch("{room.give_jar()}/stock", `{"green_algae":1}`)
   _ = visit(room.student, room.sealed_jar())
+  opened = room.sealed_jar()
+  _ = room.student.post("{opened}/open", "")
+  _ = room.teacher.get("{opened}/report")
   spare = log_in(name)
   Customer {
     people: [room.teacher, room.student],

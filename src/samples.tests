@@ -1,5 +1,7 @@
 // Jars that the tests share.
 import ./jar { Design, Jar }
+import ./reading { Reading }
+import ./report { Report }
 import ./stock { Stock }
 
 // In two liters on the desk, this keeps all of its species for over a year.
@@ -21,4 +23,11 @@ pub fn sealed_jar(stock: Stock) -> Jar {
   jar.restock(stock)
   jar.seal(start)
   jar
+}
+
+// The report on such a jar, if it's left on the desk and opened after `time`.
+pub fn report_after(stock: Stock, time: Duration) -> Report {
+  var jar = sealed_jar(stock), log = List<Reading>()
+  jar.open(start + time, edit log)
+  Report(jar.contents() else panic("it's open"), log)
 }

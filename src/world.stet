@@ -6,7 +6,7 @@ import ./population { follows, Population, Serving }
 import ./sharing
 import ./species { carbon_per_tissue, Food, Species }
 import ./stock { carbon_per_carbonate, nitrogen_per_nitrate, Stock }
-import ./window { Place }
+import ./window { hours_per_day, Place }
 
 pub type Liters = Int where 1 <= it <= 10
 
@@ -98,6 +98,30 @@ pub fn World.tissue_of(self, species: Species) -> Size {
 }
 
 pub fn World.has_life(self) -> Bool { @populations.any(one => one.tissue > 0) }
+
+// The food web lasts for as long as there are both algae and animals. Returns the hour in which it
+// ended, which is 0 if the jar never had both.
+pub fn World.web_ended_at(self) -> Size? {
+  algae = @all_gone_at(species => species.kind is :algae)
+  animals = @all_gone_at(species => species.is_animal())
+  match (algae, animals) {
+    (some(one), some(other)) => min(one, other)
+    (_, _) => algae else animals
+  }
+}
+
+// How many whole days the food web lasted, or has lasted so far.
+pub fn World.web_days(self) -> Size { (@web_ended_at() else @hour) / hours_per_day }
+
+// Returns none while any species in the group is alive.
+fn World.all_gone_at(self, is_in_group: fn(Species) -> Bool) -> Size? {
+  var latest: Size = 0
+  for one in @populations {
+    if is_in_group(one.species) { latest = max(latest, (try one.extinction).hour) }
+  }
+
+  latest
+}
 
 // Whether `later` has the same carbon, nitrogen and species, with the extinct ones still gone.
 pub fn World.may_become(self, later: World) -> Bool {

@@ -1,0 +1,56 @@
+import ./samples { balanced, report_after }
+import ./stock { Stock }
+
+test "a jar that's opened at once shows what was put in" {
+  report = report_after(Stock { water_fleas: 3 }, 0h)
+  expect report.hours == [0] and report.populations[0].tissue == [30_000]
+  expect report.carbon == Totals { sealed: 1_380_000, opened: 1_380_000 }
+  expect report.nitrogen == Totals { sealed: 70_000, opened: 70_000 }
+}
+
+test "the curves run from sealing to opening" {
+  expect report_after(balanced, 24h).hours == [0, 12, 24]
+  expect report_after(balanced, 30h).hours == [0, 12, 24, 30]
+}
+
+test "the curves of a dead jar end with its last life" {
+  report = report_after(Stock { water_fleas: 1 }, 24h * 100)
+
+  // It loses 0.65% of itself in an hour, rounded down, so it's at half in hour 109.
+  expect report.populations[0].extinction == Fate { day: 5, hour: 109, shortage: :food }
+  expect report.hours.last() == 110 and report.populations[0].tissue.last() == 0
+  expect report.days_sealed == 100
+}
+
+test "a food web lasts while it has both algae and animals" {
+  young = report_after(balanced, 24h * 30)
+  expect young.is_web_alive and young.web_days == 30
+
+  spent = report_after(balanced, 24h * 1_000)
+  last_animal = spent.populations
+    .filter(one => one.species.is_animal())
+    .filter_map(one => one.extinction?.hour)
+    .max()
+  expect not spent.is_web_alive and spent.web_days == (last_animal else 0) / 24
+  expect 365 < spent.web_days < 730
+
+  never_was = report_after(each(Stock { green_algae: 1 }, Stock { copepods: 9 }), 24h * 5)
+  expect not never_was.is_web_alive and never_was.web_days == 0
+}
+
+test "every point of the curves has the same matter, and none rises from zero" (stock: Stock) {
+  report = report_after(Stock { ..stock, water_fleas: 1 }, 24h * 40)
+  expect report.carbon.sealed == report.carbon.opened
+  expect report.nitrogen.sealed == report.nitrogen.opened
+  for at in 0..report.hours.size {
+    tissue =
+      report.populations.sum(one => one.tissue[at]) + report.detritus[at] + report.sediment[at]
+    expect report.dissolved_carbon[at] + 6 * tissue == report.carbon.sealed
+    expect report.dissolved_nitrogen[at] + tissue == report.nitrogen.sealed
+
+    for curve in report.populations {
+      is_gone = curve.extinction is some(fate) and report.hours[at] > fate.hour
+      expect (curve.tissue[at] == 0) == is_gone
+    }
+  }
+}
