@@ -5,6 +5,7 @@ import server/http { Created, Reply, Request, Response, SignedIn }
 import server/private_rows { Private }
 import server/verbs { Verbs }
 import ./access
+import ./chart
 import ./jar { Design, Jar, Speed }
 import ./reading { Reading }
 import ./report { Report }
@@ -24,6 +25,7 @@ pub fn add_routes(edit router: http.Router<Text>) {
   router.write("POST /classes/:class/jars/:id/visit", visit)
   router.write("POST /classes/:class/jars/:id/open", open)
   router.read("GET /classes/:class/jars/:id/report", show_report)
+  router.read("GET /classes/:class/jars/:id/report.svg", show_chart)
 }
 
 type Stage = stocking | sealed | opened
@@ -156,6 +158,11 @@ fn show_report(caller: SignedIn<Text>, request: Request, class: Str, id: Str) ->
     opened = access.opened_jar(state, access.viewer_for(caller), class, id)
     Report(opened.contents, opened.log)
   })
+}
+
+fn show_chart(caller: SignedIn<Text>, request: Request, class: Str, id: Str) -> Response {
+  report = show_report(caller, request, class, id)
+  http.bytes(200, "image/svg+xml", request.compute(() => chart.draw(report).xml().into_bytes()))
 }
 
 // Makes a change that only the jar's own student may make.

@@ -209,7 +209,8 @@ test "opening a jar reveals its curves and its extinctions, and ends it" with sc
     room = new_classroom()
     jar = room.sealed_jar(Stock { ..balanced, bacteria: 0 })
     wait(100h)
-    expect each(room.student, room.teacher).get("{jar}/report").status() == 409
+    expect each(room.student, room.teacher).get("{jar}/{each("report", "report.svg")}").status()
+      == 409
     expect room.teacher.post("{jar}/open", "").status() == 403
     expect room.student.post("{jar}/open", "").text_at("stage") == "opened"
 
@@ -220,6 +221,10 @@ test "opening a jar reveals its curves and its extinctions, and ends it" with sc
     expect report.json_at("populations.0.extinction") == "null"
     expect room.teacher.get("{room.path}/jars").int_at("jars.0.web_days")
       == report.int_at("web_days")
+
+    picture = room.student.get("{jar}/report.svg")
+    expect picture.header("content-type") == "image/svg+xml; charset=utf-8"
+    expect picture.contains("water fleas: short of food")
 
     wait(10h)
     expect visit(room.student, jar).status() == 409
@@ -302,7 +307,7 @@ fn set_up_customer(name: Str) -> Customer {
   _ = visit(room.student, room.sealed_jar())
   opened = room.sealed_jar()
   _ = room.student.post("{opened}/open", "")
-  _ = room.teacher.get("{opened}/report")
+  for page in ["report", "report.svg"] { _ = room.teacher.get("{opened}/{page}") }
   spare = log_in(name)
   Customer {
     people: [room.teacher, room.student],
