@@ -233,6 +233,47 @@ test "opening a jar reveals its curves and its extinctions, and ends it" with sc
   })
 }
 
+test "no route lets a classmate near a jar, at any stage" with scenarios {
+  with_server(() => {
+    (room, classmate) = (new_classroom(), sign_up("cy"))
+    _ = enroll(classmate, room.code)
+    opened = room.sealed_jar()
+    _ = room.student.post("{opened}/open", "")
+    for jar in [room.give_jar(), room.sealed_jar(), opened] {
+      for page in ["", "/report", "/report.svg"] {
+        expect classmate.get("{jar}{page}").status() == 404
+      }
+
+      for action in ["seal", "visit", "open"] {
+        expect classmate.post("{jar}/{action}", "").status() == 404
+      }
+
+      expect classmate.put("{jar}/place", `{"place":"cupboard"}`).status() == 404
+      expect classmate.delete(jar).status() == 403
+    }
+
+    expect classmate.delete("{room.path}/students/{room.student_id}").status() == 403
+  })
+}
+
+test "the order that species are added in makes no difference" with scenarios {
+  with_server(() => {
+    room = new_classroom()
+    additions = [`{"green_algae":1}`, `{"water_fleas":40}`, `{"copepods":40}`, `{"bacteria":2}`]
+    jars = [additions.map(one => one), additions.reversed()].map(order => {
+      jar = room.give_jar(speed: 31_536_000)
+      for addition in order { _ = room.student.patch("{jar}/stock", addition) }
+      _ = room.student.post("{jar}/seal", "")
+      jar
+    })
+
+    wait(1m)
+    for jar in jars { _ = room.student.post("{jar}/open", "") }
+    reports = jars.map(jar => room.student.get("{jar}/report"))
+    expect reports[0].int_at("populations.size") == 4 and reports[0].body == reports[1].body
+  })
+}
+
 // At this speed, a day in the jar takes a minute.
 const day_a_minute = 1_440
 

@@ -96,6 +96,10 @@ test "a balanced jar keeps every species for a year" {
   expect after_hours(balanced, 365 * 24, :desk).populations.all(one => one.extinction is none)
 }
 
+test "the windowsill is too hot for the balanced jar, and the bookshelf too dim" {
+  expect after_hours(balanced, 365 * 24, each(:windowsill, :bookshelf)).web_ended_at() is not none
+}
+
 test "grazers never take the last of the algae" {
   world = after_hours(Stock { ..balanced, green_algae: 1, water_fleas: 100 }, 10 * 24, :desk)
   expect world.tissue_of(:green_algae) > 0
