@@ -17,3 +17,22 @@ The spec is a short brief, so these were decided here. The owner may want otherw
 5. My jar fares the same whether I visit it every hour or never.
 6. Until I open my jar, nobody sees more than its cloudiness and its visible animals.
 7. Only my teacher and I can see my jar, and only I can stock, seal, move or open it.
+
+## Other rules
+- A jar starts on the desk, and can be moved before it's sealed. It needs something alive to be sealed.
+- Its own time starts at dawn, 06:00, whenever it's sealed. Days and nights are twelve hours each.
+- A move counts from the start of the jar's hour that's under way.
+- Nearer the window is brighter, but also warmer, which makes everything breathe faster.
+- Units that can't be shared evenly stay in the water, or uneaten.
+- An animal species dies out when less than half a body is left, and any other below 2,000 units.
+- The shortage behind an extinction is food, oxygen, light, carbon or nitrogen: the one that cost the
+  largest part of the population, where a cost counts for half as much after about four days.
+- Cloudy water hides fleas and copepods, and most trumpet snails hide by day. So an animal that can't be
+  seen may still be alive.
+- The curves have a point at each dawn and dusk, and end at the opening or with the last life.
+- A jar that never had both algae and animals scores 0 days.
+- If the server's clock is set back, a jar waits for it.
+- A student who leaves a class or is removed loses their jars in it. Removing one also changes the code.
+- Deleting a teacher's account deletes their classes, and their students' jars.
+- Quotas: a jar's clock stops at 3,650 days, a student has 20 jars in a class, a class has 500 students,
+  and a member teaches 50 classes and takes 50.

@@ -1,3 +1,103 @@
 # A World in a Jar
 
-An idle ecology game, as an HTTP service. SPEC.md describes it.
+An idle ecology game, as an HTTP service. A teacher gives each student a jar and a choice of algae,
+grazers, snails, microbes and minerals. The student stocks it and seals it, and from then on can only
+move it nearer to the window or further away. Visits show how cloudy the water is and which animals
+can be seen. Opening the jar ends it, and reveals the population curves and the shortage behind each
+extinction. The score is the number of days for which it had both algae and animals.
+
+## Running it
+
+    stet build
+    tmp/main
+
+It listens on 127.0.0.1:8080 and keeps its data in data/. `HOST`, `PORT` and `DATA` change those.
+
+In another shell, this plays a jar in which a day takes a tenth of a second:
+
+```sh
+api() { curl -s -X "$2" "127.0.0.1:8080$3" -H "Authorization: Bearer $1" ${4:+--json "$4"}; }
+sign_up() { curl -s 127.0.0.1:8080/join --json "{\"name\":\"$1\",\"password\":\"a long password\"}"; }
+field() { grep -o "\"$1\":\"[^\"]*" | head -1 | cut -d'"' -f4; }
+
+ann=$(sign_up ann | field token)
+bo=$(sign_up bo | field token)
+
+# Ann starts a class, Bo joins it, and she gives him a jar.
+class=/classes/$(api $ann POST /classes '{"name":"Biology"}' | field id)
+api $bo POST /enrollments "{\"code\":\"$(api $ann GET /classes | field code)\"}"
+student=$(api $ann GET $class/students | field id)
+jar=$class/jars/$(api $ann POST $class/jars "{\"student\":\"$student\",\"speed\":864000}" | field id)
+
+# Bo stocks it, seals it, looks in on it, moves it and opens it.
+api $bo PATCH $jar/stock '{"green_algae":3,"film_algae":3,"carbonate":12,"nitrate":10}'
+api $bo PATCH $jar/stock '{"water_fleas":10,"ramshorn_snails":2,"bacteria":3}'
+api $bo POST $jar/seal
+sleep 3; api $bo POST $jar/visit
+api $bo PUT $jar/place '{"place":"cupboard"}'
+sleep 5; api $bo POST $jar/open
+api $bo GET $jar/report.svg > /tmp/jar.svg
+```
+
+## Routes
+Bodies are JSON. A write may have an `idempotency-key` header, which makes it safe to send again.
+JAR stands for `/classes/:class/jars/:id`.
+
+| Route | Who | What |
+|-|-|-|
+| `GET /catalog` | anyone | The species, the minerals, the places and the usual choice |
+| `POST /join`, `POST /login` | anyone | `{name, password}` gets a bearer `token` |
+| `POST /logout`, `DELETE /me` | a member | Ends the session, or deletes the account |
+| `GET /classes`, `POST /classes` | a member | Lists their classes, or starts one from `{name}` |
+| `POST /enrollments` | a member | Joins a class by its `{code}` |
+| `GET /classes/:class/students` | the teacher | Each student's `id` and `name` |
+| `DELETE /classes/:class/students/:student` | either | Removes the student, with their jars |
+| `DELETE /classes/:class` | the teacher | Removes a class that has no students |
+| `POST /classes/:class/jars` | the teacher | Gives out a jar: `{student, liters, speed, choice}` |
+| `GET /classes/:class/jars` | either | All the jars, or a student's own. Pass `next` as `?from=` for more |
+| `GET JAR` | either | Its stage, stock and place, and its `web_days` once it's opened |
+| `DELETE JAR` | the teacher | Throws it away |
+| `PATCH JAR/stock` | the student | Sets the portions of the things named, until it's sealed |
+| `PUT JAR/place` | the student | `{place}` is `cupboard`, `bookshelf`, `desk` or `windowsill` |
+| `POST JAR/seal`, `POST JAR/open` | the student | Starts the experiment, and ends it |
+| `POST JAR/visit` | either | The day and time, the cloudiness and the visible animals |
+| `GET JAR/report`, `GET JAR/report.svg` | either | An opened jar's curves and extinctions, as data or a picture |
+
+A new jar needs only `student`. `liters` is 1 to 10, and 2 by default. `speed` is the jar's hours for
+each real hour, up to 31,536,000, and by default is 24, or a day an hour. `choice` is the most portions
+of each thing, up to 100, and what it leaves out isn't on offer.
+
+## What happens in a jar
+Everything is counted in whole units, and a unit of tissue holds six of carbon and one of nitrogen.
+In each hour:
+1. Algae grow on light, carbon and nitrogen, and give off oxygen.
+2. Grazers and ramshorn snails eat algae. Microbes and trumpet snails eat dead matter.
+3. Everything breathes, which returns carbon and nitrogen to the water. Without oxygen, it suffocates.
+4. Some of everything dies, and a little dead matter sinks into the sediment for good.
+5. Spare oxygen bubbles into the air under the lid, and seeps back only slowly.
+
+So a jar with no microbes clogs with dead matter, one with too many minerals blooms and suffocates, and
+even a good one runs down, usually in a year or two. The hours are worked out when someone next visits,
+moves or opens the jar, so it lives on while nobody looks, and while the server is down.
+
+src/world.stet has the hour, src/species.stet the species, src/jar.stet a jar's life, src/access.stet
+who may do what, and src/state.stet what's saved. NOTES.md has the smaller rules.
+
+## What's proved, and what isn't
+**Proved:**
+- No hour, visit, move or opening changes a sealed jar's total carbon or nitrogen.
+- When a supply is divided, each claimant gets its whole need if there's enough, and otherwise its part
+  of the supply in proportion to need, rounded down. The order of the claimants makes no difference.
+  That the jar divides its food and oxygen this way, and from the right needs, is only tested.
+- A species that has died out stays gone, and none is added. Each one that's gone has an extinction on
+  record, which names the shortage with the highest recent cost. Working out those costs is only tested.
+- A sealed jar can't be restocked or unsealed, and its age never goes back. An opened one never changes.
+- Looking up a jar succeeds only for its student and their teacher, and looking up its readings only
+  once it's opened. That each route sends no more than it should is only tested.
+
+**Checked on every save,** which is refused otherwise: a sealed jar keeps its stock, its totals and its
+extinctions, only its student stocks, seals, moves or opens it, and readings are never rewritten.
+
+**Only tested:** the ecology itself, and that its arithmetic stays in range; that visits and the order
+of stocking make no difference to how a jar fares; what a visit, a report and a picture show; and that
+jars come through crashes, failed disks, racing requests and a clock that's set back.
