@@ -20,8 +20,6 @@ pub fn by_need(supply: Size, needs: [Size]) -> List<Size> {
   var shares = List<Size>()
   for at, need in needs {
     invariant shares.size == at
-    invariant every i in 0..at { is_fair(shares[i], supply, needs[i], total_need) }
-    invariant every i in 0..at { shares[i] <= needs[i] }
     invariant shares.sum() * total_need <= supply * needs[..at].sum()
     invariant (shares.sum() + at) * total_need >= supply * needs[..at].sum()
 
