@@ -277,19 +277,39 @@ test "the order that species are added in makes no difference" with scenarios {
 // At this speed, a day in the jar takes a minute.
 const day_a_minute = 1_440
 
+fn Classroom.visit_at_once(self, jar: Str) -> List<Reply> {
+  tasks.map_index(3, i => visit(if i == 0 { @teacher } else { @student }, jar))
+}
+
+// Opens a balanced jar, expects the report of one that was never visited, and returns its age.
+fn Classroom.open_and_compare(self, jar: Str) -> Int {
+  expect @student.post("{jar}/open", "").status() == 200
+  report = @student.get("{jar}/report")
+  age = report.int_at("hours.{report.int_at("hours.size") - 1}")
+  expect report.body == json.encode(report_after(balanced, age * 1h))
+  age
+}
+
+// A clock that jumps before the first visit looks like another time having passed, so that fault
+// has the next test to itself.
 test "whatever fails during visits, a jar ends up like one that was left alone" with scenarios {
   with_server(() => {
     room = new_classroom()
     jar = room.sealed_jar(speed: day_a_minute)
     wait(2m)
-    _ = simulate(() => tasks.map_index(3, i => {
-      visit(if i == 0 { room.teacher } else { room.student }, jar).end
-    }))
+    _ = simulate(except: [:clock_jump], () => room.visit_at_once(jar))
+    expect room.open_and_compare(jar) >= 48
+  })
+}
 
-    expect room.student.post("{jar}/open", "").status() == 200
-    report = room.student.get("{jar}/report")
-    age = report.int_at("hours.{report.int_at("hours.size") - 1}")
-    expect age >= 48 and report.body == json.encode(report_after(balanced, age * 1h))
+test "if the clock jumps during visits, a jar keeps the hours that were seen" with scenarios {
+  with_server(() => {
+    room = new_classroom()
+    jar = room.sealed_jar(speed: day_a_minute)
+    wait(2m)
+    expect visit(room.student, jar).int_at("day") == 3
+    _ = simulate(only: [:clock_jump], () => room.visit_at_once(jar))
+    expect room.open_and_compare(jar) >= 48
   })
 }
 
