@@ -6,7 +6,6 @@ import server/request_search
 import server/scenarios {
   Reply, TestClient, anonymous, as_user, day, kill, move_clock, power_loss, start, wait,
 }
-import server/scenarios_disk { disk_store_rows }
 import ./samples { balanced, report_after }
 import ./stock { Stock }
 
@@ -328,16 +327,17 @@ test "a move that was acknowledged outlasts a power failure" with scenarios {
   })
 }
 
-test "when an account is deleted, its jars and their readings go too" with scenarios {
+test "when either account is deleted, the jar goes too" with scenarios {
   with_server(() => {
     room = new_classroom()
     jar = room.sealed_jar()
     wait(5m)
-    _ = visit(room.student, jar)
-    expect disk_store_rows("readings").size == 1
-    expect each(room.teacher, room.student).delete("/me").status() == 204
+    expect visit(room.student, jar).status() == 200
+
+    (leaver, other) = each((room.teacher, room.student), (room.student, room.teacher))
+    expect leaver.delete("/me").status() == 204
     wait(1m)
-    for table in ["students", "jars", "readings"] { expect disk_store_rows(table).is_empty() }
+    expect other.get(jar).status() == 404
   })
 }
 

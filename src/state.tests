@@ -131,7 +131,9 @@ fn State.remove_all_of(edit self, member: Str) {
 test "a removed teacher's classes are deleted, and nobody else's are" {
   var state = school()
   add_class(edit state, "art", "bo")
+  pass_day(edit state)
   state.remove_all_of("ann")
+  expect state.readings.size() == 0
   expect state.classes.all().keys() == ["art"]
     and state.students.size() == 0
     and state.jars.size() == 0
@@ -139,6 +141,8 @@ test "a removed teacher's classes are deleted, and nobody else's are" {
 
 test "a removed student leaves their classes, and their jars go too" {
   var state = school()
+  pass_day(edit state)
   state.remove_all_of("bo")
+  expect state.readings.size() == 0
   expect state.students.all().keys() == [("bio", "cy")] and state.jars.size() == 0
 }
