@@ -1,4 +1,5 @@
 import random
+import ./plain { PlainWorld }
 import ./samples { balanced }
 
 fn World.pass_hours(edit self, hours: Int, place: Place) {
@@ -137,4 +138,65 @@ test "the order of the populations makes no difference" (stock: Stock, place: Pl
   shuffled.pass_hours(72, place)
   shuffled.populations.sort_by(one => Int(one.species))
   expect shuffled == world
+}
+
+// Lives through each spell of hours in both, and expects every unit to agree after every hour.
+fn compare_with_model(liters: Liters, stock: Stock, spells: [(Place, Int)]) {
+  var world = World(liters, stock), model = PlainWorld(liters, stock)
+  for (place, hours) in spells {
+    for _ in 0..hours {
+      world.pass_hour(place)
+      model.pass_hour(place)
+      expect world.populations.map(one => (one.species, Int(one.tissue)))
+        == model.colonies.map(one => (one.species, one.tissue))
+      expect world.populations.map(one => one.extinction.map(end => (Int(end.hour), end.shortage)))
+        == model.colonies.map(one => one.end)
+      expect world.dissolved_carbon == model.carbon and world.dissolved_nitrogen == model.nitrogen
+      expect world.dissolved_oxygen == model.oxygen and world.oxygen_in_air == model.air
+      expect world.detritus == model.detritus and world.sediment == model.sediment
+      expect world.web_days() == model.web_hours / 24
+    }
+  }
+}
+
+type Spells = List<(Place, u8)> where it.size <= 6
+
+test "any jar agrees with the plain model" (liters: Liters, stock: Stock, spells: Spells) {
+  compare_with_model(liters, stock, spells.map(((place, hours)) => (place, Int(hours))))
+}
+
+// Each food has two eaters here, except the film, so every shortage has to be shared.
+test "a jar with every species agrees with the plain model, through its extinctions" {
+  minerals = each(0, 10, 100)
+  stock = Stock {
+    ..balanced,
+    copepods: 10,
+    trumpet_snails: 2,
+    water_mold: 3,
+    carbonate: minerals,
+    nitrate: each(minerals, 100 - minerals),
+  }
+
+  compare_with_model(2, stock, [(each(Place.all), 60 * 24), (:cupboard, 30 * 24)])
+}
+
+test "eaters split scarce detritus by appetite" {
+  var world = World(1, Stock { trumpet_snails: 10, bacteria: 50, water_mold: 50 })
+  world.detritus = 100_000
+  world.decay(:desk)
+
+  // They need 11,000, 80,000 and 30,000, and find a quarter of that. They digest 40%, 50% and 50%.
+  expect world.tissue_of(:trumpet_snails) == 1_000_000 + 1_100
+  expect world.tissue_of(:bacteria) == 1_000_000 + 10_000
+  expect world.tissue_of(:water_mold) == 1_000_000 + 3_750
+  expect world.detritus == 100_000 - 14_850
+}
+
+test "algae split scarce nitrogen by appetite" {
+  var world = World(1, Stock { green_algae: 10, film_algae: 10, carbonate: 10 })
+  world.photosynthesize(:windowsill)
+
+  // At dawn they need 16,000 and 10,000, and find 26,000 * 20,000 / 80,000 = 6,500.
+  expect world.tissue_of(:green_algae) == 1_000_000 + 4_000
+  expect world.tissue_of(:film_algae) == 1_000_000 + 2_500
 }
