@@ -1,4 +1,4 @@
-import ./samples { balanced, report_after }
+import ./samples { balanced, report_after, sealed_jar, start }
 import ./stock { Stock }
 
 test "a jar that's opened at once shows what was put in" {
@@ -36,6 +36,20 @@ test "a food web lasts while it has both algae and animals" {
 
   never_was = report_after(each(Stock { green_algae: 1 }, Stock { copepods: 9 }), 24h * 5)
   expect not never_was.is_web_alive and never_was.web_days == 0
+}
+
+test "a food web ends with its algae, though its animals live on" {
+  var jar = sealed_jar(Stock { green_algae: 1, film_algae: 1, trumpet_snails: 6 })
+  var log = List<Reading>()
+  jar.move(:cupboard, start, edit log)
+  days = each(68, 1_000)
+  jar.open(start + 24h * days, edit log)
+  report = Report(jar.contents() else panic("it's open"), log)
+
+  // The second algae die during day 66, so that's 65 whole days.
+  expect report.populations.filter_map(one => one.extinction?.day)
+    == if days == 68 { [44, 66] } else { [44, 66, 71] }
+  expect not report.is_web_alive and report.web_days == 65
 }
 
 test "every point of the curves has the same matter, and none rises from zero" (stock: Stock) {

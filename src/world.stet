@@ -102,6 +102,8 @@ pub fn World.has_life(self) -> Bool { @populations.any(one => one.tissue > 0) }
 // The food web lasts for as long as there are both algae and animals. Returns the hour in which it
 // ended, which is 0 if the jar never had both.
 pub fn World.web_ended_at(self) -> Size? {
+  claim every hour: Size { had_web(@populations, hour) == (result is none or hour < (result else 0)) }
+
   algae = @all_gone_at(species => species.kind is :algae)
   animals = @all_gone_at(species => species.is_animal())
   match (algae, animals) {
@@ -111,10 +113,31 @@ pub fn World.web_ended_at(self) -> Size? {
 }
 
 // How many whole days the food web lasted, or has lasted so far.
-pub fn World.web_days(self) -> Size { (@web_ended_at() else @hour) / hours_per_day }
+pub fn World.web_days(self) -> Size {
+  // It gets no day without a web, and the day after its last didn't end with one.
+  claim every hour in 0..24 * result { had_web(@populations, hour) }
+  claim not had_web(@populations, 24 * result + 23) or result == @hour / 24
+
+  (@web_ended_at() else @hour) / hours_per_day
+}
+
+// Whether some algae and some animals were still alive at the end of `hour`.
+spec fn had_web(populations: [Population], hour: Int) -> Bool {
+  (any one in populations { one.species.kind is :algae and outlived(one, hour) })
+    and any one in populations { one.species.kind is :grazer | :snail and outlived(one, hour) }
+}
+
+spec fn outlived(one: Population, hour: Int) -> Bool {
+  if one.extinction is some(end) { hour < end.hour } else { true }
+}
 
 // Returns none while any species in the group is alive.
 fn World.all_gone_at(self, is_in_group: fn(Species) -> Bool) -> Size? {
+  claim every hour: Size {
+    (any one in @populations { is_in_group(one.species) and outlived(one, hour) })
+      == (result is none or hour < (result else 0))
+  }
+
   var latest: Size = 0
   for one in @populations {
     if is_in_group(one.species) { latest = max(latest, (try one.extinction).hour) }
