@@ -8,7 +8,7 @@ import ./reading { hours_between_readings, Reading }
 import ./sight { Sight }
 import ./stock { Stock }
 import ./window { hours_per_day, Place }
-import ./world { all_carbon, all_follow, all_nitrogen, Liters, World }
+import ./world { all_carbon, all_follow, all_nitrogen, all_oxygen, Liters, World }
 
 // A jar's clock stops after ten years, which limits the work and the storage that it can take.
 pub const max_age = 3_650 * hours_per_day
@@ -48,6 +48,7 @@ spec fn continues(before: Sealed, after: Sealed) -> Bool {
     and after.age >= before.age
     and all_carbon(after.world) == all_carbon(before.world)
     and all_nitrogen(after.world) == all_nitrogen(before.world)
+    and all_oxygen(after.world) == all_oxygen(before.world)
     and all_follow(before.world.populations, after.world.populations)
 }
 

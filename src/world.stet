@@ -48,6 +48,9 @@ pub type World {
   claim every method { all_carbon(self) == all_carbon(old self) }
   claim every method { all_nitrogen(self) == all_nitrogen(old self) }
 
+  // Nor is any oxygen made or lost.
+  claim every method { all_oxygen(self) == all_oxygen(old self) }
+
   // No species is ever added, and one that has died out never returns.
   claim every method { all_follow(old @populations, @populations) }
 
@@ -65,6 +68,11 @@ pub spec fn all_carbon(world: World) -> Int {
 
 pub spec fn all_nitrogen(world: World) -> Int {
   world.dissolved_nitrogen + living(world.populations) + world.detritus + world.sediment
+}
+
+// Each unit of dissolved carbon holds one of oxygen, which algae set free and breathing takes back.
+pub spec fn all_oxygen(world: World) -> Int {
+  world.dissolved_oxygen + world.oxygen_in_air + world.dissolved_carbon
 }
 
 pub fn World.new(liters: Liters, stock: Stock) -> World {

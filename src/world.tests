@@ -26,6 +26,15 @@ test "algae grow and make oxygen by day, and use it up by night" {
   expect dawn.dissolved_oxygen < dusk.dissolved_oxygen
 }
 
+test "the air gives up what the water gets back, for as long as it has any" {
+  (in_water, in_air, moved) =
+    each((160_000, 50_000, 10_000), (160_000, 700, 700), (400_000, 50_000, -40_000))
+  var world = World(1, balanced)
+  (world.dissolved_oxygen, world.oxygen_in_air) = (in_water, in_air)
+  world.exchange_air()
+  expect world.dissolved_oxygen == in_water + moved and world.oxygen_in_air == in_air - moved
+}
+
 test "algae don't grow in the dark" {
   expect after_hours(balanced, 12, :cupboard).tissue_of(:film_algae) < 300_000
 }
