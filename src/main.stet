@@ -16,7 +16,9 @@ import ./accounts
 import ./catalog
 import ./classes
 import ./jars
+import ./population
 import ./state { database }
+import ./world
 
 // Private rows are only read by these functions, whose claims say who for, and by the rules.
 claim never uses private_rows.read_as except [
@@ -25,6 +27,10 @@ claim never uses private_rows.read_as except [
   access.opened_jar,
   state.State.rules,
 ]
+
+// Nothing eats or breathes except through the two functions that are proved to share by need.
+claim never uses population.Population.eat except [world.serve]
+claim never uses population.Population.breathe except [world.World.breathe]
 
 fn add_routes(edit router: http.Router<Text>) {
   accounts.add_routes(edit router)

@@ -1,7 +1,7 @@
 // All the members of one species in a jar, as one amount of living tissue.
 import server/store
 import ./hardship { Hardship, Shortage }
-import ./species { Species }
+import ./species { Food, Species }
 import ./window { Place }
 
 pub data Extinction { hour: Size, shortage: Shortage }
@@ -24,6 +24,32 @@ pub spec fn follows(earlier: Population, later: Population) -> Bool {
     and if earlier.tissue == 0 { later.tissue == 0 and later.extinction == earlier.extinction }
 }
 
+// What it needs of `food` in `hour`: its appetite for each unit of its tissue, by the sun for
+// algae.
+pub spec fn food_need(one: Population, food: Food, hour: Size) -> Int {
+  activity = if one.species.kind is :algae { window.sunshine(hour) } else { 100 }
+  if one.species.food == food {
+    one.tissue * one.species.appetite * activity / 1_000_000
+  } else {
+    0
+  }
+}
+
+// What it needs oxygen for in an hour, as tissue to burn.
+pub spec fn oxygen_need(one: Population, place: Place) -> Int {
+  one.tissue * one.species.breath * place.warmth / 1_000_000
+}
+
+// The tissue that's left after an hour with oxygen for `share` of its `need`.
+pub spec fn after_breathing(one: Population, need: Int, share: Int) -> Int {
+  left = one.tissue - share
+  if need <= 0 {
+    left
+  } else {
+    left - left * one.species.suffocation / 10_000 * (need - share) / need
+  }
+}
+
 // Crowding adds a ten-thousandth to the hourly death rate for each this much tissue in a liter.
 const crowding_step = 100_000
 const max_crowding_rate = 500
@@ -38,11 +64,12 @@ pub fn Population.new(species: Species, portions: Size) -> Population {
   Population { species, tissue: portions * species.portion }
 }
 
-// The food that it needs in this hour, to grow as fast as it can.
-pub fn Population.appetite(self, hour: Size) -> Size {
+// What it needs of `food` in this hour, to grow as fast as it can.
+pub fn Population.appetite(self, food: Food, hour: Size) -> Size {
+  claim result == food_need(self, food, hour)
   claim if @tissue == 0 { result == 0 }
 
-  @for_hour(@species.appetite, hour)
+  if @species.food == food { @for_hour(@species.appetite, hour) } else { 0 }
 }
 
 // Spreads an hourly rate over the day. Algae follow the sun, and the rest never pause.
@@ -53,6 +80,7 @@ fn Population.for_hour(self, rate: Size, hour: Size) -> Size {
 
 // The tissue that it needs to burn in an hour.
 pub fn Population.breath(self, place: Place) -> Size {
+  claim result == oxygen_need(self, place)
   claim result <= @tissue / 2
 
   @tissue * @species.breath * place.warmth / 1_000_000
@@ -66,6 +94,7 @@ pub data Serving { hour: Size, place: Place, scarcest: Shortage }
 pub fn Population.eat(edit self, meal: Size, serving: Serving) -> Size {
   proved require if @tissue == 0 { meal == 0 }
   claim result <= meal and @tissue == old @tissue + result
+  claim result == meal * @species.digests / 100
 
   kept = meal * @species.digests / 100
   upkeep = @for_hour(@species.breath * serving.place.warmth / 100 + @species.death, serving.hour)
@@ -86,6 +115,7 @@ pub fn Population.be_grazed(edit self, eaten: Size) {
 pub fn Population.breathe(edit self, needed: Size, burned: Size) -> Size {
   proved require burned <= needed <= @tissue / 2
   claim @tissue == old @tissue - burned - result
+  claim @tissue == after_breathing(old self, needed, burned)
 
   @tissue -= burned
   if burned == needed { return 0 }

@@ -6,6 +6,7 @@
 pub fn by_need(supply: Size, needs: [Size]) -> List<Size> {
   claim result.size == needs.size
   claim every i, need in needs { is_fair(result[i], supply, need, needs.sum()) }
+  claim every i, need in needs { result[i] == fair_share(supply, need, needs.sum()) }
 
   // Nobody gets more than they need, and nothing is given out that isn't there.
   claim every i, need in needs { result[i] <= need }
@@ -34,6 +35,11 @@ pub fn by_need(supply: Size, needs: [Size]) -> List<Size> {
 pub spec fn is_fair(share: Int, supply: Int, need: Int, total_need: Int) -> Bool {
   if total_need <= supply { return share == need }
   share * total_need <= supply * need < (share + 1) * total_need
+}
+
+// The one share that's fair, for claims about what's done with it.
+pub spec fn fair_share(supply: Int, need: Int, total_need: Int) -> Int {
+  if total_need <= max(supply, 0) { need } else { supply * need / total_need }
 }
 
 // However the needs are ordered, the same need gets the same share.

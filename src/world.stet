@@ -2,8 +2,8 @@
 // units, and each step only moves units from one place to another.
 import server/store
 import ./hardship { Shortage }
-import ./population { follows, Population, Serving }
-import ./sharing
+import ./population { after_breathing, follows, food_need, oxygen_need, Population, Serving }
+import ./sharing { fair_share }
 import ./species { carbon_per_tissue, Food, Species }
 import ./stock { carbon_per_carbonate, nitrogen_per_nitrate, Stock }
 import ./window { hours_per_day, Place }
@@ -110,7 +110,9 @@ pub fn World.has_life(self) -> Bool { @populations.any(one => one.tissue > 0) }
 // The food web lasts for as long as there are both algae and animals. Returns the hour in which it
 // ended, which is 0 if the jar never had both.
 pub fn World.web_ended_at(self) -> Size? {
-  claim every hour: Size { had_web(@populations, hour) == (result is none or hour < (result else 0)) }
+  claim every hour: Size {
+    had_web(@populations, hour) == (result is none or hour < (result else 0))
+  }
 
   algae = @all_gone_at(species => species.kind is :algae)
   animals = @all_gone_at(species => species.is_animal())
@@ -165,6 +167,11 @@ pub fn World.may_become(self, later: World) -> Bool {
 pub fn World.pass_hour(edit self, place: Place) {
   claim @hour == old @hour + 1
 
+  // Each food is shared out once, and so is the oxygen, by the needs of this hour and this place.
+  claim every food: Food { serve(food: food).calls.size == 1 }
+  claim before serve(_, _, _, serving) { serving.hour == old @hour and serving.place == place }
+  claim World.breathe.calls.size == 1 and World.breathe(place: place) called
+
   @photosynthesize(place)
   @graze(:green_algae, :green_algae, place)
   @graze(:film_algae, :film_algae, place)
@@ -178,8 +185,7 @@ pub fn World.pass_hour(edit self, place: Place) {
 
 // Algae grow by as much as the scarcest of light, carbon and nitrogen allows, and give off oxygen.
 fn World.photosynthesize(edit self, place: Place) {
-  needs = @appetites(:light_and_minerals)
-  wanted = needs.sum()
+  wanted = @demand_for(:light_and_minerals)
   clear_water = @liters * half_shade
   shade = @tissue_of(:green_algae) + @tissue_of(:film_algae)
   light = wanted * place.brightness * clear_water / (100 * (clear_water + shade))
@@ -195,9 +201,8 @@ fn World.photosynthesize(edit self, place: Place) {
     :nitrogen
   }
 
-  meals = sharing.by_need(supply, needs)
-  grown =
-    serve(edit @populations, :light_and_minerals, meals, Serving { hour: @hour, place, scarcest })
+  serving = Serving { hour: @hour, place, scarcest }
+  grown = serve(edit @populations, :light_and_minerals, supply, serving).kept
   @dissolved_carbon -= grown * carbon_per_tissue
   @dissolved_nitrogen -= grown
   @dissolved_oxygen += grown * carbon_per_tissue
@@ -205,29 +210,34 @@ fn World.photosynthesize(edit self, place: Place) {
 
 // `food` is the diet of those who eat `prey`.
 fn World.graze(edit self, food: Food, prey: Species, place: Place) {
-  needs = @appetites(food)
   exposed = max(@tissue_of(prey) - @liters * refuge, 0)
-  meals = sharing.by_need(within_reach(needs.sum(), exposed, @liters * half_algae), needs)
-
-  eaten = meals.sum()
+  supply = within_reach(@demand_for(food), exposed, @liters * half_algae)
+  serving = Serving { hour: @hour, place, scarcest: :food }
+  Meals { eaten, kept } = serve(edit @populations, food, supply, serving)
   if @populations.find_where(one => one.species == prey) is some(at) {
     @populations[at].be_grazed(eaten)
   }
 
-  kept = serve(edit @populations, food, meals, Serving { hour: @hour, place, scarcest: :food })
   @detritus += eaten - kept
 }
 
 // Microbes and burrowing snails eat dead matter. What they don't digest stays where it was.
 fn World.decay(edit self, place: Place) {
-  needs = @appetites(:detritus)
-  meals = sharing.by_need(within_reach(needs.sum(), @detritus, @liters * half_detritus), needs)
-  kept = serve(edit @populations, :detritus, meals, Serving { hour: @hour, place, scarcest: :food })
-  @detritus -= kept
+  supply = within_reach(@demand_for(:detritus), @detritus, @liters * half_detritus)
+  serving = Serving { hour: @hour, place, scarcest: :food }
+  @detritus -= serve(edit @populations, :detritus, supply, serving).kept
 }
 
 // Everything burns tissue with oxygen, which returns its carbon and nitrogen to the water.
 fn World.breathe(edit self, place: Place) {
+  // All the oxygen in the water is shared by need.
+  spec total_need = (old @populations).sum(one => oxygen_need(one, place))
+  claim every i, one in old @populations {
+    need = oxygen_need(one, place)
+    share = fair_share(old @dissolved_oxygen / 6, need, total_need)
+    @populations[i].tissue == after_breathing(one, need, share)
+  }
+
   needs = @populations.map<Size>(one => one.breath(place))
   burned = sharing.by_need(@dissolved_oxygen / carbon_per_tissue, needs)
   for at in 0..needs.size {
@@ -260,10 +270,8 @@ fn World.exchange_air(edit self) {
   @oxygen_in_air -= into_water
 }
 
-// What each population needs of `food` in this hour.
-fn World.appetites(self, food: Food) -> List<Size> {
-  @populations.map<Size>(one => if one.species.food == food { one.appetite(@hour) } else { 0 })
-}
+// What all the populations need of `food` in this hour.
+fn World.demand_for(self, food: Food) -> Size { @populations.sum(one => one.appetite(food, @hour)) }
 
 // How much of what's wanted can be found in an hour. Food is harder to find as it thins out.
 fn within_reach(wanted: Size, present: Size, half: Size) -> Size {
@@ -272,20 +280,39 @@ fn within_reach(wanted: Size, present: Size, half: Size) -> Size {
   min(present, wanted * present / (present + half))
 }
 
-// Gives the populations that eat `food` their meals, and returns how much they grew in all.
-fn serve(edit populations: List<Population>, food: Food, meals: [Size], serving: Serving) -> Size {
-  proved require meals.size == populations.size
-  proved require every i, one in populations {
-    if one.tissue == 0 { meals[i] == 0 }
-  }
+// What was eaten in all, and how much of that became the eaters' own tissue.
+data Meals { eaten: Size, kept: Size }
 
+// Shares `supply` among the populations that eat `food`. It's the only way that anything is fed.
+fn serve(edit populations: List<Population>, food: Food, supply: Size, serving: Serving) -> Meals {
   claim all_follow(old populations, populations)
-  claim living(populations) == living(old populations) + result
+  claim living(populations) == living(old populations) + result.kept
+  claim result.kept <= result.eaten <= supply
 
-  var grown = 0
-  for at, meal in meals {
-    if populations[at].species.food == food { grown += populations[at].eat(meal, serving) }
+  // Each one grows by what it digests of its fair share, wherever it stands in the list.
+  spec total_need = (old populations).sum(one => food_need(one, food, serving.hour))
+  claim every i, one in old populations {
+    meal = fair_share(supply, food_need(one, food, serving.hour), total_need)
+    populations[i].tissue == one.tissue + meal * one.species.digests / 100
   }
 
-  grown
+  needs = populations.map<Size>(one => one.appetite(food, serving.hour))
+  meals = sharing.by_need(supply, needs)
+  prove needs.sum() == total_need
+  var kept = 0
+  for at, meal in meals {
+    invariant all_follow(old populations, populations)
+    invariant kept <= meals[..at].sum()
+    invariant every i, one in old populations {
+      if i < at {
+        populations[i].tissue == one.tissue + meals[i] * one.species.digests / 100
+      } else {
+        identical(populations[i], one)
+      }
+    }
+
+    if populations[at].species.food == food { kept += populations[at].eat(meal, serving) }
+  }
+
+  Meals { eaten: meals.sum(), kept }
 }
