@@ -8,7 +8,10 @@ import ./reading { hours_between_readings, Reading }
 import ./sight { Sight }
 import ./stock { Stock }
 import ./window { hours_per_day, Place }
-import ./world { all_carbon, all_follow, all_nitrogen, all_oxygen, Liters, World }
+import ./world {
+  all_carbon, all_follow, all_nitrogen, all_oxygen, burdens_within, max_hourly_burden, Liters,
+  World,
+}
 
 // A jar's clock stops after ten years, which limits the work and the storage that it can take.
 pub const max_age = 3_650 * hours_per_day
@@ -29,6 +32,8 @@ pub type Jar {
   sealed: Sealed? = none,  // This is private, so that nobody can look inside.
   pub readonly is_opened: Bool = false,
 }
+  claim if @sealed is some(inside) { is_in_range(inside) }
+
   // Once a jar is sealed it stays so, with the same stock, and its world only moves on.
   claim every method {
     if old @sealed is some(before) {
@@ -42,6 +47,12 @@ pub type Jar {
   }
 
 pub Jar is Equal, store.Row
+
+// With World's own limits, this is all that it takes to live out the rest of the ten years.
+spec fn is_in_range(sealed: Sealed) -> Bool {
+  sealed.world.hour <= sealed.age <= max_age
+    and burdens_within(sealed.world.hour * max_hourly_burden, sealed.world.populations)
+}
 
 spec fn continues(before: Sealed, after: Sealed) -> Bool {
   after.at == before.at
@@ -80,6 +91,8 @@ pub fn Jar.restock(edit self, stock: Stock) {
 }
 
 pub fn Jar.seal(edit self, now: Moment) {
+  claim never panics
+
   @refuse_if_sealed()
   if not @stock.has_life() {
     fail error.conflict("put something alive in first", code: "no_life")
@@ -91,6 +104,8 @@ pub fn Jar.seal(edit self, now: Moment) {
 // Lives out the hours up to `now`, and adds their readings to `log`. If the clock has been set
 // back, the jar waits for it.
 fn Jar.catch_up(edit self, now: Moment, edit log: List<Reading>) {
+  claim never panics
+  claim terminates
   claim @place == old @place and @is_opened == old @is_opened
 
   if @is_opened { return }
@@ -103,6 +118,8 @@ fn Jar.catch_up(edit self, now: Moment, edit log: List<Reading>) {
 }
 
 pub fn Jar.visit(edit self, now: Moment, edit log: List<Reading>) -> Sight {
+  claim never panics
+
   @refuse_unless_closed()
   @catch_up(now, edit log)
   sealed = @sealed else never
@@ -111,12 +128,16 @@ pub fn Jar.visit(edit self, now: Moment, edit log: List<Reading>) -> Sight {
 
 // The hours that have already passed are spent in the old place.
 pub fn Jar.move(edit self, place: Place, now: Moment, edit log: List<Reading>) {
+  claim never panics
+
   @refuse_if_opened()
   @catch_up(now, edit log)
   @place = place
 }
 
 pub fn Jar.open(edit self, now: Moment, edit log: List<Reading>) {
+  claim never panics
+
   @refuse_unless_closed()
   @catch_up(now, edit log)
   @is_opened = true

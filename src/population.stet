@@ -1,7 +1,7 @@
 // All the members of one species in a jar, as one amount of living tissue.
 import server/store
-import ./hardship { Hardship, Shortage }
-import ./species { Food, Species }
+import ./hardship { max_burden, whole, Hardship, Shortage }
+import ./species { max_tissue, Food, Rate, Species }
 import ./window { Place }
 
 pub data Extinction { hour: Size, shortage: Shortage }
@@ -15,6 +15,7 @@ pub type Population {
   // A species is gone exactly when its extinction is on record, along with a shortage.
   claim (@tissue == 0) == (@extinction is not none)
   claim every method { follows(old self, self) }
+  claim every method { burden(self) <= burden(old self) + whole }
 
 pub Population is Equal, store.Row
 
@@ -23,6 +24,9 @@ pub spec fn follows(earlier: Population, later: Population) -> Bool {
   later.species == earlier.species
     and if earlier.tissue == 0 { later.tissue == 0 and later.extinction == earlier.extinction }
 }
+
+// All that its shortages have cost it lately.
+pub spec fn burden(one: Population) -> Int { one.hardship.total() }
 
 // What it needs of `food` in `hour`: its appetite for each unit of its tissue, by the sun for
 // algae.
@@ -60,26 +64,35 @@ const smallest_colony = 2_000
 pub fn Population.new(species: Species, portions: Size) -> Population {
   proved require portions > 0
   claim result.species == species and result.tissue == portions * species.portion
+  claim burden(result) == 0
 
   Population { species, tissue: portions * species.portion }
 }
 
 // What it needs of `food` in this hour, to grow as fast as it can.
 pub fn Population.appetite(self, food: Food, hour: Size) -> Size {
+  proved require @tissue <= max_tissue
+  claim never panics
   claim result == food_need(self, food, hour)
-  claim if @tissue == 0 { result == 0 }
+  claim result <= @tissue
 
   if @species.food == food { @for_hour(@species.appetite, hour) } else { 0 }
 }
 
 // Spreads an hourly rate over the day. Algae follow the sun, and the rest never pause.
-fn Population.for_hour(self, rate: Size, hour: Size) -> Size {
+fn Population.for_hour(self, rate: Rate, hour: Size) -> Size {
+  proved require @tissue <= max_tissue
+  claim never panics
+  claim result <= @tissue
+
   activity = if @species.kind is :algae { window.sunshine(hour) } else { 100 }
   @tissue * rate * activity / 1_000_000
 }
 
 // The tissue that it needs to burn in an hour.
 pub fn Population.breath(self, place: Place) -> Size {
+  proved require @tissue <= max_tissue
+  claim never panics
   claim result == oxygen_need(self, place)
   claim result <= @tissue / 2
 
@@ -92,7 +105,8 @@ pub data Serving { hour: Size, place: Place, scarcest: Shortage }
 // Returns how much of the meal became its own tissue. It has gone short if that doesn't make up for
 // what breathing and old age take.
 pub fn Population.eat(edit self, meal: Size, serving: Serving) -> Size {
-  proved require if @tissue == 0 { meal == 0 }
+  proved require meal <= @tissue <= max_tissue and burden(self) <= max_burden
+  claim never panics
   claim result <= meal and @tissue == old @tissue + result
   claim result == meal * @species.digests / 100
 
@@ -106,7 +120,8 @@ pub fn Population.eat(edit self, meal: Size, serving: Serving) -> Size {
 // Grazing never takes the last of a species, so there's a shortage behind every extinction.
 pub fn Population.be_grazed(edit self, eaten: Size) {
   proved require eaten == 0 or eaten < @tissue
-  claim @tissue == old @tissue - eaten
+  claim never panics
+  claim @tissue == old @tissue - eaten and burden(self) == burden(old self)
 
   @tissue -= eaten
 }
@@ -114,6 +129,8 @@ pub fn Population.be_grazed(edit self, eaten: Size) {
 // Burns the tissue that it got oxygen for. Returns how much more suffocated for want of the rest.
 pub fn Population.breathe(edit self, needed: Size, burned: Size) -> Size {
   proved require burned <= needed <= @tissue / 2
+  proved require @tissue <= max_tissue and burden(self) <= max_burden
+  claim never panics
   claim @tissue == old @tissue - burned - result
   claim @tissue == after_breathing(old self, needed, burned)
 
@@ -131,6 +148,8 @@ pub fn Population.breathe(edit self, needed: Size, burned: Size) -> Size {
 // has left too little to carry on.
 pub fn Population.age(edit self, liters: Size, hour: Size) -> Size {
   require liters > 0
+  proved require liters <= 10 and @tissue <= max_tissue
+  claim never panics
   claim @tissue == old @tissue - result
 
   // An extinction is dated now, and blamed on the shortage that has cost the most.

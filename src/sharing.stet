@@ -4,6 +4,8 @@
 // their need, rounded down. The odd units are left in the supply, since handing them out would
 // favor whoever came first.
 pub fn by_need(supply: Size, needs: [Size]) -> List<Size> {
+  proved require needs.sum() <= Int.max_value()
+  claim never panics
   claim result.size == needs.size
   claim every i, need in needs { is_fair(result[i], supply, need, needs.sum()) }
   claim every i, need in needs { result[i] == fair_share(supply, need, needs.sum()) }
@@ -44,7 +46,7 @@ pub spec fn fair_share(supply: Int, need: Int, total_need: Int) -> Int {
 
 // However the needs are ordered, the same need gets the same share.
 pub proof fn order_is_ignored(supply: Size, needs: [Size], reordered: [Size], i: Int, j: Int) {
-  require is_permutation(needs, reordered)
+  require is_permutation(needs, reordered), needs.sum() <= Int.max_value()
   require 0 <= i < needs.size, 0 <= j < reordered.size, needs[i] == reordered[j]
 
   claim by_need(supply, needs)[i] == by_need(supply, reordered)[j]
@@ -53,6 +55,7 @@ pub proof fn order_is_ignored(supply: Size, needs: [Size], reordered: [Size], i:
 // Nobody gets less than someone who needs less.
 pub proof fn needier_gets_no_less(supply: Size, needs: [Size], i: Int, j: Int) {
   require 0 <= i < needs.size, 0 <= j < needs.size, needs[i] <= needs[j]
+  require needs.sum() <= Int.max_value()
 
   claim by_need(supply, needs)[i] <= by_need(supply, needs)[j]
 }

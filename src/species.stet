@@ -5,6 +5,9 @@ import json { Json }
 // carbon.
 pub const carbon_per_tissue = 6
 
+// More than the fullest jar could make from all of its nitrogen. World's claims prove that.
+pub const max_tissue = 100_000_000
+
 pub type Kind = algae | grazer | snail | microbe
 pub type Food = light_and_minerals | green_algae | film_algae | detritus
 pub Kind is Json

@@ -1,10 +1,12 @@
 // The inside of a sealed jar, and what happens there in an hour. Everything is a whole number of
 // units, and each step only moves units from one place to another.
 import server/store
-import ./hardship { Shortage }
-import ./population { after_breathing, follows, food_need, oxygen_need, Population, Serving }
+import ./hardship { max_burden, whole, Shortage }
+import ./population {
+  after_breathing, burden, follows, food_need, oxygen_need, Population, Serving,
+}
 import ./sharing { fair_share }
-import ./species { carbon_per_tissue, Food, Species }
+import ./species { carbon_per_tissue, max_tissue, Food, Species }
 import ./stock { carbon_per_carbonate, nitrogen_per_nitrate, Stock }
 import ./window { hours_per_day, Place }
 
@@ -33,6 +35,12 @@ const burial_rate = 8
 // In an hour, the air makes up one part in this many of the oxygen that the water lacks.
 const airing_hours = 20
 
+// More than the fullest jar starts with.
+const max_oxygen = 200_000_000
+
+// The most that an hour adds to a population's burden, with each of its steps costing it all.
+pub const max_hourly_burden = 8 * whole
+
 pub type World {
   pub readonly liters: Liters,
   pub readonly hour: Size = 0,  // since it was sealed
@@ -54,10 +62,27 @@ pub type World {
   // No species is ever added, and one that has died out never returns.
   claim every method { all_follow(old @populations, @populations) }
 
+  // These limits are what keep an hour's arithmetic in range. They're spelled out because they're
+  // also tested as a saved world is read.
+  claim @dissolved_nitrogen + @populations.sum(one => one.tissue) + @detritus + @sediment
+    <= max_tissue
+  claim @dissolved_oxygen + @oxygen_in_air + @dissolved_carbon <= max_oxygen
+  claim every method except [pass_hour] {
+    @hour == old @hour and burdens_grow_by(whole, old @populations, @populations)
+  }
+
 pub World is store.Row
 
 pub spec fn all_follow(earlier: [Population], later: [Population]) -> Bool {
   later.size == earlier.size and every i, one in earlier { follows(one, later[i]) }
+}
+
+spec fn burdens_grow_by(most: Int, earlier: [Population], later: [Population]) -> Bool {
+  later.size == earlier.size and every i, one in earlier { burden(later[i]) <= burden(one) + most }
+}
+
+pub spec fn burdens_within(limit: Int, populations: [Population]) -> Bool {
+  every one in populations { burden(one) <= limit }
 }
 
 spec fn living(populations: [Population]) -> Int { populations.sum(one => one.tissue) }
@@ -76,6 +101,9 @@ pub spec fn all_oxygen(world: World) -> Int {
 }
 
 pub fn World.new(liters: Liters, stock: Stock) -> World {
+  claim never panics
+  claim result.hour == 0 and burdens_within(0, result.populations)
+
   stocked = Species.all.filter(species => stock.of(species) > 0)
   World {
     liters,
@@ -124,6 +152,8 @@ pub fn World.web_ended_at(self) -> Size? {
 
 // How many whole days the food web lasted, or has lasted so far.
 pub fn World.web_days(self) -> Size {
+  claim never panics
+
   // It gets no day without a web, and the day after its last didn't end with one.
   claim every hour in 0..24 * result { had_web(@populations, hour) }
   claim not had_web(@populations, 24 * result + 23) or result == @hour / 24
@@ -165,7 +195,10 @@ pub fn World.may_become(self, later: World) -> Bool {
 }
 
 pub fn World.pass_hour(edit self, place: Place) {
+  proved require @hour < 1 << 50 and burdens_within(max_burden - max_hourly_burden, @populations)
+  claim never panics
   claim @hour == old @hour + 1
+  claim burdens_grow_by(max_hourly_burden, old @populations, @populations)
 
   // Each food is shared out once, and so is the oxygen, by the needs of this hour and this place.
   claim every food: Food { serve(food: food).calls.size == 1 }
@@ -185,6 +218,9 @@ pub fn World.pass_hour(edit self, place: Place) {
 
 // Algae grow by as much as the scarcest of light, carbon and nitrogen allows, and give off oxygen.
 fn World.photosynthesize(edit self, place: Place) {
+  proved require burdens_within(max_burden, @populations)
+  claim never panics
+
   wanted = @demand_for(:light_and_minerals)
   clear_water = @liters * half_shade
   shade = @tissue_of(:green_algae) + @tissue_of(:film_algae)
@@ -210,6 +246,9 @@ fn World.photosynthesize(edit self, place: Place) {
 
 // `food` is the diet of those who eat `prey`.
 fn World.graze(edit self, food: Food, prey: Species, place: Place) {
+  proved require burdens_within(max_burden, @populations)
+  claim never panics
+
   exposed = max(@tissue_of(prey) - @liters * refuge, 0)
   supply = within_reach(@demand_for(food), exposed, @liters * half_algae)
   serving = Serving { hour: @hour, place, scarcest: :food }
@@ -223,6 +262,9 @@ fn World.graze(edit self, food: Food, prey: Species, place: Place) {
 
 // Microbes and burrowing snails eat dead matter. What they don't digest stays where it was.
 fn World.decay(edit self, place: Place) {
+  proved require burdens_within(max_burden, @populations)
+  claim never panics
+
   supply = within_reach(@demand_for(:detritus), @detritus, @liters * half_detritus)
   serving = Serving { hour: @hour, place, scarcest: :food }
   @detritus -= serve(edit @populations, :detritus, supply, serving).kept
@@ -230,6 +272,9 @@ fn World.decay(edit self, place: Place) {
 
 // Everything burns tissue with oxygen, which returns its carbon and nitrogen to the water.
 fn World.breathe(edit self, place: Place) {
+  proved require burdens_within(max_burden, @populations)
+  claim never panics
+
   // All the oxygen in the water is shared by need.
   spec total_need = (old @populations).sum(one => oxygen_need(one, place))
   claim every i, one in old @populations {
@@ -239,8 +284,12 @@ fn World.breathe(edit self, place: Place) {
   }
 
   needs = @populations.map<Size>(one => one.breath(place))
+  prove needs.sum() <= living(@populations)
   burned = sharing.by_need(@dissolved_oxygen / carbon_per_tissue, needs)
   for at in 0..needs.size {
+    invariant @dissolved_oxygen == old @dissolved_oxygen - 6 * burned[..at].sum()
+
+    prove burned[..at].sum() + burned[at] <= burned.sum()
     suffocated = @populations[at].breathe(needs[at], burned[at])
     @detritus += suffocated
     @dissolved_oxygen -= burned[at] * carbon_per_tissue
@@ -250,6 +299,8 @@ fn World.breathe(edit self, place: Place) {
 }
 
 fn World.age(edit self) {
+  claim never panics
+
   for at in 0..@populations.size {
     dead = @populations[at].age(@liters, @hour)
     @detritus += dead
@@ -257,6 +308,8 @@ fn World.age(edit self) {
 }
 
 fn World.bury(edit self) {
+  claim never panics
+
   buried = (@detritus * burial_rate).ceil_div(10_000)
   @detritus -= buried
   @sediment += buried
@@ -264,6 +317,8 @@ fn World.bury(edit self) {
 
 // Spare oxygen bubbles out at once, but comes back slowly. So a crowded jar gasps at night.
 fn World.exchange_air(edit self) {
+  claim never panics
+
   lack = @liters * water_oxygen - @dissolved_oxygen
   into_water = if lack < 0 { lack } else { min(lack / airing_hours, @oxygen_in_air) }
   @dissolved_oxygen += into_water
@@ -271,11 +326,26 @@ fn World.exchange_air(edit self) {
 }
 
 // What all the populations need of `food` in this hour.
-fn World.demand_for(self, food: Food) -> Size { @populations.sum(one => one.appetite(food, @hour)) }
+fn World.demand_for(self, food: Food) -> Size {
+  claim never panics
+  claim result <= living(@populations)
+
+  var total = 0
+  for at, one in @populations {
+    invariant 0 <= total <= living(@populations[..at])
+
+    total += one.appetite(food, @hour)
+  }
+
+  total
+}
 
 // How much of what's wanted can be found in an hour. Food is harder to find as it thins out.
 fn within_reach(wanted: Size, present: Size, half: Size) -> Size {
   require half > 0
+  proved require wanted <= max_tissue and present <= max_tissue and half <= max_tissue
+  claim never panics
+  claim result <= present and result <= wanted
 
   min(present, wanted * present / (present + half))
 }
@@ -285,7 +355,10 @@ data Meals { eaten: Size, kept: Size }
 
 // Shares `supply` among the populations that eat `food`. It's the only way that anything is fed.
 fn serve(edit populations: List<Population>, food: Food, supply: Size, serving: Serving) -> Meals {
+  proved require living(populations) <= max_tissue and burdens_within(max_burden, populations)
+  claim never panics
   claim all_follow(old populations, populations)
+  claim burdens_grow_by(whole, old populations, populations)
   claim living(populations) == living(old populations) + result.kept
   claim result.kept <= result.eaten <= supply
 
@@ -297,12 +370,13 @@ fn serve(edit populations: List<Population>, food: Food, supply: Size, serving: 
   }
 
   needs = populations.map<Size>(one => one.appetite(food, serving.hour))
-  meals = sharing.by_need(supply, needs)
   prove needs.sum() == total_need
-  var kept = 0
+  prove needs.sum() <= living(populations)
+  meals = sharing.by_need(supply, needs)
+  var eaten = 0, kept = 0
   for at, meal in meals {
     invariant all_follow(old populations, populations)
-    invariant kept <= meals[..at].sum()
+    invariant 0 <= kept <= eaten == meals[..at].sum()
     invariant every i, one in old populations {
       if i < at {
         populations[i].tissue == one.tissue + meals[i] * one.species.digests / 100
@@ -311,8 +385,9 @@ fn serve(edit populations: List<Population>, food: Food, supply: Size, serving: 
       }
     }
 
+    eaten += meal
     if populations[at].species.food == food { kept += populations[at].eat(meal, serving) }
   }
 
-  Meals { eaten: meals.sum(), kept }
+  Meals { eaten, kept }
 }
