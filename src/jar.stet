@@ -2,8 +2,11 @@
 //
 // Nothing runs while nobody is looking. Whatever touches a sealed jar first lives out every hour
 // that has passed, one by one, which gives exactly what following it live would have.
+part proofs/visits
+
 import error
 import server/store
+import ./history { lived, pause_is_ignored, readings_until }
 import ./reading { hours_between_readings, Reading }
 import ./sight { Sight }
 import ./stock { Stock }
@@ -63,6 +66,30 @@ spec fn continues(before: Sealed, after: Sealed) -> Bool {
     and all_follow(before.world.populations, after.world.populations)
 }
 
+// A jar's age goes by the clock alone, and never goes back.
+spec fn age_at(sealed: Sealed, speed: Speed, now: Moment) -> Int {
+  max(sealed.age, min((now - sealed.at).ms() * speed / 3_600_000, 87_600))
+}
+
+// `later` holds what `earlier` comes to by `now`, if it stays where it is.
+spec fn has_caught_up(earlier: Jar, later: Jar, now: Moment) -> Bool {
+  before = earlier.sealed else return later.sealed is none
+  age = if earlier.is_opened { before.age } else { age_at(before, earlier.design.speed, now) }
+  later.sealed is some(after)
+    and after.at == before.at
+    and after.age == age
+    and identical(
+      after.world,
+      if earlier.is_opened { before.world } else { lived(before.world, earlier.place, age) },
+    )
+}
+
+spec fn readings_due(jar: Jar, now: Moment) -> [Reading] {
+  sealed = jar.sealed else return []
+  if jar.is_opened { return [] }
+  readings_until(sealed.world, jar.place, age_at(sealed, jar.design.speed, now))
+}
+
 pub fn Jar.new(design: Design) -> Jar { Jar { design } }
 
 pub fn Jar.sealed_at(self) -> Moment? { @sealed?.at }
@@ -107,18 +134,30 @@ fn Jar.catch_up(edit self, now: Moment, edit log: List<Reading>) {
   claim never panics
   claim terminates
   claim @place == old @place and @is_opened == old @is_opened
+  claim has_caught_up(old self, self, now)
+  claim identical(log, old log + readings_due(old self, now))
 
   if @is_opened { return }
   edit sealed = @sealed else return
   sealed.age = max(sealed.age, age_after(now - sealed.at, @design.speed))
+  spec start = sealed.world
   while sealed.world.hour < sealed.age and sealed.world.has_life() {
+    invariant start.hour <= sealed.world.hour <= sealed.age
+    invariant identical(sealed.world, lived(start, @place, sealed.world.hour))
+    invariant identical(log, old log + readings_until(start, @place, sealed.world.hour))
+
     if sealed.world.hour % hours_between_readings == 0 { log.push(Reading(sealed.world, @place)) }
     sealed.world.pass_hour(@place)
   }
+
+  proof pause_is_ignored(start, @place, sealed.world.hour, sealed.age)
 }
 
 pub fn Jar.visit(edit self, now: Moment, edit log: List<Reading>) -> Sight {
   claim never panics
+  claim succeeds == (old @sealed is not none and not old @is_opened)
+  claim @place == old @place and @is_opened == old @is_opened
+  claim has_caught_up(old self, self, now) and identical(log, old log + readings_due(old self, now))
 
   @refuse_unless_closed()
   @catch_up(now, edit log)
@@ -129,6 +168,9 @@ pub fn Jar.visit(edit self, now: Moment, edit log: List<Reading>) -> Sight {
 // The hours that have already passed are spent in the old place.
 pub fn Jar.move(edit self, place: Place, now: Moment, edit log: List<Reading>) {
   claim never panics
+  claim succeeds == not old @is_opened
+  claim (fails or @place == place) and @is_opened == old @is_opened
+  claim has_caught_up(old self, self, now) and identical(log, old log + readings_due(old self, now))
 
   @refuse_if_opened()
   @catch_up(now, edit log)
@@ -137,6 +179,9 @@ pub fn Jar.move(edit self, place: Place, now: Moment, edit log: List<Reading>) {
 
 pub fn Jar.open(edit self, now: Moment, edit log: List<Reading>) {
   claim never panics
+  claim succeeds == (old @sealed is not none and not old @is_opened)
+  claim @place == old @place and @is_opened == (succeeds or old @is_opened)
+  claim has_caught_up(old self, self, now) and identical(log, old log + readings_due(old self, now))
 
   @refuse_unless_closed()
   @catch_up(now, edit log)

@@ -1,3 +1,4 @@
+import ./plain { PlainWorld }
 import ./samples { balanced, sealed_jar, start }
 import ./stock { usual_choice }
 
@@ -122,4 +123,30 @@ test "visits make no difference to how a jar fares" (stock: Stock, minutes_apart
 
   left.catch_up(now, edit log_of_left)
   expect visited == left and log == log_of_left
+}
+
+// Some minutes pass, and then the jar is moved, or only visited if there's no place.
+type Stops = List<(u8, Place?)> where it.size <= 40
+
+test "a jar that's moved between visits fares like one followed live" (stock: Stock, stops: Stops) {
+  var visited = sealed_jar(Stock { ..stock, bacteria: 1 }), log = List<Reading>()
+  var left = copy visited, log_of_left = List<Reading>()
+  var live = PlainWorld(2, visited.stock), minutes = 0
+  for (wait, destination) in stops {
+    minutes += wait
+    while live.hour < minutes / 60 { live.pass_hour(visited.place) }
+    now = start + minutes * 1m
+    if destination is some(place) {
+      visited.move(place, now, edit log)
+      left.move(place, now, edit log_of_left)
+    } else {
+      _ = visited.visit(now, edit log)
+    }
+  }
+
+  visited.open(start + minutes * 1m, edit log)
+  left.open(start + minutes * 1m, edit log_of_left)
+  expect visited == left and log == log_of_left
+  expect left.world().populations.map(one => Int(one.tissue))
+    == live.colonies.map(one => one.tissue)
 }

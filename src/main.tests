@@ -6,8 +6,9 @@ import server/request_search
 import server/scenarios {
   Reply, TestClient, anonymous, as_user, day, kill, move_clock, power_loss, start, wait,
 }
-import ./samples { balanced, report_after }
+import ./samples { balanced, report_after, report_with_moves }
 import ./stock { Stock }
+import ./window { Place }
 
 fn with_server(scenario: fn()) { scenarios.run(main, scenario) }
 
@@ -309,6 +310,41 @@ test "if the clock jumps during visits, a jar keeps the hours that were seen" wi
     expect visit(room.student, jar).int_at("day") == 3
     _ = simulate(only: [:clock_jump], () => room.visit_at_once(jar))
     expect room.open_and_compare(jar) >= 48
+  })
+}
+
+type Event = student_visits | teacher_visits | moved(Place) | crash
+type Events = List<Event> where it.size <= 10
+
+test "whoever visits between the moves, the report is the same" (events: Events) with scenarios {
+  with_server(() => {
+    room = new_classroom()
+    jar = room.sealed_jar(speed: 1)
+    var moves = List<(Duration, Place)>(), elapsed = 20m
+    wait(elapsed)
+    for event in events {
+      // Events fall before, on and after a reading, and well inside an hour.
+      wait(4h)
+      elapsed += 4h
+      match event {
+        :student_visits => expect visit(room.student, jar).status() == 200
+        :teacher_visits => expect visit(room.teacher, jar).status() == 200
+        :moved(place) => {
+          expect room.student.put("{jar}/place", json.object().put("place", place.name).finish())
+              .status()
+            == 200
+          moves.push((elapsed, place))
+        }
+        :crash => {
+          kill()
+          start([])
+        }
+      }
+    }
+
+    expect room.student.post("{jar}/open", "").status() == 200
+    expect room.student.get("{jar}/report").body
+      == json.encode(report_with_moves(balanced, moves, elapsed))
   })
 }
 

@@ -1,4 +1,4 @@
-import ./samples { balanced, report_after, sealed_jar, start }
+import ./samples { balanced, report_after, report_with_moves }
 import ./stock { Stock }
 
 test "a jar that's opened at once shows what was put in" {
@@ -39,12 +39,9 @@ test "a food web lasts while it has both algae and animals" {
 }
 
 test "a food web ends with its algae, though its animals live on" {
-  var jar = sealed_jar(Stock { green_algae: 1, film_algae: 1, trumpet_snails: 6 })
-  var log = List<Reading>()
-  jar.move(:cupboard, start, edit log)
   days = each(68, 1_000)
-  jar.open(start + 24h * days, edit log)
-  report = Report(jar.contents() else panic("it's open"), log)
+  stock = Stock { green_algae: 1, film_algae: 1, trumpet_snails: 6 }
+  report = report_with_moves(stock, [(0h, :cupboard)], 24h * days)
 
   // The second algae die during day 66, so that's 65 whole days.
   expect report.populations.filter_map(one => one.extinction?.day)

@@ -194,9 +194,15 @@ pub fn World.may_become(self, later: World) -> Bool {
     and @populations.all(one => one.extinction is none or later.populations.has(one))
 }
 
+// Whether its counters have room for another hour. Jar's claims show that they always have.
+pub spec fn World.can_pass_hour(self) -> Bool {
+  @hour < 1 << 50 and burdens_within(max_burden - max_hourly_burden, @populations)
+}
+
 pub fn World.pass_hour(edit self, place: Place) {
-  proved require @hour < 1 << 50 and burdens_within(max_burden - max_hourly_burden, @populations)
+  proved require @can_pass_hour()
   claim never panics
+  claim terminates
   claim @hour == old @hour + 1
   claim burdens_grow_by(max_hourly_burden, old @populations, @populations)
 
