@@ -188,18 +188,28 @@ pub fn Jar.open(edit self, now: Moment, edit log: List<Reading>) {
   @is_opened = true
 }
 
-// Whether a saved jar may be replaced by `later`. The claims on Jar cover its methods, and this is
-// for code that would swap the whole jar for another.
-pub fn Jar.may_become(self, later: Jar) -> Bool {
-  if @is_opened { return later == self }
-  if later.design != @design { return false }
+// Whether a saved jar may be replaced by `later`, at `now`. The claims on Jar cover its methods,
+// and this is for code that would swap the whole jar for another.
+pub fn Jar.may_become(self, later: Jar, now: Moment) -> Bool {
+  claim never panics
 
-  before = @sealed else return true
+  if later == self { return true }
+  if @is_opened or later.design != @design { return false }
+
+  before = @sealed else return later.is_newly_stocked(now)
   after = later.sealed else return false
   later.stock == @stock
     and after.at == before.at
-    and after.age >= before.age
+    and after.age == max(before.age, age_after(now - before.at, @design.speed))
+    and (after.world.hour == after.age or not after.world.has_life())
     and before.world.may_become(after.world)
+}
+
+// Whether its stock is from the teacher's choice, and is all that it holds if it was sealed `now`.
+fn Jar.is_newly_stocked(self, now: Moment) -> Bool {
+  if @is_opened or @stock.excess_over(@design.choice) is not none { return false }
+  sealed = @sealed else return true
+  sealed == Sealed { at: now, age: 0, world: World(@design.liters, @stock) }
 }
 
 // Whether the two agree in all that a student decides.

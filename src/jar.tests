@@ -97,19 +97,60 @@ test "a saved jar can't be swapped for one with another past" {
   sealed = jar.sealed else panic("it isn't sealed")
   var later = copy jar
   later.open(start + 9h, edit log)
-  expect jar.may_become(later) and later.may_become(later)
-  expect not later.may_become(Jar { ..later, place: :cupboard })
-  expect not Jar { ..later, is_opened: false }.may_become(jar)
+  now = start + 9h
+  expect jar.may_become(later, now) and later.may_become(later, now)
+  expect not later.may_become(Jar { ..later, place: :cupboard }, now)
+  expect not Jar { ..later, is_opened: false }.may_become(jar, now)
 
-  expect not jar.may_become(
-    each(
-      Jar { ..jar, sealed: none },
-      Jar { ..jar, stock: Stock {} },
-      Jar { ..jar, design: Design { ..jar.design, speed: 2 } },
-      Jar { ..jar, sealed: Sealed { ..sealed, at: start + 1h } },
-      Jar { ..jar, sealed: Sealed { ..sealed, world: World(3, balanced) } },
-    )
+  other = each(
+    Jar { ..jar, sealed: none },
+    Jar { ..jar, stock: Stock {} },
+    Jar { ..jar, design: Design { ..jar.design, speed: 2 } },
+    Jar { ..jar, sealed: Sealed { ..sealed, at: start + 1h } },
+    Jar { ..jar, sealed: Sealed { ..sealed, world: World(3, balanced) } },
   )
+
+  expect not jar.may_become(other, start)
+}
+
+fn caught_up(hours: Int, place: Place = :desk) -> Jar {
+  var jar = sealed_jar(balanced), log = List<Reading>()
+  jar.move(place, start, edit log)
+  jar.catch_up(start + hours * 1h, edit log)
+  jar
+}
+
+test "a saved jar that changes has lived just the hours on the clock" {
+  (jar, hours) = (caught_up(5), each(0, 4, 8, 9, 10))
+  expect jar.may_become(caught_up(hours), start + 9h) == (hours == 9)
+
+  // Nor can its age be right and its world behind.
+  behind = Sealed { at: start, age: 9, world: caught_up(hours % 9).world() }
+  expect not jar.may_become(Jar { ..jar, sealed: behind }, start + 9h)
+}
+
+test "a move can't be saved without the hours before it, or change them" {
+  jar = caught_up(5)
+  moved = Jar { ..jar, place: :cupboard }
+  expect jar.may_become(moved, start + each(5h, 1h))
+  expect not jar.may_become(moved, start + 6h)
+  expect not jar.may_become(caught_up(5, :cupboard), start + 5h)
+}
+
+test "a jar is saved as sealed only with its stock inside, from the teacher's choice" {
+  jar = Jar(Design { liters: 2, speed: 1, choice: balanced })
+  sealed = sealed_jar(balanced)
+  expect jar.may_become(sealed, start) and jar.may_become(Jar { ..jar, stock: balanced }, start)
+  expect not jar.may_become(sealed, start + 1h)
+
+  other = each(
+    Jar { ..jar, stock: Stock { copepods: 1 } },
+    Jar { ..jar, is_opened: true },
+    Jar { ..sealed, stock: Stock { ..balanced, nitrate: 0 } },
+    caught_up(1),
+  )
+
+  expect not jar.may_become(other, start)
 }
 
 test "visits make no difference to how a jar fares" (stock: Stock, minutes_apart: List<u8>) {

@@ -158,7 +158,10 @@ pub State is saved_state.Stored {
     only_own_jars = jars.all_changes(before.jars, ((class, _), was, now) => {
       is_teacher = before.teaches(user, class)
       match (was, now) {
-        (none, some(jar)) => is_teacher and students.has((class, jar.owner))
+        (none, some(jar)) => {
+          is_empty = jar_in(jar) == Jar(jar_in(jar).design)
+          is_teacher and students.has((class, jar.owner)) and is_empty
+        }
         (some(jar), none) => is_teacher or jar.owner == user
         (some(earlier), some(later)) => {
           // The teacher's visits move its clock on, and do nothing else.
@@ -169,13 +172,19 @@ pub State is saved_state.Stored {
       }
     })
 
-    tx.guard_rule("a jar is given by the teacher, and looked after by its student", only_own_jars)
+    tx.guard_rule(
+      "a jar is given empty by the teacher, and looked after by its student",
+      only_own_jars,
+    )
 
     stays_sealed = jars.all_changes(before.jars, (_, was, now) => {
-      jar_in(was else return true).may_become(jar_in(now else return true))
+      jar_in(was else return true).may_become(jar_in(now else return true), tx.now)
     })
 
-    tx.guard_rule("a sealed jar keeps its stock, its matter and its extinctions", stays_sealed)
+    tx.guard_rule(
+      "a sealed jar only moves on with the clock, and keeps all that's in it",
+      stays_sealed,
+    )
 
     follows_jar = readings.all_changes(before.readings, ((class, id, _), was, now) => {
       jar = jars.get((class, id))

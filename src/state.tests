@@ -17,6 +17,10 @@ fn put_jar(edit state: State, id: Str, student: Str, jar: Jar = sealed_jar(balan
   state.jars.put(("bio", id), Private(student, jar))
 }
 
+fn give_jar(edit state: State, id: Str, student: Str) {
+  put_jar(edit state, id, student, Jar(sealed_jar(balanced).design))
+}
+
 fn enroll(edit state: State, class: Str, student: Str) {
   state.students.put((class, student), Enrollment {})
 }
@@ -25,13 +29,14 @@ fn add_class(edit state: State, id: Str, teacher: Str) {
   state.classes.put(id, Private(teacher, Class { name: "Biology", code: id }))
 }
 
-// Returns whether the rules let `user_id` make this edit to the school.
+// Returns whether the rules let `user_id` make this edit to the school, a day after Bo sealed his
+// jar.
 fn is_allowed(user_id: Str, make_edit: fn(edit State)) -> Bool {
   is_allowed_in(school(), user_id, make_edit)
 }
 
 fn is_allowed_in(before: State, user_id: Str, make_edit: fn(edit State)) -> Bool {
-  var after = copy before, tx = saved_state.fake_tx(user_id, Moment.epoch())
+  var after = copy before, tx = saved_state.fake_tx(user_id, start + 24h)
   make_edit(edit after)
   saved_state.run_rules(before, after, edit tx)
   tx.broken_rule is none
@@ -56,10 +61,11 @@ test "students enroll themselves, and only they or their teacher can undo it" {
   expect not is_allowed("cy", state => state.remove_student("bio", "bo"))
 }
 
-test "a jar is given by the teacher, to one of their students" {
-  expect is_allowed("ann", state => put_jar(edit state, "k", "cy"))
-  expect not is_allowed("ann", state => put_jar(edit state, "k", "di"))
-  expect not is_allowed("cy", state => put_jar(edit state, "k", "cy"))
+test "a jar is given empty by the teacher, to one of their students" {
+  expect is_allowed("ann", state => give_jar(edit state, "k", "cy"))
+  expect not is_allowed("ann", state => give_jar(edit state, "k", "di"))
+  expect not is_allowed("cy", state => give_jar(edit state, "k", "cy"))
+  expect not is_allowed("ann", state => put_jar(edit state, "k", "cy", sealed_jar(balanced)))
 }
 
 test "nobody takes another student's jar" {
@@ -70,8 +76,8 @@ test "nobody takes another student's jar" {
 test "the teacher may visit a jar, but only its student may move it" {
   var log = List<Reading>()
   var visited = sealed_jar(balanced), moved = sealed_jar(balanced)
-  _ = visited.visit(start + 5h, edit log)
-  moved.move(:cupboard, start + 5h, edit log)
+  _ = visited.visit(start + 24h, edit log)
+  moved.move(:cupboard, start + 24h, edit log)
   user = each("ann", "bo", "cy")
   expect is_allowed(user, state => put_jar(edit state, "j", "bo", visited)) == (user != "cy")
   expect is_allowed(user, state => put_jar(edit state, "j", "bo", moved)) == (user == "bo")
@@ -80,6 +86,21 @@ test "the teacher may visit a jar, but only its student may move it" {
 test "not even its student can swap a sealed jar for another" {
   other = sealed_jar(Stock { ..balanced, nitrate: 11 })
   expect not is_allowed("bo", state => put_jar(edit state, "j", "bo", other))
+}
+
+fn visited_after(time: Duration) -> Jar {
+  var jar = sealed_jar(balanced), log = List<Reading>()
+  _ = jar.visit(start + time, edit log)
+  jar
+}
+
+test "neither its student nor their teacher can wind a jar back, or ahead of the clock" {
+  var before = school()
+  put_jar(edit before, "j", "bo", visited_after(10h))
+  time = each(9h, 23h, 24h, 25h)
+  later = visited_after(time)
+  expect is_allowed_in(before, each("ann", "bo"), state => put_jar(edit state, "j", "bo", later))
+    == (time == 24h)
 }
 
 // Lets Bo's jar live for a day, and saves its readings as `owner`'s.
@@ -107,8 +128,8 @@ test "readings are added as their jar lives, and kept until it's removed" {
 }
 
 test "a student has at most 20 jars in a class" {
-  expect is_allowed("ann", state => for i in 1..20 { put_jar(edit state, "{i}", "bo") })
-  expect not is_allowed("ann", state => for i in 1..21 { put_jar(edit state, "{i}", "bo") })
+  expect is_allowed("ann", state => for i in 1..20 { give_jar(edit state, "{i}", "bo") })
+  expect not is_allowed("ann", state => for i in 1..21 { give_jar(edit state, "{i}", "bo") })
 }
 
 test "a student takes at most 50 classes" {

@@ -71,7 +71,7 @@ pub type World {
     @hour == old @hour and burdens_grow_by(whole, old @populations, @populations)
   }
 
-pub World is store.Row
+pub World is Equal, store.Row
 
 pub spec fn all_follow(earlier: [Population], later: [Population]) -> Bool {
   later.size == earlier.size and every i, one in earlier { follows(one, later[i]) }
@@ -126,6 +126,8 @@ pub fn World.total_nitrogen(self) -> Int {
 
   @dissolved_nitrogen + @total_tissue()
 }
+
+fn World.total_oxygen(self) -> Int { @dissolved_oxygen + @oxygen_in_air + @dissolved_carbon }
 
 fn World.total_tissue(self) -> Int { @populations.sum(one => one.tissue) + @detritus + @sediment }
 
@@ -186,12 +188,20 @@ fn World.all_gone_at(self, is_in_group: fn(Species) -> Bool) -> Size? {
   latest
 }
 
-// Whether `later` has the same carbon, nitrogen and species, with the extinct ones still gone.
+// Whether `later` could be this world, some hours on. It doesn't live those hours again to see.
 pub fn World.may_become(self, later: World) -> Bool {
-  later.total_carbon() == @total_carbon()
+  claim never panics
+
+  if later.hour <= @hour or not @has_life() { return later == self }
+  later.liters == @liters
+    and later.total_carbon() == @total_carbon()
     and later.total_nitrogen() == @total_nitrogen()
-    and later.populations.map(one => one.species) == @populations.map(one => one.species)
-    and @populations.all(one => one.extinction is none or later.populations.has(one))
+    and later.total_oxygen() == @total_oxygen()
+    and later.populations.size == @populations.size
+    and every at, one in @populations {
+      later.populations[at].species == one.species
+        and (one.extinction is none or later.populations[at] == one)
+    }
 }
 
 // Whether its counters have room for another hour. Jar's claims show that they always have.

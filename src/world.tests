@@ -131,6 +131,44 @@ test "a world may only become one with the same matter and the same dead" {
   expect not young.may_become(World(2, Stock { copepods: 1 }))
 }
 
+test "a later world has the same jar, the same matter and the same species" {
+  (young, later) = (after_hours(balanced, 5, :desk), after_hours(balanced, 9, :desk))
+  expect young.may_become(later)
+  expect not young.may_become(
+    each(
+      World { ..later, liters: 3 },
+      World {
+        ..later,
+        dissolved_carbon: later.dissolved_carbon + 1,
+        oxygen_in_air: later.oxygen_in_air - 1,
+      },
+      World { ..later, dissolved_nitrogen: later.dissolved_nitrogen + 1 },
+      World { ..later, oxygen_in_air: later.oxygen_in_air + 1 },
+      World { ..later, populations: later.populations.reversed() },
+      after_hours(Stock { ..balanced, water_fleas: 0, copepods: 10 }, 9, :desk),
+    )
+  )
+}
+
+test "a world changes only as its hours go forward, and not once it's dead" {
+  world = after_hours(balanced, 9, :desk)
+  expect world.may_become(world)
+  expect not world.may_become(after_hours(balanced, 8, :desk))
+  expect not world.may_become(after_hours(balanced, 9, :cupboard))
+
+  dead = after_hours(Stock { water_fleas: 1 }, 110, :desk)
+  expect not dead.has_life()
+    and not dead.may_become(after_hours(Stock { water_fleas: 1 }, 111, :desk))
+}
+
+test "a later world can't bring a species back, or rewrite how it died" {
+  stock = Stock { film_algae: 3, water_fleas: 1, carbonate: 9, nitrate: 9 }
+  world = after_hours(stock, 200, :desk)
+  expect world.may_become(after_hours(stock, 201, :desk))
+  expect not world.may_become(after_hours(stock, 201, :bookshelf))
+  expect not world.may_become(World { ..after_hours(stock, 0, :desk), hour: 201 })
+}
+
 test "any jar keeps its carbon and nitrogen" (liters: Liters, stock: Stock, places: List<Place>) {
   var world = World(liters, stock)
   (carbon, nitrogen) = (world.total_carbon(), world.total_nitrogen())
