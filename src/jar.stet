@@ -11,10 +11,7 @@ import ./reading { hours_between_readings, Reading }
 import ./sight { Sight }
 import ./stock { Stock }
 import ./window { hours_per_day, Place }
-import ./world {
-  all_carbon, all_follow, all_nitrogen, all_oxygen, burdens_within, max_hourly_burden, Liters,
-  World,
-}
+import ./world { burdens_within, has_same_matter, max_hourly_burden, Liters, World }
 
 // A jar's clock stops after ten years, which limits the work and the storage that it can take.
 pub const max_age = 3_650 * hours_per_day
@@ -58,12 +55,7 @@ spec fn is_in_range(sealed: Sealed) -> Bool {
 }
 
 spec fn continues(before: Sealed, after: Sealed) -> Bool {
-  after.at == before.at
-    and after.age >= before.age
-    and all_carbon(after.world) == all_carbon(before.world)
-    and all_nitrogen(after.world) == all_nitrogen(before.world)
-    and all_oxygen(after.world) == all_oxygen(before.world)
-    and all_follow(before.world.populations, after.world.populations)
+  after.at == before.at and after.age >= before.age and has_same_matter(before.world, after.world)
 }
 
 // A jar's age goes by the clock alone, and never goes back.
@@ -135,6 +127,12 @@ fn Jar.catch_up(edit self, now: Moment, edit log: List<Reading>) {
   claim terminates
   claim @place == old @place and @is_opened == old @is_opened
   claim has_caught_up(old self, self, now)
+  claim if old @sealed is some(before) and @sealed is some(after) and not @is_opened {
+    (after.world.hour == after.age or not after.world.has_life())
+      and before.world.may_become(after.world)
+  }
+
+  claim if log.size > old log.size { self != old self }
   claim identical(log, old log + readings_due(old self, now))
 
   if @is_opened { return }
@@ -142,6 +140,8 @@ fn Jar.catch_up(edit self, now: Moment, edit log: List<Reading>) {
   sealed.age = max(sealed.age, age_after(now - sealed.at, @design.speed))
   spec start = sealed.world
   while sealed.world.hour < sealed.age and sealed.world.has_life() {
+    invariant has_same_matter(start, sealed.world)
+    invariant sealed.world == start or (sealed.world.hour > start.hour and start.has_life())
     invariant start.hour <= sealed.world.hour <= sealed.age
     invariant identical(sealed.world, lived(start, @place, sealed.world.hour))
     invariant identical(log, old log + readings_until(start, @place, sealed.world.hour))
@@ -158,6 +158,8 @@ pub fn Jar.visit(edit self, now: Moment, edit log: List<Reading>) -> Sight {
   claim succeeds == (old @sealed is not none and not old @is_opened)
   claim @place == old @place and @is_opened == old @is_opened
   claim has_caught_up(old self, self, now) and identical(log, old log + readings_due(old self, now))
+  claim (old self).may_become(self, now)
+  claim if log.size > old log.size { self != old self }
 
   @refuse_unless_closed()
   @catch_up(now, edit log)
@@ -171,6 +173,7 @@ pub fn Jar.move(edit self, place: Place, now: Moment, edit log: List<Reading>) {
   claim succeeds == not old @is_opened
   claim (fails or @place == place) and @is_opened == old @is_opened
   claim has_caught_up(old self, self, now) and identical(log, old log + readings_due(old self, now))
+  claim (old self).may_become(self, now)
 
   @refuse_if_opened()
   @catch_up(now, edit log)
@@ -182,6 +185,7 @@ pub fn Jar.open(edit self, now: Moment, edit log: List<Reading>) {
   claim succeeds == (old @sealed is not none and not old @is_opened)
   claim @place == old @place and @is_opened == (succeeds or old @is_opened)
   claim has_caught_up(old self, self, now) and identical(log, old log + readings_due(old self, now))
+  claim (old self).may_become(self, now)
 
   @refuse_unless_closed()
   @catch_up(now, edit log)
@@ -195,8 +199,9 @@ pub fn Jar.may_become(self, later: Jar, now: Moment) -> Bool {
 
   if later == self { return true }
   if @is_opened or later.design != @design { return false }
+  if later.stock != @stock and later.stock.excess_over(@design.choice) is not none { return false }
 
-  before = @sealed else return later.is_newly_stocked(now)
+  before = @sealed else return later.is_unused(now)
   after = later.sealed else return false
   later.stock == @stock
     and after.at == before.at
@@ -205,9 +210,9 @@ pub fn Jar.may_become(self, later: Jar, now: Moment) -> Bool {
     and before.world.may_become(after.world)
 }
 
-// Whether its stock is from the teacher's choice, and is all that it holds if it was sealed `now`.
-fn Jar.is_newly_stocked(self, now: Moment) -> Bool {
-  if @is_opened or @stock.excess_over(@design.choice) is not none { return false }
+// Whether it's yet to be sealed, or was sealed `now` with just its stock inside.
+fn Jar.is_unused(self, now: Moment) -> Bool {
+  if @is_opened { return false }
   sealed = @sealed else return true
   sealed == Sealed { at: now, age: 0, world: World(@design.liters, @stock) }
 }
@@ -238,6 +243,8 @@ fn Jar.refuse_unless_closed(self) {
 
 // How many whole hours a jar lives through in `elapsed` of real time.
 fn age_after(elapsed: Duration, speed: Speed) -> Size {
+  claim result == max(0, min(elapsed.ms() * speed / 3_600_000, 87_600))
+
   if elapsed < 0s { return 0 }
   Int(min(i128(elapsed.ms()) * speed / 1h.ms(), max_age))
 }

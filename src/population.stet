@@ -21,8 +21,7 @@ pub Population is Equal, store.Row
 
 // `later` is the same species as `earlier`, and if that had died out, it's still gone.
 pub spec fn follows(earlier: Population, later: Population) -> Bool {
-  later.species == earlier.species
-    and if earlier.tissue == 0 { later.tissue == 0 and later.extinction == earlier.extinction }
+  later.species == earlier.species and if earlier.tissue == 0 { later == earlier }
 }
 
 // All that its shortages have cost it lately.

@@ -144,16 +144,18 @@ pub State is saved_state.Stored {
 
     only_own_classes = classes.all_old_rows(before.classes, class => class.owner == user)
       and classes.all_new_values(before.classes, class => class.owner, owner => owner == user)
-    tx.guard_rule("only its teacher can change a class", only_own_classes)
+    kept_only_own_classes = tx.keeps_rule("only its teacher can change a class", only_own_classes)
+    proved require kept_only_own_classes
 
     only_own_enrollment = students.all_changes(before.students, ((class, student), _, new) => {
       student == user or (new is none and before.teaches(user, class))
     })
 
-    tx.guard_rule(
+    kept_only_own_enrollment = tx.keeps_rule(
       "students enroll themselves, and only they or their teacher can undo it",
       only_own_enrollment,
     )
+    proved require kept_only_own_enrollment
 
     only_own_jars = jars.all_changes(before.jars, ((class, _), was, now) => {
       is_teacher = before.teaches(user, class)
@@ -172,19 +174,21 @@ pub State is saved_state.Stored {
       }
     })
 
-    tx.guard_rule(
+    kept_only_own_jars = tx.keeps_rule(
       "a jar is given empty by the teacher, and looked after by its student",
       only_own_jars,
     )
+    proved require kept_only_own_jars
 
     stays_sealed = jars.all_changes(before.jars, (_, was, now) => {
       jar_in(was else return true).may_become(jar_in(now else return true), tx.now)
     })
 
-    tx.guard_rule(
+    kept_stays_sealed = tx.keeps_rule(
       "a sealed jar only moves on with the clock, and keeps all that's in it",
       stays_sealed,
     )
+    proved require kept_stays_sealed
 
     follows_jar = readings.all_changes(before.readings, ((class, id, _), was, now) => {
       jar = jars.get((class, id))
@@ -194,7 +198,11 @@ pub State is saved_state.Stored {
       }
     })
 
-    tx.guard_rule("readings are added as their jar lives, and kept until it's removed", follows_jar)
+    kept_follows_jar = tx.keeps_rule(
+      "readings are added as their jar lives, and kept until it's removed",
+      follows_jar,
+    )
+    proved require kept_follows_jar
 
     tx.guard_rule(
       "a student has a limited number of jars",

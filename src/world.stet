@@ -59,6 +59,8 @@ pub type World {
   // Nor is any oxygen made or lost.
   claim every method { all_oxygen(self) == all_oxygen(old self) }
 
+  claim every method { @liters == old @liters }
+
   // No species is ever added, and one that has died out never returns.
   claim every method { all_follow(old @populations, @populations) }
 
@@ -75,6 +77,15 @@ pub World is Equal, store.Row
 
 pub spec fn all_follow(earlier: [Population], later: [Population]) -> Bool {
   later.size == earlier.size and every i, one in earlier { follows(one, later[i]) }
+}
+
+// `later` has the same jar, the same totals and the same species, with the extinct ones still gone.
+pub spec fn has_same_matter(earlier: World, later: World) -> Bool {
+  later.liters == earlier.liters
+    and all_carbon(later) == all_carbon(earlier)
+    and all_nitrogen(later) == all_nitrogen(earlier)
+    and all_oxygen(later) == all_oxygen(earlier)
+    and all_follow(earlier.populations, later.populations)
 }
 
 spec fn burdens_grow_by(most: Int, earlier: [Population], later: [Population]) -> Bool {
@@ -191,6 +202,8 @@ fn World.all_gone_at(self, is_in_group: fn(Species) -> Bool) -> Size? {
 // Whether `later` could be this world, some hours on. It doesn't live those hours again to see.
 pub fn World.may_become(self, later: World) -> Bool {
   claim never panics
+  claim result
+    == if later.hour > @hour and @has_life() { has_same_matter(self, later) } else { later == self }
 
   if later.hour <= @hour or not @has_life() { return later == self }
   later.liters == @liters
