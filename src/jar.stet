@@ -76,6 +76,7 @@ spec fn has_caught_up(earlier: Jar, later: Jar, now: Moment) -> Bool {
     )
 }
 
+// The readings that it takes as it does so.
 spec fn readings_due(jar: Jar, now: Moment) -> [Reading] {
   sealed = jar.sealed else return []
   if jar.is_opened { return [] }
@@ -152,6 +153,21 @@ fn Jar.catch_up(edit self, now: Moment, edit log: List<Reading>) {
 
   proof pause_is_ignored(start, @place, sealed.world.hour, sealed.age)
 }
+
+// The jar as it stands at `now`, and the readings that it takes until then. It's for claims about
+// what is saved, and is optional only because, to a proof, a call that runs out of memory gives
+// none.
+pub fn Jar.as_of(self, now: Moment) -> (Jar, List<Reading>)? {
+  claim if result is some((jar, log)) {
+    has_caught_up(self, jar, now) and identical(log, readings_due(self, now))
+  }
+
+  var jar = copy self, log = List<Reading>()
+  jar.catch_up(now, edit log)
+  (jar, log)
+}
+
+pub spec fn Jar.holds_the_same_as(self, other: Jar) -> Bool { identical(@sealed, other.sealed) }
 
 pub fn Jar.visit(edit self, now: Moment, edit log: List<Reading>) -> Sight {
   claim never panics

@@ -133,6 +133,27 @@ fn State.remove_part_of(edit self, class: Str, student: Str) {
 // The rules read every student's jars. This is private, so that nothing else can.
 fn jar_in(row: Private<Jar>) -> Jar { row.read(private_rows.read_as(row.owner)) else never }
 
+// If a sealed jar has changed, it has lived out its hours up to `now` in the place where it stood,
+// and the readings from those hours have been saved with it.
+spec fn has_lived_on(before: State, after: State, class: Text, id: Text, now: Moment) -> Bool {
+  old_row = before.jars.row((class, id)) else return true
+  new_row = after.jars.row((class, id)) else return true
+  if identical(new_row, old_row) { return true }
+  earlier = inside(old_row) else return true
+  later = inside(new_row) else return true
+  if earlier.sealed_at() is none or later == earlier { return true }
+
+  (expected, due) = earlier.as_of(now) else return true
+  later.holds_the_same_as(expected)
+    and if due.size > 0 {
+      after.readings.row((class, id, due[0].hour)) is some(row)
+        and if inside(row) is some(saved) { identical(saved, due) }
+    }
+}
+
+// To a proof, this is none only if memory runs out.
+fn inside<T>(row: Private<T>) -> read T? { row.read(private_rows.read_as(row.owner)) }
+
 pub State is saved_state.Stored {
   keeps_members = true
 
@@ -203,6 +224,13 @@ pub State is saved_state.Stored {
       follows_jar,
     )
     proved require kept_follows_jar
+
+    // Checking this would mean living every hour twice, so it's only proved.
+    if not tx.skips_proof {
+      proved require every class: Text {
+        every id: Text { has_lived_on(before, after, class, id, tx.now) }
+      }
+    }
 
     tx.guard_rule(
       "a student has a limited number of jars",
