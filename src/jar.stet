@@ -2,7 +2,7 @@
 //
 // Nothing runs while nobody is looking. Whatever touches a sealed jar first lives out every hour
 // that has passed, one by one, which gives exactly what following it live would have.
-part proofs/visits
+part proofs/jar
 
 import error
 import server/store

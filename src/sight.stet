@@ -24,6 +24,13 @@ const half_hidden = 500_000
 
 // `age` is the jar's, in hours.
 pub fn look(world: World, age: Size) -> Sight {
+  // The cloudiness is only what drifts in the water, and the animals are only those in view.
+  claim result.cloudiness == cloudiness_of(world)
+  claim result.animals.map(seen => (seen.species, Int(seen.count)))
+    == world.populations
+      .map(one => (one.species, in_view(one, result.cloudiness, age)))
+      .filter(seen => seen.1 > 0)
+
   drifting = world.tissue_of(:green_algae) + world.tissue_of(:bacteria) / 4
   cloudiness = 100 * drifting / (drifting + world.liters * half_hidden)
   is_daytime = window.is_daytime(age)
@@ -37,6 +44,20 @@ pub fn look(world: World, age: Size) -> Sight {
       count = bodies(one) * percent_visible(one.species, cloudiness, is_daytime) / 100
       if count > 0 { Sighting { species: one.species, count } } else { none }
     }),
+  }
+}
+
+spec fn cloudiness_of(world: World) -> Int {
+  drifting = world.tissue_of(:green_algae) + world.tissue_of(:bacteria) / 4
+  100 * drifting / (drifting + world.liters * 500_000)
+}
+
+spec fn in_view(one: Population, cloudiness: Int, age: Int) -> Int {
+  count = (2 * one.tissue + one.species.portion) / (2 * one.species.portion)
+  match one.species.kind {
+    :algae | :microbe => 0
+    :grazer => count * (100 - cloudiness) / 100
+    :snail => if one.species is :trumpet_snails and age % 24 < 12 { count / 4 } else { count }
   }
 }
 

@@ -1,4 +1,5 @@
-// Proves that a jar fares the same however it's visited. Nothing calls this code.
+// Proofs that compare two jars: that visits make no difference, and that what's inside stays
+// hidden. Nothing calls this code.
 part of jar
 
 // Everything that can be done to a jar.
@@ -48,4 +49,40 @@ pub fn visit_leaves_no_trace(
   }
 
   proof_only(identical((outcome, visited, log), (outcome_of_left, left, log_of_left)))
+}
+
+// Both are sealed and unopened, and nothing but their worlds may differ.
+pub spec fn Jar.differs_only_inside(self, other: Jar) -> Bool {
+  one = @sealed else return false
+  two = other.sealed else return false
+  not @is_opened
+    and not other.is_opened
+    and (@design, @stock, @place, one.at, one.age)
+      == (other.design, other.stock, other.place, two.at, two.age)
+}
+
+// Short of opening them, whatever is done to two such jars has the same outcome, unless a visit
+// sees another cloudiness or other animals. They still differ only inside, so that goes on being
+// true.
+pub fn inside_stays_hidden(
+  take one: Jar,
+  take two: Jar,
+  action: Action,
+  now: Moment,
+) -> ProofOnly<Bool> fails nothing {
+  claim result
+
+  if action is :open { return proof_only(true) }
+  spec were_alike = one.differs_only_inside(two)
+  var log = List<Reading>()
+  first = outcome_of(edit one, action, now, edit log)
+  second = outcome_of(edit two, action, now, edit log)
+  looks_different = first is :seen(a)
+    and second is :seen(b)
+    and (a.cloudiness != b.cloudiness or a.animals != b.animals)
+  proof_only(
+    if were_alike {
+      one.differs_only_inside(two) and (looks_different or identical(first, second))
+    }
+  )
 }
