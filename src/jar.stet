@@ -99,6 +99,10 @@ pub fn Jar.contents(self) -> Contents? {
 }
 
 pub fn Jar.restock(edit self, stock: Stock) {
+  claim succeeds
+    == (@sealed is none and not @is_opened and stock.excess_over(@design.choice) is none)
+  claim if succeeds { @stock == stock }
+
   @refuse_if_sealed()
   if stock.excess_over(@design.choice) is some(name) {
     fail error.with_field(
@@ -112,6 +116,7 @@ pub fn Jar.restock(edit self, stock: Stock) {
 
 pub fn Jar.seal(edit self, now: Moment) {
   claim never panics
+  claim succeeds == (old @sealed is none and not @is_opened and @stock.has_life())
 
   @refuse_if_sealed()
   if not @stock.has_life() {

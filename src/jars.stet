@@ -7,7 +7,7 @@ import server/verbs { Verbs }
 import ./access
 import ./chart
 import ./jar { Design, Jar, Speed }
-import ./reading { Reading }
+import ./replies { describe, JarResponse }
 import ./report { Report }
 import ./state { database }
 import ./stock { usual_choice, Stock }
@@ -26,38 +26,6 @@ pub fn add_routes(edit router: http.Router<Text>) {
   router.write("POST /classes/:class/jars/:id/open", open)
   router.read("GET /classes/:class/jars/:id/report", show_report)
   router.read("GET /classes/:class/jars/:id/report.svg", show_chart)
-}
-
-type Stage = stocking | sealed | opened
-
-// What can be said of a jar without looking into it. Once it's opened, `web_days` is its score.
-data JarResponse is Json {
-  id: Text,
-  student: Text,
-  stage: Stage,
-  liters: Int,
-  speed: Int,
-  choice: Stock,
-  stock: Stock,
-  place: Place,
-  sealed_at: Moment?,
-  web_days: Int?,
-}
-
-fn describe(id: Str, student: Str, jar: Jar) -> JarResponse {
-  sealed_at = jar.sealed_at()
-  JarResponse {
-    id,
-    student,
-    stage: if jar.is_opened { :opened } else if sealed_at is none { :stocking } else { :sealed },
-    liters: jar.design.liters,
-    speed: jar.design.speed,
-    choice: jar.design.choice,
-    stock: jar.stock,
-    place: jar.place,
-    sealed_at,
-    web_days: jar.contents().map(inside => inside.world.web_days()),
-  }
 }
 
 data NewJar is Json {
@@ -94,7 +62,7 @@ fn list(caller: SignedIn<Text>, request: Request, class: Str, wanted: Wanted) ->
     viewer = access.viewer_for(caller)
     _ = access.class(state, viewer, class)
     page = state.jars.all().under(class).page(wanted.from, wanted.limit, ((_, id), stored) => {
-      describe(id, stored.owner, try access.read_jar(state, viewer, class, stored))
+      replies.list_entry(state, viewer, class, id, stored)
     })
 
     JarsResponse { jars: page.items, next: page.next }
@@ -102,10 +70,7 @@ fn list(caller: SignedIn<Text>, request: Request, class: Str, wanted: Wanted) ->
 }
 
 fn show(caller: SignedIn<Text>, request: Request, class: Str, id: Str) -> JarResponse {
-  database.read(request, state => {
-    found = access.jar(state, access.viewer_for(caller), class, id)
-    describe(id, found.student, found.jar)
-  })
+  database.read(request, state => replies.show(state, access.viewer_for(caller), class, id))
 }
 
 fn take_back(caller: SignedIn<Text>, request: Request, class: Str, id: Str) -> Response {
@@ -124,60 +89,44 @@ fn restock(
   id: Str,
   amounts: http.Patch<Stock>,
 ) -> Response {
-  tend(caller, request, class, id, (jar, _, _) => jar.restock(amounts.applied_to(jar.stock)))
+  database.write(request, caller, (state, tx) => {
+    viewer = access.writer_for(tx)
+    jar = replies.restock(edit state, viewer, class, id, stock => amounts.applied_to(stock))
+    http.json_of(200, jar)
+  })
 }
 
 fn seal(caller: SignedIn<Text>, request: Request, class: Str, id: Str) -> Response {
-  tend(caller, request, class, id, (jar, now, _) => jar.seal(now))
+  database.write(request, caller, (state, tx) => {
+    http.json_of(200, replies.seal(edit state, access.writer_for(tx), class, id, tx.now))
+  })
 }
 
 data NewPlace is Json { place: Place }
 
 fn move(caller: SignedIn<Text>, request: Request, class: Str, id: Str, new: NewPlace) -> Response {
-  tend(caller, request, class, id, (jar, now, log) => jar.move(new.place, now, edit log))
+  database.write(request, caller, (state, tx) => {
+    http.json_of(200, replies.move(edit state, access.writer_for(tx), class, id, new.place, tx.now))
+  })
 }
 
-// A visit saves the hours that it shows, so that what was seen stays true even if the machine's
-// clock is set back.
 fn visit(caller: SignedIn<Text>, request: Request, class: Str, id: Str) -> Response {
   database.write(request, caller, (state, tx) => {
-    var found = access.jar(state, access.writer_for(tx), class, id)
-    var log = List<Reading>()
-    sight = found.jar.visit(tx.now, edit log)
-    state.save_jar(class, id, found.student, found.jar, log)
-    http.json_of(200, sight)
+    http.json_of(200, replies.visit(edit state, access.writer_for(tx), class, id, tx.now))
   })
 }
 
 fn open(caller: SignedIn<Text>, request: Request, class: Str, id: Str) -> Response {
-  tend(caller, request, class, id, (jar, now, log) => jar.open(now, edit log))
+  database.write(request, caller, (state, tx) => {
+    http.json_of(200, replies.open(edit state, access.writer_for(tx), class, id, tx.now))
+  })
 }
 
 fn show_report(caller: SignedIn<Text>, request: Request, class: Str, id: Str) -> Report {
-  database.read(request, state => {
-    opened = access.opened_jar(state, access.viewer_for(caller), class, id)
-    Report(opened.contents, opened.log)
-  })
+  database.read(request, state => replies.show_report(state, access.viewer_for(caller), class, id))
 }
 
 fn show_chart(caller: SignedIn<Text>, request: Request, class: Str, id: Str) -> Response {
   report = show_report(caller, request, class, id)
   http.bytes(200, "image/svg+xml", request.compute(() => chart.draw(report).xml().into_bytes()))
-}
-
-// Makes a change that only the jar's own student may make.
-fn tend(
-  caller: SignedIn<Text>,
-  request: Request,
-  class: Str,
-  id: Str,
-  change: pure fn(edit Jar, Moment, edit List<Reading>) fails error.Error,
-) -> Response {
-  database.write(request, caller, (state, tx) => {
-    var jar = access.own_jar(state, access.writer_for(tx), class, id)
-    var log = List<Reading>()
-    change(edit jar, tx.now, edit log)
-    state.save_jar(class, id, tx.user_id, jar, log)
-    http.json_of(200, describe(id, tx.user_id, jar))
-  })
 }

@@ -17,6 +17,8 @@ import ./catalog
 import ./classes
 import ./jars
 import ./population
+import ./privacy
+import ./replies
 import ./state { database }
 import ./world
 
@@ -26,6 +28,18 @@ claim never uses private_rows.read_as except [
   access.read_jar,
   access.opened_jar,
   state.State.rules,
+]
+
+// Jars are only read for these replies, which privacy.stet covers.
+claim never uses access.read_jar except [
+  replies.list_entry,
+  replies.show,
+  replies.show_report,
+  replies.visit,
+  replies.restock,
+  replies.seal,
+  replies.move,
+  replies.open,
 ]
 
 // Nothing eats or breathes except through the two functions that are proved to share by need.

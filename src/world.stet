@@ -313,10 +313,19 @@ fn World.breathe(edit self, place: Place) {
   }
 
   needs = @populations.map<Size>(one => one.breath(place))
+  prove needs.sum() == total_need
   prove needs.sum() <= living(@populations)
   burned = sharing.by_need(@dissolved_oxygen / carbon_per_tissue, needs)
   for at in 0..needs.size {
     invariant @dissolved_oxygen == old @dissolved_oxygen - 6 * burned[..at].sum()
+    invariant @populations.size == needs.size
+    invariant every i, one in old @populations {
+      if i < at {
+        @populations[i].tissue == after_breathing(one, needs[i], burned[i])
+      } else {
+        identical(@populations[i], one)
+      }
+    }
 
     prove burned[..at].sum() + burned[at] <= burned.sum()
     suffocated = @populations[at].breathe(needs[at], burned[at])

@@ -1,0 +1,121 @@
+// The reply to each request that reads a jar, as a function of the stored data and who is asking.
+// privacy.stet proves that they give nothing away, so put any new logic here and not in a handler.
+import error
+import json { Json }
+import server/private_rows { Private }
+import ./access { Viewer }
+import ./jar { Jar }
+import ./reading { Reading }
+import ./report { Report }
+import ./sight { Sight }
+import ./state { State }
+import ./stock { Stock }
+import ./window { Place }
+
+pub type Stage = stocking | sealed | opened
+
+// What can be said of a jar without looking into it. Once it's opened, `web_days` is its score.
+pub data JarResponse is Json {
+  id: Text,
+  student: Text,
+  stage: Stage,
+  liters: Int,
+  speed: Int,
+  choice: Stock,
+  stock: Stock,
+  place: Place,
+  sealed_at: Moment?,
+  web_days: Int?,
+}
+
+pub fn describe(id: Str, student: Str, jar: Jar) -> JarResponse {
+  sealed_at = jar.sealed_at()
+  JarResponse {
+    id,
+    student,
+    stage: if jar.is_opened { :opened } else if sealed_at is none { :stocking } else { :sealed },
+    liters: jar.design.liters,
+    speed: jar.design.speed,
+    choice: jar.design.choice,
+    stock: jar.stock,
+    place: jar.place,
+    sealed_at,
+    web_days: jar.contents().map(inside => inside.world.web_days()),
+  }
+}
+
+// A jar's entry in its class's list, or none if it's left out for this viewer.
+pub fn list_entry(
+  state: State,
+  viewer: Viewer,
+  class: Str,
+  id: Str,
+  stored: Private<Jar>,
+) -> JarResponse? {
+  describe(id, stored.owner, try access.read_jar(state, viewer, class, stored))
+}
+
+pub fn show(state: State, viewer: Viewer, class: Str, id: Str) -> JarResponse {
+  found = access.jar(state, viewer, class, id)
+  describe(id, found.student, found.jar)
+}
+
+pub fn show_report(state: State, viewer: Viewer, class: Str, id: Str) -> Report {
+  opened = access.opened_jar(state, viewer, class, id)
+  Report(opened.contents, opened.log)
+}
+
+// A visit saves the hours that it shows, so that what was seen stays true even if the machine's
+// clock is set back.
+pub fn visit(edit state: State, viewer: Viewer, class: Str, id: Str, now: Moment) -> Sight {
+  var found = access.jar(state, viewer, class, id)
+  var log = List<Reading>()
+  sight = found.jar.visit(now, edit log)
+  state.save_jar(class, id, found.student, found.jar, log)
+  sight
+}
+
+// `patch` is given the stock so far, and returns what the student wants.
+pub fn restock(
+  edit state: State,
+  viewer: Viewer,
+  class: Str,
+  id: Str,
+  patch: pure fn(Stock) -> Stock fails error.Error,
+) -> JarResponse {
+  tend(edit state, viewer, class, id, (jar, _) => jar.restock(patch(jar.stock)))
+}
+
+pub fn seal(edit state: State, viewer: Viewer, class: Str, id: Str, now: Moment) -> JarResponse {
+  tend(edit state, viewer, class, id, (jar, _) => jar.seal(now))
+}
+
+pub fn move(
+  edit state: State,
+  viewer: Viewer,
+  class: Str,
+  id: Str,
+  place: Place,
+  now: Moment,
+) -> JarResponse {
+  tend(edit state, viewer, class, id, (jar, log) => jar.move(place, now, edit log))
+}
+
+pub fn open(edit state: State, viewer: Viewer, class: Str, id: Str, now: Moment) -> JarResponse {
+  tend(edit state, viewer, class, id, (jar, log) => jar.open(now, edit log))
+}
+
+// Makes a change that only the jar's own student may make.
+fn tend(
+  edit state: State,
+  viewer: Viewer,
+  class: Str,
+  id: Str,
+  change: pure fn(edit Jar, edit List<Reading>) fails error.Error,
+) -> JarResponse {
+  var jar = access.own_jar(state, viewer, class, id)
+  var log = List<Reading>()
+  change(edit jar, edit log)
+  state.save_jar(class, id, viewer.id, jar, log)
+  describe(id, viewer.id, jar)
+}
