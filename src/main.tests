@@ -6,6 +6,7 @@ import server/request_search
 import server/scenarios {
   Reply, TestClient, anonymous, as_user, day, kill, move_clock, power_loss, start, wait,
 }
+import server/two_worlds
 import ./samples { balanced, report_after, report_with_moves }
 import ./stock { Stock }
 import ./window { Place }
@@ -253,6 +254,93 @@ test "no route lets a classmate near a jar, at any stage" with scenarios {
     }
 
     expect classmate.delete("{room.path}/students/{room.student_id}").status() == 403
+  })
+}
+
+// The jar spends 100 days in `place`, and is then put back on the desk. Its film of algae thrives
+// on the desk and dies in the cupboard, and neither shows from outside.
+fn Classroom.keep_for_100_days(self, jar: Str, place: Place) {
+  expect @student.put("{jar}/place", json.object().put("place", place.name).finish()).status()
+    == 200
+  wait(100m)
+  expect @student.put("{jar}/place", `{"place":"desk"}`).status() == 200
+}
+
+const film = Stock { film_algae: 3, carbonate: 12, nitrate: 10 }
+
+test "a film of algae thrives on the desk and dies in the cupboard" with scenarios {
+  with_server(() => {
+    (room, place) = (new_classroom(), each(Place.desk, Place.cupboard))
+    jar = room.sealed_jar(film, speed: day_a_minute)
+    room.keep_for_100_days(jar, place)
+    _ = room.student.post("{jar}/open", "")
+    report = room.student.get("{jar}/report")
+    expect (report.json_at("populations.0.extinction") == "null") == (place is :desk)
+  })
+}
+
+// Sends every request that could change the jar, short of its student opening it.
+fn try_everything(client: TestClient, jar: Str) {
+  _ = visit(client, jar)
+  _ = client.patch("{jar}/stock", `{"nitrate":1}`)
+  _ = client.post("{jar}/seal", "")
+  _ = client.put("{jar}/place", `{"place":"bookshelf"}`)
+}
+
+test "nobody can tell a thriving jar from a dead one that looks the same" with scenarios {
+  set_time_limit(5m)
+  two_worlds.run(
+    with_server,
+    worlds => {
+      (room, witness) = (new_classroom(), sign_up("di"))
+      jar = room.sealed_jar(film, speed: day_a_minute)
+
+      // The library needs someone who can tell the worlds apart, so Di logs out in one of them.
+      _ = worlds.secretly_either(
+        owner: witness,
+        outsiders: [room.student, room.teacher],
+        () => {
+          room.keep_for_100_days(jar, :desk)
+          witness.get("/classes")
+        },
+        () => {
+          room.keep_for_100_days(jar, :cupboard)
+          witness.post("/logout", "")
+        },
+      )
+
+      wait(1m)
+      for client in [room.student, room.teacher] { try_everything(client, jar) }
+      expect room.teacher.post("{jar}/open", "").status() == 403
+      _ = room.give_jar()
+      worlds.also_get(["{room.path}/jars?limit=1"])
+    },
+    except: ["POST /classes/:class/jars/:id/open"],
+  )
+}
+
+test "a classmate can't tell that a student has a jar" with scenarios {
+  set_time_limit(5m)
+  two_worlds.run(with_server, worlds => {
+    (room, classmate) = (new_classroom(), sign_up("cy"))
+    _ = enroll(classmate, room.code)
+    roster = room.teacher.get("{room.path}/students")
+    theirs = Classroom { ..room, student: classmate, student_id: roster.text_at("students.1.id") }
+    _ = theirs.give_jar()
+    secret = worlds.secretly(owner: room.student, outsiders: [classmate], () => {
+      jar = room.sealed_jar()
+      wait(1h)
+      _ = visit(room.student, jar)
+      room.student.get(jar)
+    })
+
+    jar = "{room.path}/jars/{secret.text_at("id")}"
+    try_everything(classmate, jar)
+    _ = classmate.post("{jar}/open", "")
+
+    // With a jar on each side of it, a page of one has to step over the hidden jar.
+    _ = theirs.give_jar()
+    worlds.also_get(["{room.path}/jars?limit=1"])
   })
 }
 
