@@ -34,6 +34,17 @@ pub data Report is Json {
 
 // `log` is every reading that the jar took, in order.
 pub fn Report.new(contents: Contents, take log: List<Reading>) -> Report {
+  // It gives the world's own score, and every species with the hour and the cause of its
+  // extinction.
+  claim result.web_days == contents.world.web_days()
+  claim result.populations.size == contents.world.populations.size
+  claim every at, one in contents.world.populations {
+    curve = result.populations[at]
+    curve.species == one.species
+      and curve.extinction?.hour == one.extinction?.hour
+      and curve.extinction?.shortage == one.extinction?.shortage
+  }
+
   world = contents.world
   readings = log + [Reading(world, contents.place)]
 
