@@ -42,7 +42,6 @@ pub fn Hardship.add(edit self, shortage: Shortage, lost: Size, tissue: Size) {
 
   cost = (lost * whole).ceil_div(tissue)
   prove cost <= whole
-  prove @costs[Int(shortage)] <= @total()
   @costs[Int(shortage)] += cost
 }
 

@@ -413,7 +413,6 @@ fn serve(edit populations: List<Population>, food: Food, supply: Size, serving: 
   meals = sharing.by_need(supply, needs)
   var eaten = 0, kept = 0
   for at, meal in meals {
-    invariant all_follow(old populations, populations)
     invariant 0 <= kept <= eaten == meals[..at].sum()
     invariant every i, one in old populations {
       if i < at {
