@@ -63,6 +63,11 @@ spec fn age_at(sealed: Sealed, speed: Speed, now: Moment) -> Int {
   max(sealed.age, min((now - sealed.at).ms() * speed / 3_600_000, 87_600))
 }
 
+pub spec fn Jar.age_by(self, now: Moment) -> Size {
+  sealed = @sealed else return 0
+  age_at(sealed, @design.speed, now)
+}
+
 // `later` holds what `earlier` comes to by `now`, if it stays where it is.
 spec fn has_caught_up(earlier: Jar, later: Jar, now: Moment) -> Bool {
   before = earlier.sealed else return later.sealed is none
@@ -181,6 +186,8 @@ pub fn Jar.visit(edit self, now: Moment, edit log: List<Reading>) -> Sight {
   claim has_caught_up(old self, self, now) and identical(log, old log + readings_due(old self, now))
   claim (old self).may_become(self, now)
   claim if log.size > old log.size { self != old self }
+  claim if succeeds and @sealed is some(inside) { result == sight.look(inside.world, inside.age) }
+  claim if succeeds { result.is_at((old self).age_by(now)) }
 
   @refuse_unless_closed()
   @catch_up(now, edit log)

@@ -45,6 +45,8 @@ pub spec fn oxygen_need(one: Population, place: Place) -> Int {
 
 // The tissue that's left after an hour with oxygen for `share` of its `need`.
 pub spec fn after_breathing(one: Population, need: Int, share: Int) -> Int {
+  opaque
+
   left = one.tissue - share
   if need <= 0 {
     left

@@ -12,7 +12,7 @@ import ./state { State }
 import ./stock { Stock }
 import ./window { Place }
 
-// Every request that reads a jar. Add a case for each new function in replies.stet.
+// Every request that reads a jar. For a new function in replies.stet, add a case and a proof.
 pub type Request =
   | list_entry
   | show
@@ -23,12 +23,12 @@ pub type Request =
   | move(Place)
   | open
 
-pub data Asked { viewer: Viewer, request: Request, class: Text, id: Text, now: Moment }
+pub data Asked { viewer: Viewer, class: Text, id: Text, now: Moment }
 
 type Outcome = described(JarResponse?) | reported(Report) | seen(Sight) | refused(error.Error)
 
-fn reply_to(edit state: State, asked: Asked) -> Outcome {
-  Asked { viewer, request, class, id, now } = asked
+inline fn reply_to(edit state: State, asked: Asked, request: Request) -> Outcome {
+  Asked { viewer, class, id, now } = asked
   match request {
     :list_entry => {
       stored = state.jars.get((class, id)) else return :described(none)
@@ -44,40 +44,116 @@ fn reply_to(edit state: State, asked: Asked) -> Outcome {
   }
 }
 
-fn outcome_of(edit state: State, asked: Asked) -> Outcome {
-  reply_to(edit state, asked) catch refusal { return :refused(refusal) }
+inline fn outcome_of(edit state: State, asked: Asked, request: Request) -> Outcome {
+  reply_to(edit state, asked, request) catch refusal { return :refused(refusal) }
 }
 
-// Whoever asks, it makes no difference what's inside a sealed jar or what readings there are,
-// unless its student opens it, or a visit sees another cloudiness or other animals.
-pub fn inside_changes_no_reply(
+// Two versions of the jar that's asked about, and some readings that only the second has.
+pub data Twins { student: Text, one: Jar, two: Jar, hour: Int, log: List<Reading> }
+
+// Makes the same request about each of the twins.
+inline fn outcomes(
   edit state: State,
   asked: Asked,
-  student: Str,
-  one: Jar,
-  two: Jar,
-  hour: Int,
-  log: List<Reading>,
-) -> ProofOnly<Bool> fails nothing {
-  claim result by { cases asked.request }
-
-  if asked.request is :open and asked.viewer.id == student { return proof_only(true) }
-
+  request: Request,
+  twins: Twins,
+) -> (Outcome, Outcome) fails nothing {
+  Twins { student, one, two, hour, log } = twins
   state.jars.put((asked.class, asked.id), Private(student, one))
-  first = outcome_of(edit state, asked)
+  first = outcome_of(edit state, asked, request)
 
   state.jars.put((asked.class, asked.id), Private(student, two))
   state.readings.put((asked.class, asked.id, hour), Private(student, log))
-  second = outcome_of(edit state, asked)
+  second = outcome_of(edit state, asked, request)
+  (first, second)
+}
+
+// Whether the outcome is the same for both, if they differ only inside.
+inline fn hides_inside(
+  edit state: State,
+  asked: Asked,
+  request: Request,
+  twins: Twins,
+) -> ProofOnly<Bool> {
+  (first, second) = outcomes(edit state, asked, request, twins)
+  proof_only(if twins.one.differs_only_inside(twins.two) { identical(first, second) })
+}
+
+// Whoever asks, it makes no difference what's inside a sealed jar or what readings it has. Each
+// request has a proof of its own, since one for all of them is too long a search.
+pub fn list_hides(edit state: State, asked: Asked, twins: Twins) -> ProofOnly<Bool> {
+  claim result
+
+  hides_inside(edit state, asked, :list_entry, twins)
+}
+
+pub fn show_hides(edit state: State, asked: Asked, twins: Twins) -> ProofOnly<Bool> {
+  claim result
+
+  hides_inside(edit state, asked, :show, twins)
+}
+
+pub fn report_hides(edit state: State, asked: Asked, twins: Twins) -> ProofOnly<Bool> {
+  claim result
+
+  hides_inside(edit state, asked, :show_report, twins)
+}
+
+// A visit may see another cloudiness or other animals, and nothing else.
+pub fn visit_hides(edit state: State, asked: Asked, twins: Twins) -> ProofOnly<Bool> {
+  claim result
+
+  (first, second) = outcomes(edit state, asked, :visit, twins)
+  spec are_alike = twins.one.differs_only_inside(twins.two)
+  prove if are_alike { (first is :seen(_)) == (second is :seen(_)) }
+  prove if are_alike and first is not :seen(_) { identical(first, second) }
+  prove if are_alike { twins.one.age_by(asked.now) == twins.two.age_by(asked.now) }
+  prove if first is :seen(a) { a.is_at(twins.one.age_by(asked.now)) }
+  prove if second is :seen(b) { b.is_at(twins.two.age_by(asked.now)) }
+  prove if first is :seen(a) and second is :seen(b) and a.cloudiness == b.cloudiness {
+    a.water == b.water
+  }
 
   looks_different = first is :seen(a)
     and second is :seen(b)
     and (a.cloudiness != b.cloudiness or a.animals != b.animals)
-  proof_only(if one.differs_only_inside(two) { looks_different or identical(first, second) })
+  proof_only(if are_alike { looks_different or identical(first, second) })
+}
+
+pub fn restock_hides(
+  edit state: State,
+  asked: Asked,
+  twins: Twins,
+  stock: Stock,
+) -> ProofOnly<Bool> {
+  claim result
+
+  hides_inside(edit state, asked, :restock(stock), twins)
+}
+
+pub fn seal_hides(edit state: State, asked: Asked, twins: Twins) -> ProofOnly<Bool> {
+  claim result
+
+  hides_inside(edit state, asked, :seal, twins)
+}
+
+pub fn move_hides(edit state: State, asked: Asked, twins: Twins, place: Place) -> ProofOnly<Bool> {
+  claim result
+
+  hides_inside(edit state, asked, :move(place), twins)
+}
+
+// Its student is meant to find out, by opening it.
+pub fn open_hides(edit state: State, asked: Asked, twins: Twins) -> ProofOnly<Bool> {
+  claim result
+
+  if asked.viewer.id == twins.student { return proof_only(true) }
+  hides_inside(edit state, asked, :open, twins)
 }
 
 // To anyone but its student and their teacher, a jar is just like one that doesn't exist.
-pub fn stranger_sees_no_jar(edit state: State, asked: Asked) -> ProofOnly<Bool> fails nothing {
+pub fn stranger_sees_no_jar(edit state: State, asked: Asked, request: Request) -> ProofOnly<Bool>
+    fails nothing {
   claim result
 
   // This doesn't call `teaches`, or a mistake there would change the rule along with the code.
@@ -85,8 +161,8 @@ pub fn stranger_sees_no_jar(edit state: State, asked: Asked) -> ProofOnly<Bool> 
   is_student = state.jars.get((asked.class, asked.id))?.owner == asked.viewer.id
   if is_teacher or is_student { return proof_only(true) }
 
-  with_jar = outcome_of(edit state, asked)
+  with_jar = outcome_of(edit state, asked, request)
   state.jars.remove((asked.class, asked.id))
-  without = outcome_of(edit state, asked)
+  without = outcome_of(edit state, asked, request)
   proof_only(identical(with_jar, without))
 }

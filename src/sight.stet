@@ -31,12 +31,16 @@ pub fn look(world: World, age: Size) -> Sight {
       .map(one => (one.species, in_view(one, result.cloudiness, age)))
       .filter(seen => seen.1 > 0)
 
+  // The rest follows from that and from the clock.
+  claim result.water == water_at(result.cloudiness)
+  claim result.is_at(age)
+
   drifting = world.tissue_of(:green_algae) + world.tissue_of(:bacteria) / 4
   cloudiness = 100 * drifting / (drifting + world.liters * half_hidden)
   is_daytime = window.is_daytime(age)
   Sight {
     day: window.day_of(age),
-    time: "{((age + window.dawn) % hours_per_day).zero_pad(2)}:00",
+    time: time_at(age),
     is_daytime,
     cloudiness,
     water: water_at(cloudiness),
@@ -45,6 +49,10 @@ pub fn look(world: World, age: Size) -> Sight {
       if count > 0 { Sighting { species: one.species, count } } else { none }
     }),
   }
+}
+
+pub spec fn Sight.is_at(self, age: Size) -> Bool {
+  @day == window.day_of(age) and @time == time_at(age) and @is_daytime == window.is_daytime(age)
 }
 
 spec fn cloudiness_of(world: World) -> Int {
@@ -60,6 +68,8 @@ spec fn in_view(one: Population, cloudiness: Int, age: Int) -> Int {
     :snail => if one.species is :trumpet_snails and age % 24 < 12 { count / 4 } else { count }
   }
 }
+
+fn time_at(age: Size) -> Text { "{((age + window.dawn) % hours_per_day).zero_pad(2)}:00" }
 
 table water_at(cloudiness: Size) -> Water {
   0..=9   => :clear

@@ -316,6 +316,11 @@ fn World.breathe(edit self, place: Place) {
   prove needs.sum() == total_need
   prove needs.sum() <= living(@populations)
   burned = sharing.by_need(@dissolved_oxygen / carbon_per_tissue, needs)
+  prove every i, one in @populations {
+    needs[i] == oxygen_need(one, place)
+      and burned[i] == fair_share(@dissolved_oxygen / 6, needs[i], total_need)
+  }
+
   for at in 0..needs.size {
     invariant @dissolved_oxygen == old @dissolved_oxygen - 6 * burned[..at].sum()
     invariant @populations.size == needs.size
