@@ -17,6 +17,9 @@ The spec is a short brief, so these were decided here. The owner may want otherw
 5. My jar fares the same whether I visit it every hour or never.
 6. Until I open my jar, nobody sees more than its cloudiness and its visible animals.
 7. Only my teacher and I can see my jar, and only I can stock, seal, move or open it.
+8. No oxygen is made or lost in my jar. Algae free it from dissolved carbon, and breathing binds it again.
+9. My score counts only the whole days through which my jar had both algae and animals.
+10. Whatever I put in my jar and however long I leave it, I can still visit it and open it.
 
 ## Other rules
 - A jar starts on the desk, and can be moved before it's sealed. It needs something alive to be sealed.

@@ -81,23 +81,55 @@ even a good one runs down, usually in a year or two. The hours are worked out wh
 moves or opens the jar, so it lives on while nobody looks, and while the server is down.
 
 src/world.stet has the hour, src/species.stet the species, src/jar.stet a jar's life, src/access.stet
-who may do what, and src/state.stet what's saved. NOTES.md has the smaller rules.
+who may do what, src/replies.stet what they're told, and src/state.stet what's saved. NOTES.md has the
+smaller rules.
 
 ## What's proved, and what isn't
-**Proved:**
-- No hour, visit, move or opening changes a sealed jar's total carbon or nitrogen.
-- When a supply is divided, each claimant gets its whole need if there's enough, and otherwise its part
-  of the supply in proportion to need, rounded down. The order of the claimants makes no difference.
-  That the jar divides its food and oxygen this way, and from the right needs, is only tested.
+The proofs take the store and the other libraries at their word, and assume that memory and time don't
+run out.
+
+**Proved of a jar:**
+- No hour, visit, move or opening changes a sealed jar's total carbon or nitrogen. Nor its oxygen,
+  counting what's in the water, in the air and bound to dissolved carbon.
+- In every hour, each food and the water's oxygen are shared out once, and nothing eats or breathes in
+  any other way. Each species gets its whole need if there's enough, and otherwise its part in
+  proportion to need, rounded down, wherever it stands in the list. How much food is within reach, and
+  the strength of the sun, are only tested.
 - A species that has died out stays gone, and none is added. Each one that's gone has an extinction on
-  record, which names the shortage with the highest recent cost. Working out those costs is only tested.
+  record, which names the shortage with the highest recent cost, and the report gives that hour and
+  that shortage. Working out the costs is only tested.
+- The score is the whole days before the last algae or the last animals died, whichever went first.
+- Catching up gives the world and the readings that living each hour as it came would have. A visit
+  makes no difference to any later visit, move or opening, unless the clock is set back in between.
 - A sealed jar can't be restocked or unsealed, and its age never goes back. An opened one never changes.
-- Looking up a jar succeeds only for its student and their teacher, and looking up its readings only
-  once it's opened. That each route sends no more than it should is only tested.
+- An unopened, sealed jar can always be visited, moved and opened: none of its arithmetic overflows in
+  any hour of its ten years. That the store then takes it, and that its report and its picture can be
+  made, is only tested.
 
-**Checked on every save,** which is refused otherwise: a sealed jar keeps its stock, its totals and its
-extinctions, only its student stocks, seals, moves or opens it, and readings are never rewritten.
+**Proved of what's saved,** for every route and job:
+- Only its teacher changes a class. Students enroll themselves, and only they or their teacher undo it.
+- A jar is given out empty by the teacher. Only its student stocks, seals, moves or opens it. Its stock
+  is within the teacher's choice, and it's sealed with just that stock inside.
+- A sealed jar that changes has lived exactly the hours on the clock, in the place where it stood, and
+  those hours' readings are saved with it. Readings are never rewritten, and only go once their jar has.
 
-**Only tested:** the ecology itself, and that its arithmetic stays in range; that visits and the order
-of stocking make no difference to how a jar fares; what a visit, a report and a picture show; and that
-jars come through crashes, failed disks, racing requests and a clock that's set back.
+Every save is checked against those too, and refused if it breaks one. That check doesn't live the hours
+again: it looks at the jar's hour, totals, species and extinctions, and leaves the rest to the proof.
+
+**Proved of replies** (src/privacy.stet):
+- Until its student opens a sealed jar, no reply or refusal about it depends on what's inside or on its
+  readings, whoever asks, except for a visit's cloudiness and animals. Those are the drifting algae and
+  bacteria as one percentage, and a count of each animal that's in view.
+- To anyone but its student and their teacher, a request to see, visit or change a jar gets just what it
+  would if there were no such jar.
+
+These cover the functions in src/replies.stet, which are the only way for a route to look inside a jar.
+They stop at the handlers: that those pass the real caller and add nothing, how a list is paged, and the
+other routes and other jars' replies are only tested, by playing every route in two worlds that differ
+in the secret. Nothing covers timing, and a dead jar does catch up faster than a living one.
+
+**Only checked on every save:** the quotas on classes, students and jars.
+
+**Only tested:** the ecology itself, hour by hour against a plain model (src/plain.tests); that the order
+of stocking makes no difference; what a report's curves and its picture show; and that jars come through
+crashes, failed disks, racing requests and a clock that's set back.
