@@ -110,9 +110,6 @@ pub fn visit_hides(edit state: State, asked: Asked, twins: Twins) -> ProofOnly<B
   prove if are_alike { twins.one.age_by(asked.now) == twins.two.age_by(asked.now) }
   prove if first is :seen(a) { a.is_at(twins.one.age_by(asked.now)) }
   prove if second is :seen(b) { b.is_at(twins.two.age_by(asked.now)) }
-  prove if first is :seen(a) and second is :seen(b) and a.cloudiness == b.cloudiness {
-    a.water == b.water
-  }
 
   looks_different = first is :seen(a)
     and second is :seen(b)
