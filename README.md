@@ -98,7 +98,8 @@ run out.
 - A species that has died out stays gone, and none is added. Each one that's gone has an extinction on
   record, which names the shortage with the highest recent cost, and the report gives that hour and
   that shortage. Working out the costs is only tested.
-- The score is the whole days before the last algae or the last animals died, whichever went first.
+- A report's score is the whole days until the last algae or the last animals died, whichever went
+  first, or until the opening if both are alive.
 - Catching up gives the world and the readings that living each hour as it came would have. A visit
   makes no difference to any later visit, move or opening, unless the clock is set back in between.
 - A sealed jar can't be restocked or unsealed, and its age never goes back. An opened one never changes.
