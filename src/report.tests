@@ -22,6 +22,14 @@ test "the curves of a dead jar end with its last life" {
   expect report.days_sealed == 100
 }
 
+test "a dead jar's curves end where it died, wherever it's moved afterward" {
+  // Its last flea dies in hour 109, after the reading at dusk.
+  moves = [(109h, Place.bookshelf), (24h * 50, Place.cupboard)]
+  report = report_with_moves(Stock { water_fleas: 1 }, moves, 24h * 100)
+  expect report.hours.last_items(2) == [108, 110]
+  expect report.places.last_items(2) == [:desk, :bookshelf]
+}
+
 test "a food web lasts while it has both algae and animals" {
   young = report_after(balanced, 24h * 30)
   expect young.is_web_alive and young.web_days == 30
