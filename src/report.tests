@@ -1,3 +1,4 @@
+import ./plain { PlainWorld }
 import ./samples { balanced, report_after, report_with_moves }
 import ./stock { Stock }
 
@@ -72,4 +73,50 @@ test "every point of the curves has the same matter, and none rises from zero" (
       expect (curve.tissue[at] == 0) == is_gone
     }
   }
+}
+
+// Where a jar stood at one hour, each species' tissue, and then the pools of matter.
+data Point { hour: Int, place: Place, amounts: List<Int> }
+
+fn Report.points(self) -> List<Point> {
+  List.filled_by(@hours.size, at => {
+    curves = @populations.map(one => one.tissue)
+      + [@dissolved_carbon, @dissolved_nitrogen, @dissolved_oxygen, @detritus, @sediment]
+    Point { hour: @hours[at], place: @places[at], amounts: curves.map<Int>(curve => curve[at]) }
+  })
+}
+
+fn point_of(live: PlainWorld, place: Place) -> Point {
+  pools = [live.carbon, live.nitrogen, live.oxygen, live.detritus, live.sediment]
+  Point { hour: live.hour, place, amounts: live.colonies.map(one => one.tissue) + pools }
+}
+
+// A jar spends some hours in each of these places, and is then opened.
+type Stays = List<(Place, u8)> where it.size <= 6
+
+// What someone would write down who watched the plain model through those hours.
+fn watched(stock: Stock, stays: Stays) -> List<Point> {
+  var live = PlainWorld(2, stock), points = List<Point>()
+  for (place, hours) in stays {
+    for _ in 0..Int(hours) {
+      if live.hour % 12 == 0 { points.push(point_of(live, place)) }
+      live.pass_hour(place)
+      if live.colonies.all(one => one.tissue == 0) { return points + [point_of(live, place)] }
+    }
+  }
+
+  points + [point_of(live, stays.last()?.0 else :desk)]
+}
+
+test "the curves show just what a jar held, and where it stood" (any_stock: Stock, stays: Stays) {
+  // Most jars outlive their stays. One with only grazers dies during them.
+  grazers = Stock { water_fleas: max(any_stock.water_fleas % 4, 1) }
+  stock = each(Stock { ..any_stock, bacteria: 1 }, grazers)
+  var moves = List<(Duration, Place)>(), elapsed = 0h
+  for (place, hours) in stays {
+    moves.push((elapsed, place))
+    elapsed += hours * 1h
+  }
+
+  expect report_with_moves(stock, moves, elapsed).points() == watched(stock, stays)
 }
