@@ -32,7 +32,8 @@ The spec is a short brief, so these were decided here. The owner may want otherw
   largest part of the population, where a cost counts for half as much after about four days.
 - Cloudy water hides fleas and copepods, and most trumpet snails hide by day. So an animal that can't be
   seen may still be alive.
-- The curves have a point at each dawn and dusk, and end at the opening or with the last life.
+- The curves have a point at each dawn and dusk, and end at the opening or with the last life. Each point
+  says where the jar stood then, so moving a dead jar doesn't change them.
 - A jar that never had both algae and animals scores 0 days.
 - If the server's clock is set back, a jar waits for it.
 - A student who leaves a class or is removed loses their jars in it. Removing one also changes the code.

@@ -16,7 +16,8 @@ pub spec fn lived(world: World, place: Place, age: Int) -> World {
   next_hour(before, place) else before
 }
 
-// The readings that it takes on the way, at each dawn and dusk that finds life in it.
+// The readings that it takes on the way: at each dawn and dusk that finds life in it, and as its
+// last life dies.
 pub spec fn readings_until(world: World, place: Place, age: Int) -> [Reading] {
   decreases age
   claim if next_hour(world, place) is none { result.size == 0 }
@@ -24,9 +25,14 @@ pub spec fn readings_until(world: World, place: Place, age: Int) -> [Reading] {
   if age <= world.hour { return [] }
   before = lived(world, place, age - 1)
   earlier = readings_until(world, place, age - 1)
-  if next_hour(before, place) is none or before.hour % 12 != 0 { return earlier }
-  reading = reading_of(before, place) else return earlier
-  earlier + [reading]
+  after = next_hour(before, place) else return earlier
+  earlier
+    + reading_if(before.hour % 12 == 0, before, place)
+    + reading_if(not after.has_life(), after, place)
+}
+
+spec fn reading_if(is_due: Bool, world: World, place: Place) -> [Reading] {
+  if is_due and reading_of(world, place) is some(reading) { [reading] } else { [] }
 }
 
 // A world's hours stop when its last life dies.

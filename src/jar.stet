@@ -159,6 +159,7 @@ fn Jar.catch_up(edit self, now: Moment, edit log: List<Reading>) {
 
     if sealed.world.hour % hours_between_readings == 0 { log.push(Reading(sealed.world, @place)) }
     sealed.world.pass_hour(@place)
+    if not sealed.world.has_life() { log.push(Reading(sealed.world, @place)) }
   }
 
   proof pause_is_ignored(start, @place, sealed.world.hour, sealed.age)

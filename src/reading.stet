@@ -2,7 +2,8 @@
 import ./window { Place }
 import ./world { World }
 
-// One is taken at each dawn and each dusk, so the curves show both ends of the daily swing.
+// One is taken at each dawn and each dusk, so the curves show both ends of the daily swing. A last
+// one is taken if all life dies, since the jar may be moved between then and its opening.
 pub const hours_between_readings = 12
 
 // `tissue` is in the order of the world's populations.

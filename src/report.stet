@@ -46,7 +46,7 @@ pub fn Report.new(contents: Contents, take log: List<Reading>) -> Report {
   }
 
   world = contents.world
-  readings = log + [Reading(world, contents.place)]
+  readings = with_last_point(log, contents)
 
   // The first reading is added up afresh, so that these totals are a check and not a copy.
   first = readings[0]
@@ -83,4 +83,16 @@ pub fn Report.new(contents: Contents, take log: List<Reading>) -> Report {
     detritus: readings.map<Size>(one => one.detritus),
     sediment: readings.map<Size>(one => one.sediment),
   }
+}
+
+// The curves end with the world as it was found.
+fn with_last_point(take log: List<Reading>, contents: Contents) -> List<Reading> {
+  world = contents.world
+  if world.has_life() { return log + [Reading(world, contents.place)] }
+
+  last = log.last() else panic("a jar takes a reading in its first hour")
+  if last.hour == world.hour { return log }
+
+  // Older releases took no reading as a jar died, so use the last place that's on record.
+  log + [Reading(world, last.place)]
 }

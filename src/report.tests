@@ -1,5 +1,5 @@
 import ./plain { PlainWorld }
-import ./samples { balanced, report_after, report_with_moves }
+import ./samples { balanced, report_after, report_with_moves, sealed_jar, start }
 import ./stock { Stock }
 
 test "a jar that's opened at once shows what was put in" {
@@ -29,6 +29,15 @@ test "a dead jar's curves end where it died, wherever it's moved afterward" {
   report = report_with_moves(Stock { water_fleas: 1 }, moves, 24h * 100)
   expect report.hours.last_items(2) == [108, 110]
   expect report.places.last_items(2) == [:desk, :bookshelf]
+}
+
+test "a jar that was saved with no reading of its death ends where it was last read" {
+  var jar = sealed_jar(Stock { water_fleas: 1 }), log = List<Reading>()
+  jar.move(:cupboard, start + 24h * 50, edit log)
+  jar.open(start + 24h * 100, edit log)
+  expect log.pop()?.hour == 110
+  report = Report(jar.contents() else panic("it's open"), log)
+  expect report.points() == report_after(Stock { water_fleas: 1 }, 24h * 100).points()
 }
 
 test "a food web lasts while it has both algae and animals" {
