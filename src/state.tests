@@ -167,3 +167,17 @@ test "a removed student leaves their classes, and their jars go too" {
   expect state.readings.size() == 0
   expect state.students.all().keys() == [("bio", "cy")] and state.jars.size() == 0
 }
+
+// Other writers wait for a change, and the store is made for about 10,000 rows in one.
+test "removing a student whose jars were visited every half day is a small change" {
+  var state = school()
+  for id in ["j", "k"] {
+    put_jar(edit state, id, "bo")
+    for half_day in 0..7_300 {
+      state.readings.put(("bio", id, 12 * half_day), Private("bo", List<Reading>()))
+    }
+  }
+
+  state.remove_student("bio", "bo")
+  expect state.jars.size() == 0 and 2 * 7_300 - state.readings.size() <= 10_000
+}
