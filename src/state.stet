@@ -151,6 +151,13 @@ spec fn has_lived_on(before: State, after: State, class: Text, id: Text, now: Mo
     }
 }
 
+spec fn loses_readings(before: State, after: State, jar: (Text, Text)) -> Bool {
+  any hour: Int {
+    before.readings.row((jar.0, jar.1, hour)) is not none
+      and after.readings.row((jar.0, jar.1, hour)) is none
+  }
+}
+
 // To a proof, this is none only if memory runs out.
 fn inside<T>(row: Private<T>) -> read T? { row.read(private_rows.read_as(row.owner)) }
 
@@ -229,6 +236,17 @@ pub State is saved_state.Stored {
     if not tx.skips_proof {
       proved require every class: Text {
         every id: Text { has_lived_on(before, after, class, id, tx.now) }
+      }
+    }
+
+    // A jar may have 7,301 rows of readings, so more than one jar's are too many for a change.
+    if not tx.skips_proof {
+      proved require every one: (Text, Text) {
+        every other: (Text, Text) {
+          if loses_readings(before, after, one) and loses_readings(before, after, other) {
+            one == other
+          }
+        }
       }
     }
 
