@@ -37,6 +37,7 @@ The spec is a short brief, so these were decided here. The owner may want otherw
 - A jar that never had both algae and animals scores 0 days.
 - If the server's clock is set back, a jar waits for it.
 - A student who leaves a class or is removed loses their jars in it. Removing one also changes the code.
+  The jars' readings are deleted in the background, just afterward.
 - Deleting a teacher's account deletes their classes, and their students' jars.
 - Quotas: a jar's clock stops at 3,650 days, a student has 20 jars in a class, a class has 500 students,
   and a member teaches 50 classes and takes 50.

@@ -3,6 +3,7 @@ import codec
 import error
 import json { Json }
 import server/http { Created, Reply, Request, Response, SignedIn }
+import server/jobs
 import server/private_rows { Private }
 import server/verbs { Verbs }
 import ./access { Viewer }
@@ -15,6 +16,9 @@ pub fn add_routes(edit router: http.Router<Text>) {
   router.write("POST /enrollments", enroll)
   router.read("GET /classes/:class/students", list_students)
   router.write("DELETE /classes/:class/students/:student", remove_student)
+  router.background(() => {
+    jobs.when_due(database, state => state.discarded.times(it => it.due), State.clear_discarded)
+  })
 }
 
 type Role = teacher | student
@@ -92,6 +96,7 @@ fn list_students(caller: SignedIn<Text>, request: Request, class: Str) -> Studen
 // A student can leave, and a teacher can send one away.
 fn remove_student(caller: SignedIn<Text>, request: Request, class: Str, student: Str) -> Response {
   database.write(request, caller, (state, tx) => {
+    tx.allow_when_full()  // It adds a few rows, but only so as to free many more.
     viewer = access.writer_for(tx)
     is_leaving = student == viewer.id
     if not is_leaving { access.require_teacher(state, viewer, class) }

@@ -465,6 +465,30 @@ test "when either account is deleted, the jar goes too" with scenarios {
   })
 }
 
+test "a student who leaves or is sent away loses their jars, even if the power fails"
+    with scenarios {
+  with_server(() => {
+    room = new_classroom()
+    jars = [room.sealed_jar(), room.sealed_jar()]
+    wait(1h)
+    for jar in jars { expect visit(room.student, jar).status() == 200 }
+
+    remover = each(room.student, room.teacher)
+    expect remover.delete("{room.path}/students/{room.student_id}").status() == 204
+    if each(false, true) {
+      power_loss()
+      start([])
+    }
+
+    for jar in jars {
+      expect room.student.get(jar).status() == 404 and room.teacher.get(jar).status() == 404
+    }
+
+    wait(1m)
+    expect room.teacher.get("{room.path}/jars").int_at("jars.size") == 0
+  })
+}
+
 test "anyone can read the catalog" with scenarios {
   with_server(() => {
     catalog = anonymous().get("/catalog")

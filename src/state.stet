@@ -37,6 +37,14 @@ pub JarIndexes is store.Indexes<(Text, Text), Private<Jar>> {
   fn add_keys(edit self, key: (Text, Text), jar: Private<Jar>) { @student.add((key.0, jar.owner)) }
 }
 
+pub data Discarded {}
+pub data DiscardedIndexes { due: store.Due }
+
+// Each is due at once.
+pub DiscardedIndexes is store.Indexes<(Text, Text), Discarded> {
+  fn add_keys(edit self, _key: (Text, Text), _row: Discarded) { @due.add(Moment.epoch()) }
+}
+
 // Any module can find, count, save and remove a `Private` row, but can only look inside one through
 // access.stet.
 pub type State {
@@ -53,6 +61,10 @@ pub type State {
   // A row has the readings from one catching up. The key is the jar's, and then the first reading's
   // hour. It's owned by the jar's student.
   pub readings: store.Table<(Text, Text, Int), Private<List<Reading>>, store.OnDisk> =
+    store.Table(),
+
+  // The keys of jars that are gone, but whose readings have yet to be cleared.
+  pub discarded: store.Table<(Text, Text), Discarded, store.InMemory, DiscardedIndexes> =
     store.Table(),
 }
 
@@ -93,20 +105,33 @@ pub fn State.remove_jar(edit self, class: Str, id: Str) {
   _ = @readings.remove_range(:under((class, id)))
 }
 
-// Their jars go with them.
+// Their jars go with them. The readings could be too many for one change, so they follow later.
 pub fn State.remove_student(edit self, class: Str, student: Str) {
   for (_, id) in @jars.all_with_key(it => it.student, (class, student)).keys() {
-    @remove_jar(class, id)
+    invariant every key: (Text, Text) {
+      if (old @jars).row(key) is some(jar) and @jars.row(key) is none {
+        key.0 == class and jar.owner == student
+      }
+    }
+
+    @jars.remove((class, id))
+    @discarded.put((class, id), Discarded {})
   }
 
   @students.remove((class, student))
+}
+
+pub fn State.clear_discarded(edit self, edit _tx: Tx, key: (Text, Text)) {
+  if @jars.has(key) { panic("a jar's id is never used again") }
+  _ = @readings.remove_range(:under(key))
+  @discarded.remove(key)
 }
 
 // Deletes one part of a removed member's data, and returns whether to call it again. The library
 // calls it as that member.
 pub fn State.remove_member(edit self, edit tx: Tx, _member_id: Str) -> Bool {
   // A new table won't compile until it's listed here.
-  State { classes: _, students: _, jars: _, readings: _ } = self
+  State { classes: _, students: _, jars: _, readings: _, discarded: _ } = self
 
   if @classes_taken_by(tx.user_id).first() is some(class) {
     @remove_part_of(class, tx.user_id)
@@ -167,7 +192,7 @@ pub State is saved_state.Stored {
   // This runs after every change, whichever route made it. If a rule is broken, nothing is saved.
   fn rules(before: State, after: State, edit tx: Tx) {
     // A new table won't compile until it's listed here.
-    State { classes, students, jars, readings } = after
+    State { classes, students, jars, readings, discarded: _ } = after
     user = tx.user_id
 
     only_own_classes = classes.all_old_rows(before.classes, class => class.owner == user)

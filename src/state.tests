@@ -181,3 +181,15 @@ test "removing a student whose jars were visited every half day is a small chang
   state.remove_student("bio", "bo")
   expect state.jars.size() == 0 and 2 * 7_300 - state.readings.size() <= 10_000
 }
+
+test "a removed student's readings are cleared afterward, and nobody else's are" {
+  var state = school(), tx = saved_state.fake_tx("", start)
+  pass_day(edit state)
+  put_jar(edit state, "j2", "cy")
+  state.readings.put(("bio", "j2", 0), Private("cy", List<Reading>()))
+  state.remove_student("bio", "bo")
+  expect state.discarded.all().keys() == [("bio", "j")]
+
+  state.clear_discarded(edit tx, ("bio", "j"))
+  expect state.discarded.size() == 0 and state.readings.all().keys() == [("bio", "j2", 0)]
+}
