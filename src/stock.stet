@@ -54,6 +54,8 @@ pub fn Stock.has_life(self) -> Bool { Species.all.any(species => @of(species) > 
 
 // Returns the name of something that there's more of than `choice` allows.
 pub fn Stock.excess_over(self, choice: Stock) -> Str? {
+  claim (result is none) == is_within(self, choice)
+
   for species in Species.all {
     if @of(species) > choice.of(species) { return species.name }
   }
@@ -61,4 +63,17 @@ pub fn Stock.excess_over(self, choice: Stock) -> Str? {
   if @carbonate > choice.carbonate { return "carbonate" }
   if @nitrate > choice.nitrate { return "nitrate" }
   none
+}
+
+spec fn is_within(stock: Stock, choice: Stock) -> Bool {
+  stock.green_algae <= choice.green_algae
+    and stock.film_algae <= choice.film_algae
+    and stock.water_fleas <= choice.water_fleas
+    and stock.copepods <= choice.copepods
+    and stock.ramshorn_snails <= choice.ramshorn_snails
+    and stock.trumpet_snails <= choice.trumpet_snails
+    and stock.bacteria <= choice.bacteria
+    and stock.water_mold <= choice.water_mold
+    and stock.carbonate <= choice.carbonate
+    and stock.nitrate <= choice.nitrate
 }

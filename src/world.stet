@@ -115,6 +115,15 @@ pub fn World.new(liters: Liters, stock: Stock) -> World {
   claim never panics
   claim result.hour == 0 and burdens_within(0, result.populations)
 
+  // It holds its water and its stock, and nothing else.
+  claim result.liters == liters and result.detritus == 0 and result.sediment == 0
+  claim result.dissolved_carbon == 600_000 * liters + 1_200_000 * stock.carbonate
+  claim result.dissolved_nitrogen == 20_000 * liters + 200_000 * stock.nitrate
+  claim result.populations.map(one => one.species) == Species.all.filter(one => stock.of(one) > 0)
+  claim every one in result.populations {
+    one.tissue == stock.of(one.species) * one.species.portion
+  }
+
   stocked = Species.all.filter(species => stock.of(species) > 0)
   World {
     liters,
