@@ -15,6 +15,7 @@ pub type Population {
   // A species is gone exactly when its extinction is on record, along with a shortage.
   claim (@tissue == 0) == (@extinction is not none)
   claim every method { follows(old self, self) }
+  claim every method except [age] { @extinction == old @extinction }
   claim every method { burden(self) <= burden(old self) + whole }
 
 pub Population is Equal, store.Row

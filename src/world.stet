@@ -155,7 +155,12 @@ pub fn World.tissue_of(self, species: Species) -> Size {
   @populations.first_where(one => one.species == species)?.tissue else 0
 }
 
-pub fn World.has_life(self) -> Bool { @populations.any(one => one.tissue > 0) }
+pub fn World.has_life(self) -> Bool {
+  // A world's hours stop without life, so this has to last until every species has died out.
+  claim result == any one in @populations { one.extinction is none }
+
+  @populations.any(one => one.tissue > 0)
+}
 
 // The food web lasts for as long as there are both algae and animals. Returns the hour in which it
 // ended, which is 0 if the jar never had both.
@@ -242,6 +247,9 @@ pub fn World.pass_hour(edit self, place: Place) {
   claim every food: Food { serve(food: food).calls.size == 1 }
   claim before serve(_, _, _, serving) { serving.hour == old @hour and serving.place == place }
   claim World.breathe.calls.size == 1 and World.breathe(place: place) called
+
+  // An extinction is dated in the hour that it happens.
+  claim before Population.age(_, _, hour) { hour == old @hour }
 
   @photosynthesize(place)
   @graze(:green_algae, :green_algae, place)
