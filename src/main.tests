@@ -257,6 +257,22 @@ test "no route lets a classmate near a jar, at any stage" with scenarios {
   })
 }
 
+// The access test can't tell whose report it's shown, since a report has no names in it.
+test "another class can't get a report, by either class's path" with scenarios {
+  with_server(() => {
+    (room, other) = (new_classroom(), new_classroom("cy", "di"))
+    jar = room.sealed_jar()
+    expect room.student.post("{jar}/open", "").status() == 200
+    for page in ["{jar}/report", "{jar}/report.svg"] {
+      expect room.teacher.get(page).status() == 200 and anonymous().get(page).status() == 401
+      for client in [other.teacher, other.student] {
+        expect client.get(page).status() == 404
+        expect client.get(page.replace(room.path, other.path)).status() == 404
+      }
+    }
+  })
+}
+
 // The jar spends 100 days in `place`, and is then put back on the desk. Its film of algae thrives
 // on the desk and dies in the cupboard, and neither shows from outside.
 fn Classroom.keep_for_100_days(self, jar: Str, place: Place) {
