@@ -2,7 +2,16 @@
 
 ## Open questions
 The spec is a short brief, so these were decided here. The owner may want otherwise.
-- **Who is a teacher?** Anyone who starts a class is its teacher. Students join with its code.
+- **Who is a teacher?** Anyone who starts a class is its teacher. Students join with its code. So
+  anyone with two accounts can store about 200 MB, as 1,000 ten-year jars, and nothing limits the
+  total. A student can also run a copy of their jar at top speed in a class of their own, and open
+  that. The alternative is for the school to name its teachers.
+- **Must a visit take as long whether the jar is alive or dead?** It doesn't. After a jar's week, a
+  living jar answers about 0.2 ms later, and after ten years about 30 ms. The alternative is to live
+  a dead jar's hours too, or to delay every visit.
+- **May a student erase a bad result?** They can't delete a jar, but they can leave the class, which
+  deletes all their jars, and join again with the same code. The alternative is for the teacher to keep
+  the jars of a student who leaves.
 - **Can an opened jar be sealed again?** No. Opening it ends the experiment, and the teacher can give
   the student another.
 - **May the teacher look inside a sealed jar?** No. They see what the student sees.
@@ -27,7 +36,8 @@ The spec is a short brief, so these were decided here. The owner may want otherw
 - A move counts from the start of the jar's hour that's under way.
 - Nearer the window is brighter, but also warmer, which makes everything breathe faster.
 - Units that can't be shared evenly stay in the water, or uneaten.
-- An animal species dies out when less than half a body is left, and any other below 2,000 units.
+- A species dies out once it has gone short of something, and an hour's feeding and breathing leave less
+  than half a body of an animal, or 2,000 units of anything else.
 - The shortage behind an extinction is food, oxygen, light, carbon or nitrogen: the one that cost the
   largest part of the population, where a cost counts for half as much after about four days.
 - Cloudy water hides fleas and copepods, and most trumpet snails hide by day. So an animal that can't be

@@ -96,8 +96,8 @@ run out.
   proportion to need, rounded down, wherever it stands in the list. How much food is within reach, and
   the strength of the sun, are only tested.
 - A species that has died out stays gone, and none is added. Each one that's gone has an extinction on
-  record, which names the shortage with the highest recent cost, and the report gives that hour and
-  that shortage. Working out the costs is only tested.
+  record, with the hour that it died in and the shortage with the highest recent cost, and the report
+  gives that hour and that shortage. Working out the costs, and when too few are left, is only tested.
 - A report's score is the whole days until the last algae or the last animals died, whichever went
   first, or until the opening if both are alive.
 - Catching up gives the world and the readings that living each hour as it came would have. A visit
@@ -117,6 +117,9 @@ run out.
 Every save is checked against those too, and refused if it breaks one. That check doesn't live the hours
 again: it looks at the jar's hour, totals, species and extinctions, and leaves the rest to the proof.
 
+It's also proved that no change deletes more than one jar's readings, so that a removal stays small. That
+a removed student's jars go, and then their readings, is only tested.
+
 **Proved of replies** (src/privacy.stet):
 - Until its student opens a sealed jar, no reply or refusal about it depends on what's inside or on its
   readings, whoever asks, except for a visit's cloudiness and animals. Those are the drifting algae and
@@ -132,5 +135,5 @@ in the secret. Nothing covers timing, and a dead jar does catch up faster than a
 **Only checked on every save:** the quotas on classes, students and jars.
 
 **Only tested:** the ecology itself, hour by hour against a plain model (src/plain.tests); that the order
-of stocking makes no difference; what a report's curves and its picture show; and that jars come through
-crashes, failed disks, racing requests and a clock that's set back.
+of stocking makes no difference; each point of a report's curves, against the same model; what its picture
+shows; and that jars come through crashes, failed disks, racing requests and a clock that's set back.
