@@ -14,13 +14,19 @@ import ./window { hours_per_day, Place }
 import ./world { burdens_within, has_same_matter, max_hourly_burden, Liters, World }
 
 // A jar's clock stops after ten years, which limits the work and the storage that it can take.
-pub const max_age = 3_650 * hours_per_day
+pub const max_days = 3_650
+pub const max_age = max_days * hours_per_day
 
 // Hours in the jar for each real hour. The fastest is a year a second.
 pub type Speed = Int where 1 <= it <= 31_536_000
 
+pub type Days = Int where 1 <= it <= max_days
+
+// The time of a jar in an experiment is up once it has lived `days`, or at `due`.
+pub data Terms { experiment: Text, due: Moment, days: Days }
+
 // What the teacher decides. `choice` is the most of each thing that the student may put in.
-pub data Design { liters: Liters, speed: Speed, choice: Stock }
+pub data Design { liters: Liters, speed: Speed, choice: Stock, terms: Terms? = none }
 
 // `age` is in the jar's hours. The world's own hour stops when the last life in it dies.
 data Sealed { at: Moment, age: Size, world: World }
@@ -31,8 +37,9 @@ pub type Jar {
   pub readonly place: Place = :desk,
   sealed: Sealed? = none,  // This is private, so that nobody can look inside.
   pub readonly is_opened: Bool = false,
+  pub readonly is_missed: Bool = false,  // It wasn't sealed before its experiment was due.
 }
-  claim if @sealed is some(inside) { is_in_range(inside) }
+  claim if @sealed is some(inside) { is_in_range(inside) and not @is_missed }
 
   // Once a jar is sealed it stays so, with the same stock, and its world only moves on.
   claim every method {
@@ -43,7 +50,7 @@ pub type Jar {
 
   claim every method { @design == old @design }
   claim every method {
-    if old @is_opened { identical(self, old self) }
+    if old @is_opened or old @is_missed { identical(self, old self) }
   }
 
 pub Jar is Equal, store.Row
@@ -58,20 +65,25 @@ spec fn continues(before: Sealed, after: Sealed) -> Bool {
   after.at == before.at and after.age >= before.age and has_same_matter(before.world, after.world)
 }
 
-// A jar's age goes by the clock alone, and never goes back.
-spec fn age_at(sealed: Sealed, speed: Speed, now: Moment) -> Int {
-  max(sealed.age, min((now - sealed.at).ms() * speed / 3_600_000, 87_600))
+// A jar's age goes by the clock alone, never goes back, and stops when its time is up.
+spec fn age_at(sealed: Sealed, design: Design, now: Moment) -> Int {
+  terms = design.terms else return max(sealed.age, min(hours_until(sealed, design, now), 87_600))
+  max(sealed.age, min(hours_until(sealed, design, min(now, terms.due)), 24 * terms.days))
+}
+
+spec fn hours_until(sealed: Sealed, design: Design, time: Moment) -> Int {
+  (time - sealed.at).ms() * design.speed / 3_600_000
 }
 
 pub spec fn Jar.age_by(self, now: Moment) -> Size {
   sealed = @sealed else return 0
-  age_at(sealed, @design.speed, now)
+  age_at(sealed, @design, now)
 }
 
 // `later` holds what `earlier` comes to by `now`, if it stays where it is.
 spec fn has_caught_up(earlier: Jar, later: Jar, now: Moment) -> Bool {
   before = earlier.sealed else return later.sealed is none
-  age = if earlier.is_opened { before.age } else { age_at(before, earlier.design.speed, now) }
+  age = if earlier.is_opened { before.age } else { age_at(before, earlier.design, now) }
   later.sealed is some(after)
     and after.at == before.at
     and after.age == age
@@ -85,12 +97,47 @@ spec fn has_caught_up(earlier: Jar, later: Jar, now: Moment) -> Bool {
 spec fn readings_due(jar: Jar, now: Moment) -> [Reading] {
   sealed = jar.sealed else return []
   if jar.is_opened { return [] }
-  readings_until(sealed.world, jar.place, age_at(sealed, jar.design.speed, now))
+  readings_until(sealed.world, jar.place, age_at(sealed, jar.design, now))
+}
+
+// A jar whose time is up is left as it is, for `end`.
+spec fn catches_up_unless_overdue(
+  earlier: Jar,
+  later: Jar,
+  earlier_log: [Reading],
+  log: [Reading],
+  now: Moment,
+) -> Bool {
+  if earlier.is_overdue(now) {
+    return identical(later, earlier) and identical(log, earlier_log)
+  }
+
+  has_caught_up(earlier, later, now) and identical(log, earlier_log + readings_due(earlier, now))
 }
 
 pub fn Jar.new(design: Design) -> Jar { Jar { design } }
 
 pub fn Jar.sealed_at(self) -> Moment? { @sealed?.at }
+
+// When it will open by itself, or be missed. Returns none if that has been saved already, or it
+// isn't in an experiment.
+pub fn Jar.ends_at(self) -> Moment? {
+  terms = try @design.terms
+  if @is_opened or @is_missed { return none }
+  sealed = @sealed else return terms.due
+  lifetime = (terms.days * hours_per_day * 1h.ms()).ceil_div(@design.speed)
+  min(terms.due, sealed.at + Duration.from_ms(lifetime))
+}
+
+// Whether its time is up, and it's waiting for `end`.
+pub fn Jar.is_overdue(self, now: Moment) -> Bool { @ends_at() is some(end) and end <= now }
+
+pub fn Jar.is_missed_by(self, now: Moment) -> Bool {
+  @is_missed or (@sealed is none and @is_overdue(now))
+}
+
+// Whether it's opened or missed, or is about to be.
+spec fn Jar.is_over(self, now: Moment) -> Bool { @is_opened or @is_missed or @is_overdue(now) }
 
 pub data Contents { age: Size, place: Place, world: World }
 
@@ -103,12 +150,12 @@ pub fn Jar.contents(self) -> Contents? {
   Contents { age, place: @place, world }
 }
 
-pub fn Jar.restock(edit self, stock: Stock) {
+pub fn Jar.restock(edit self, stock: Stock, now: Moment) {
   claim succeeds
-    == (@sealed is none and not @is_opened and stock.excess_over(@design.choice) is none)
+    == (@sealed is none and not @is_over(now) and stock.excess_over(@design.choice) is none)
   claim if succeeds { @stock == stock }
 
-  @refuse_if_sealed()
+  @refuse_if_sealed(now)
   if stock.excess_over(@design.choice) is some(name) {
     fail error.with_field(
       error.bad_request("that's more than you were given", code: "too_much"),
@@ -121,9 +168,9 @@ pub fn Jar.restock(edit self, stock: Stock) {
 
 pub fn Jar.seal(edit self, now: Moment) {
   claim never panics
-  claim succeeds == (old @sealed is none and not @is_opened and @stock.has_life())
+  claim succeeds == (old @sealed is none and not (old self).is_over(now) and @stock.has_life())
 
-  @refuse_if_sealed()
+  @refuse_if_sealed(now)
   if not @stock.has_life() {
     fail error.conflict("put something alive in first", code: "no_life")
   }
@@ -136,7 +183,7 @@ pub fn Jar.seal(edit self, now: Moment) {
 fn Jar.catch_up(edit self, now: Moment, edit log: List<Reading>) {
   claim never panics
   claim terminates
-  claim @place == old @place and @is_opened == old @is_opened
+  claim @place == old @place and @is_opened == old @is_opened and @is_missed == old @is_missed
   claim has_caught_up(old self, self, now)
   claim if old @sealed is some(before) and @sealed is some(after) and not @is_opened {
     (after.world.hour == after.age or not after.world.has_life())
@@ -148,7 +195,7 @@ fn Jar.catch_up(edit self, now: Moment, edit log: List<Reading>) {
 
   if @is_opened { return }
   edit sealed = @sealed else return
-  sealed.age = max(sealed.age, age_after(now - sealed.at, @design.speed))
+  sealed.age = max(sealed.age, @design.age_between(sealed.at, now))
   spec start = sealed.world
   while sealed.world.hour < sealed.age and sealed.world.has_life() {
     invariant has_same_matter(start, sealed.world)
@@ -182,15 +229,15 @@ pub spec fn Jar.holds_the_same_as(self, other: Jar) -> Bool { identical(@sealed,
 
 pub fn Jar.visit(edit self, now: Moment, edit log: List<Reading>) -> Sight {
   claim never panics
-  claim succeeds == (old @sealed is not none and not old @is_opened)
+  claim succeeds == (old @sealed is not none and not (old self).is_over(now))
   claim @place == old @place and @is_opened == old @is_opened
-  claim has_caught_up(old self, self, now) and identical(log, old log + readings_due(old self, now))
+  claim catches_up_unless_overdue(old self, self, old log, log, now)
   claim (old self).may_become(self, now)
   claim if log.size > old log.size { self != old self }
   claim if succeeds and @sealed is some(inside) { result == sight.look(inside.world, inside.age) }
   claim if succeeds { result.is_at((old self).age_by(now)) }
 
-  @refuse_unless_closed()
+  @refuse_unless_closed(now)
   @catch_up(now, edit log)
   sealed = @sealed else never
   sight.look(sealed.world, sealed.age)
@@ -199,26 +246,40 @@ pub fn Jar.visit(edit self, now: Moment, edit log: List<Reading>) -> Sight {
 // The hours that have already passed are spent in the old place.
 pub fn Jar.move(edit self, place: Place, now: Moment, edit log: List<Reading>) {
   claim never panics
-  claim succeeds == not old @is_opened
+  claim succeeds == not (old self).is_over(now)
   claim (fails or @place == place) and @is_opened == old @is_opened
-  claim has_caught_up(old self, self, now) and identical(log, old log + readings_due(old self, now))
+  claim catches_up_unless_overdue(old self, self, old log, log, now)
   claim (old self).may_become(self, now)
 
-  @refuse_if_opened()
+  @refuse_if_over(now)
   @catch_up(now, edit log)
   @place = place
 }
 
 pub fn Jar.open(edit self, now: Moment, edit log: List<Reading>) {
   claim never panics
-  claim succeeds == (old @sealed is not none and not old @is_opened)
+  claim succeeds == (old @sealed is not none and not (old self).is_over(now))
   claim @place == old @place and @is_opened == (succeeds or old @is_opened)
+  claim catches_up_unless_overdue(old self, self, old log, log, now)
+  claim (old self).may_become(self, now)
+
+  @refuse_unless_closed(now)
+  @catch_up(now, edit log)
+  @is_opened = true
+}
+
+// Opens a jar whose time is up, or marks it as missed. It doesn't matter how late this is, since
+// the jar's age stopped on time.
+pub fn Jar.end(edit self, now: Moment, edit log: List<Reading>) {
+  proved require @is_overdue(now)
+  claim never panics
+  claim @place == old @place and @stock == old @stock
+  claim @is_opened == (old @sealed is not none) and @is_missed == (old @sealed is none)
   claim has_caught_up(old self, self, now) and identical(log, old log + readings_due(old self, now))
   claim (old self).may_become(self, now)
 
-  @refuse_unless_closed()
   @catch_up(now, edit log)
-  @is_opened = true
+  if @sealed is none { @is_missed = true } else { @is_opened = true }
 }
 
 // Whether a saved jar may be replaced by `later`, at `now`. The claims on Jar cover its methods,
@@ -227,21 +288,26 @@ pub fn Jar.may_become(self, later: Jar, now: Moment) -> Bool {
   claim never panics
 
   if later == self { return true }
-  if @is_opened or later.design != @design { return false }
+  if @is_opened or @is_missed or later.design != @design { return false }
   if later.stock != @stock and later.stock.excess_over(@design.choice) is not none { return false }
+
+  if @is_overdue(now) {
+    if @sealed is none { return later == Jar { ..self, is_missed: true } }
+    if not later.is_opened or later.place != @place { return false }
+  }
 
   before = @sealed else return later.is_unused(now)
   after = later.sealed else return false
   later.stock == @stock
     and after.at == before.at
-    and after.age == max(before.age, age_after(now - before.at, @design.speed))
+    and after.age == max(before.age, @design.age_between(before.at, now))
     and (after.world.hour == after.age or not after.world.has_life())
     and before.world.may_become(after.world)
 }
 
 // Whether it's yet to be sealed, or was sealed `now` with just its stock inside.
 fn Jar.is_unused(self, now: Moment) -> Bool {
-  if @is_opened { return false }
+  if @is_opened or @is_missed { return false }
   sealed = @sealed else return true
   sealed == Sealed { at: now, age: 0, world: World(@design.liters, @stock) }
 }
@@ -252,22 +318,33 @@ pub fn Jar.is_arranged_like(self, other: Jar) -> Bool {
     == (other.stock, other.place, other.sealed_at(), other.is_opened)
 }
 
-fn Jar.refuse_if_sealed(self) {
-  @refuse_if_opened()
+fn Jar.refuse_if_sealed(self, now: Moment) {
+  @refuse_if_over(now)
   if @sealed is not none { fail error.conflict("the jar is sealed", code: "sealed") }
 }
 
-fn Jar.refuse_if_opened(self) {
-  if @is_opened {
+// This goes by the clock, and doesn't wait for `end`.
+fn Jar.refuse_if_over(self, now: Moment) {
+  if @is_missed_by(now) {
+    fail error.conflict("the jar wasn't sealed in time", code: "missed")
+  }
+
+  if @is_opened or @is_overdue(now) {
     fail error.conflict("the jar has been opened", code: "opened")
   }
 }
 
-fn Jar.refuse_unless_closed(self) {
-  @refuse_if_opened()
+fn Jar.refuse_unless_closed(self, now: Moment) {
+  @refuse_if_over(now)
   if @sealed is none {
     fail error.conflict("the jar hasn't been sealed", code: "not_sealed")
   }
+}
+
+// The age at `now` of a jar that was sealed at `start`.
+fn Design.age_between(self, start: Moment, now: Moment) -> Size {
+  terms = @terms else return age_after(now - start, @speed)
+  min(age_after(min(now, terms.due) - start, @speed), terms.days * hours_per_day)
 }
 
 // How many whole hours a jar lives through in `elapsed` of real time.

@@ -9,15 +9,15 @@ fn empty_jar() -> Jar { Jar(Design { liters: 2, speed: 1, choice: usual_choice }
 
 test "a jar is stocked from its teacher's choice" {
   var jar = empty_jar()
-  jar.restock(balanced)
-  expect jar.restock(Stock { ramshorn_snails: 7 }) fails error.Error { code: "too_much", .. }
+  jar.restock(balanced, start)
+  expect jar.restock(Stock { ramshorn_snails: 7 }, start) fails error.Error { code: "too_much", .. }
   expect jar.stock == balanced
 }
 
 test "a jar needs life to be sealed, and has to be sealed to be opened" {
   var log = List<Reading>()
   var jar = empty_jar()
-  jar.restock(Stock { nitrate: 1 })
+  jar.restock(Stock { nitrate: 1 }, start)
   expect jar.seal(start) fails error.Error { code: "no_life", .. }
   expect jar.visit(start, edit log) fails error.Error { code: "not_sealed", .. }
   expect jar.open(start, edit log) fails error.Error { code: "not_sealed", .. }
@@ -26,7 +26,7 @@ test "a jar needs life to be sealed, and has to be sealed to be opened" {
 test "a sealed jar can only be moved or opened" {
   var log = List<Reading>()
   var jar = sealed_jar(balanced)
-  expect jar.restock(Stock {}) fails error.Error { code: "sealed", .. }
+  expect jar.restock(Stock {}, start) fails error.Error { code: "sealed", .. }
   expect jar.seal(start + 1h) fails error.Error { code: "sealed", .. }
   jar.move(:bookshelf, start + 1h, edit log)
   jar.open(start + 5h, edit log)
@@ -38,7 +38,7 @@ test "nothing changes an opened jar" {
   var jar = sealed_jar(balanced)
   jar.open(start + 5h, edit log)
   opened = jar
-  expect jar.restock(Stock {}) fails error.Error { code: "opened", .. }
+  expect jar.restock(Stock {}, start + 9h) fails error.Error { code: "opened", .. }
   expect jar.seal(start + 9h) fails error.Error { code: "opened", .. }
   expect jar.move(:cupboard, start + 9h, edit log) fails error.Error { code: "opened", .. }
   expect jar.open(start + 9h, edit log) fails error.Error { code: "opened", .. }
@@ -190,4 +190,81 @@ test "a jar that's moved between visits fares like one followed live" (stock: St
   expect visited == left and log == log_of_left
   expect left.world().populations.map(one => Int(one.tissue))
     == live.colonies.map(one => one.tissue)
+}
+
+// A jar of two liters that's stocked at `start`, in an experiment that's due `due_in` later.
+fn experiment_jar(due_in: Duration, days: Days, speed: Speed = 1, stock: Stock = balanced) -> Jar {
+  terms = Terms { experiment: "e", due: start + due_in, days }
+  var jar = Jar(Design { liters: 2, speed, choice: stock, terms })
+  jar.restock(stock, start)
+  jar
+}
+
+test "a jar's time is up when it has lived its days, or at `due`, whichever is first" {
+  (due_in, days, speed, lifetime, age) = each(
+    (100h, 2, 1, 48h, 48),
+    (48h, 2, 1, 48h, 48),
+    (150m, 100, 24, 150m, 60),
+    (59m, 1, 1, 59m, 0),
+    (1h, 1, 31_536_000, 3ms, 24),  // At this speed, 3 ms would be 26 hours.
+  )
+
+  var jar = experiment_jar(due_in, days, speed), log = List<Reading>()
+  jar.seal(start)
+  expect not jar.is_overdue(start + lifetime - 1us) and jar.is_overdue(start + lifetime)
+  jar.end(start + lifetime + each(0s, 1ms, 24h * 365 * 100), edit log)
+  expect jar.is_opened and jar.age() == age and jar.ends_at() is none
+}
+
+test "a jar ends as if its student had opened it on time" (stock: Stock, minutes: u8, late: u16) {
+  alive = Stock { ..stock, bacteria: 1 }
+  time = (Int(minutes) + 1) * 20m
+  var ended = experiment_jar(time, days: 3, stock: alive), log = List<Reading>()
+  ended.seal(start)
+  ended.end(start + time + late * 1h, edit log)
+
+  var opened = sealed_jar(alive), log_of_opened = List<Reading>()
+  opened.open(start + min(time, 72h), edit log_of_opened)
+  expect ended.contents() == opened.contents() and log == log_of_opened
+}
+
+test "once its time is up a jar is refused as opened, or as missed, before that's saved" {
+  var jar = experiment_jar(5h, days: 1), log = List<Reading>(), now = start + 5h
+  is_sealed = each(true, false)
+  if is_sealed { jar.seal(now - 1us) }
+  if each(false, true) {
+    jar.end(now, edit log)
+    now -= each(0h, 2h)  // Once it's saved, setting the clock back doesn't undo it.
+  }
+
+  before = jar
+  for action in [Action.restock(Stock {}), :seal, :move(:cupboard), :visit, :open] {
+    expect act(edit jar, action, now, edit log) is :refused(refusal)
+      and refusal.code == if is_sealed { "opened" } else { "missed" }
+  }
+
+  expect jar == before
+}
+
+test "a saved jar whose time is up can only be ended, and isn't missed any sooner" {
+  var jar = experiment_jar(5h, days: 1), log = List<Reading>()
+  missed = Jar { ..jar, is_missed: true }
+  expect jar.may_become(missed, start + 5h) and not jar.may_become(missed, start + 4h)
+  expect not missed.may_become(jar, start)
+  expect not jar.may_become(Jar { ..jar, place: :cupboard }, start + 5h)
+  expect not jar.may_become(Jar { ..missed, stock: Stock {} }, start + 5h)
+  late = Sealed { at: start + 5h, age: 0, world: World(2, balanced) }
+  expect not jar.may_become(Jar { ..jar, sealed: late }, start + 5h)
+
+  jar.seal(start)
+  var ended = copy jar
+  ended.end(start + 9h, edit log)
+  expect jar.may_become(ended, start + 9h)
+  other = each(
+    Jar { ..ended, is_opened: false },
+    Jar { ..ended, place: :cupboard },
+    Jar { ..ended, sealed: caught_up(each(4, 6, 9)).sealed },
+  )
+
+  expect not jar.may_become(other, start + 9h)
 }

@@ -91,7 +91,7 @@ fn restock(
 ) -> Response {
   database.write(request, caller, (state, tx) => {
     viewer = access.writer_for(tx)
-    jar = replies.restock(edit state, viewer, class, id, stock => amounts.applied_to(stock))
+    jar = replies.restock(edit state, viewer, class, id, stock => amounts.applied_to(stock), tx.now)
     http.json_of(200, jar)
   })
 }

@@ -37,7 +37,7 @@ inline fn reply_to(edit state: State, asked: Asked, request: Request) -> Outcome
     :show => :described(replies.show(state, viewer, class, id))
     :show_report => :reported(replies.show_report(state, viewer, class, id))
     :visit => :seen(replies.visit(edit state, viewer, class, id, now))
-    :restock(stock) => :described(replies.restock(edit state, viewer, class, id, _ => stock))
+    :restock(stock) => :described(replies.restock(edit state, viewer, class, id, _ => stock, now))
     :seal => :described(replies.seal(edit state, viewer, class, id, now))
     :move(place) => :described(replies.move(edit state, viewer, class, id, place, now))
     :open => :described(replies.open(edit state, viewer, class, id, now))

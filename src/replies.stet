@@ -82,8 +82,9 @@ pub fn restock(
   class: Str,
   id: Str,
   patch: pure fn(Stock) -> Stock fails error.Error,
+  now: Moment,
 ) -> JarResponse {
-  tend(edit state, viewer, class, id, (jar, _) => jar.restock(patch(jar.stock)))
+  tend(edit state, viewer, class, id, (jar, _) => jar.restock(patch(jar.stock), now))
 }
 
 pub fn seal(edit state: State, viewer: Viewer, class: Str, id: Str, now: Moment) -> JarResponse {

@@ -21,7 +21,7 @@ pub const start = Moment.epoch()
 // A jar of two liters that was sealed at `start`, and runs in real time.
 pub fn sealed_jar(stock: Stock) -> Jar {
   var jar = Jar(Design { liters: 2, speed: 1, choice: stock })
-  jar.restock(stock)
+  jar.restock(stock, start)
   jar.seal(start)
   jar
 }

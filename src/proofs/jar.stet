@@ -7,10 +7,17 @@ pub type Action = restock(Stock) | seal | move(Place) | visit | open
 
 type Outcome = done | seen(Sight) | refused(error.Error)
 
+// A jar whose time is up is ended in the background, whatever is asked of it.
 fn outcome_of(edit jar: Jar, action: Action, now: Moment, edit log: List<Reading>) -> Outcome {
+  outcome = act(edit jar, action, now, edit log)
+  if jar.is_overdue(now) { jar.end(now, edit log) }
+  outcome
+}
+
+fn act(edit jar: Jar, action: Action, now: Moment, edit log: List<Reading>) -> Outcome {
   {
     match action {
-      :restock(stock) => jar.restock(stock)
+      :restock(stock) => jar.restock(stock, now)
       :seal => jar.seal(now)
       :move(place) => jar.move(place, now, edit log)
       :visit => return :seen(jar.visit(now, edit log))
@@ -44,8 +51,8 @@ pub fn visit_leaves_no_trace(
   outcome_of_left = outcome_of(edit left, next, now, edit log_of_left)
 
   proof if jar.sealed is some(sealed) {
-    pause = age_at(sealed, jar.design.speed, visited_at)
-    pause_is_ignored(sealed.world, jar.place, pause, age_at(sealed, jar.design.speed, now))
+    pause = age_at(sealed, jar.design, visited_at)
+    pause_is_ignored(sealed.world, jar.place, pause, age_at(sealed, jar.design, now))
   }
 
   proof_only(identical((outcome, visited, log), (outcome_of_left, left, log_of_left)))
@@ -61,9 +68,9 @@ pub spec fn Jar.differs_only_inside(self, other: Jar) -> Bool {
       == (other.design, other.stock, other.place, two.at, two.age)
 }
 
-// Short of opening them, whatever is done to two such jars has the same outcome, unless a visit
-// sees another cloudiness or other animals. They still differ only inside, so that goes on being
-// true.
+// Until they're opened or their time is up, whatever is done to two such jars has the same outcome,
+// unless a visit sees another cloudiness or other animals. They still differ only inside, so that
+// goes on being true.
 pub fn inside_stays_hidden(
   take one: Jar,
   take two: Jar,
@@ -72,7 +79,7 @@ pub fn inside_stays_hidden(
 ) -> ProofOnly<Bool> fails nothing {
   claim result
 
-  if action is :open { return proof_only(true) }
+  if action is :open or one.is_overdue(now) { return proof_only(true) }
   spec were_alike = one.differs_only_inside(two)
   var log = List<Reading>()
   first = outcome_of(edit one, action, now, edit log)
