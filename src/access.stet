@@ -6,7 +6,7 @@ import server/private_rows { Private }
 import server/saved_state { Tx }
 import ./jar { Contents, Jar }
 import ./reading { Reading }
-import ./state { Class, ClassName, State }
+import ./state { Class, ClassName, Experiment, State }
 
 // Who is asking.
 pub check Viewer { pub readonly id: Text }
@@ -49,6 +49,17 @@ pub fn require_teacher(state: State, viewer: Viewer, class_id: Str) {
   if class(state, viewer, class_id).teacher != viewer.id {
     fail error.forbidden("only the teacher can do that", code: "not_teacher")
   }
+}
+
+// Anyone in the class may see its experiments.
+pub fn experiment(state: State, viewer: Viewer, class_id: Str, id: Str) -> Experiment {
+  claim if succeeds {
+    state.teaches(viewer.id, class_id) or state.students.has((class_id, viewer.id))
+  }
+
+  _ = class(state, viewer, class_id)
+  stored = error.found(state.experiments.get((class_id, id)))
+  stored.read(private_rows.read_as(stored.owner)) else never
 }
 
 // Returns none unless it's the viewer's own jar, or they teach `class_id`, which is the jar's

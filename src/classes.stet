@@ -61,7 +61,7 @@ fn delete(caller: SignedIn<Text>, request: Request, class: Str) -> Response {
       fail error.conflict("remove its students first", code: "not_empty")
     }
 
-    state.classes.remove(class)
+    state.remove_class(class)
     http.empty(204)
   })
 }

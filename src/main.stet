@@ -15,6 +15,7 @@ import ./access
 import ./accounts
 import ./catalog
 import ./classes
+import ./experiments
 import ./jars
 import ./population
 import ./privacy
@@ -25,6 +26,7 @@ import ./world
 // Private rows are only read by these functions, whose claims say who for, and by the rules.
 claim never uses private_rows.read_as except [
   access.class,
+  access.experiment,
   access.read_jar,
   access.opened_jar,
   state.State.rules,
@@ -50,6 +52,7 @@ fn add_routes(edit router: http.Router<Text>) {
   accounts.add_routes(edit router)
   catalog.add_routes(edit router)
   classes.add_routes(edit router)
+  experiments.add_routes(edit router)
   jars.add_routes(edit router)
   router.health("/healthz", () => true)
 }

@@ -11,9 +11,9 @@ import ./samples { balanced, report_after, report_with_moves }
 import ./stock { Stock }
 import ./window { Place }
 
-fn with_server(scenario: fn()) { scenarios.run(main, scenario) }
+pub fn with_server(scenario: fn()) { scenarios.run(main, scenario) }
 
-fn sign_up(name: Str) -> TestClient {
+pub fn sign_up(name: Str) -> TestClient {
   as_user(name).with_login(anonymous().post("/join", "name={name}&password={name}+password", :form))
 }
 
@@ -40,7 +40,7 @@ data Classroom {
   code: Text,
 }
 
-fn enroll(student: TestClient, code: Str) -> Reply {
+pub fn enroll(student: TestClient, code: Str) -> Reply {
   student.post("/enrollments", json.object().put("code", code).finish())
 }
 
@@ -533,6 +533,8 @@ fn set_up_customer(name: Str) -> Customer {
   opened = room.sealed_jar()
   _ = room.student.post("{opened}/open", "")
   for page in ["report", "report.svg"] { _ = room.teacher.get("{opened}/{page}") }
+  experiment = json.object().put("name", "{name}'s experiment").put("due", "2027-03-02T09:00:00Z")
+  _ = room.teacher.post("{room.path}/experiments", experiment.put("days", 1).finish())
   spare = log_in(name)
   Customer {
     people: [room.teacher, room.student],

@@ -18,6 +18,7 @@ pub type Stage = stocking | sealed | opened
 pub data JarResponse is Json {
   id: Text,
   student: Text,
+  experiment: Text?,
   stage: Stage,
   liters: Int,
   speed: Int,
@@ -33,6 +34,7 @@ pub fn describe(id: Str, student: Str, jar: Jar) -> JarResponse {
   JarResponse {
     id,
     student,
+    experiment: jar.design.terms?.experiment,
     stage: if jar.is_opened { :opened } else if sealed_at is none { :stocking } else { :sealed },
     liters: jar.design.liters,
     speed: jar.design.speed,

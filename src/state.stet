@@ -2,12 +2,15 @@
 import server/private_rows { Private }
 import server/saved_state { Tx }
 import server/store
-import ./jar { Jar }
+import ./jar { Days, Design, Jar, Speed, Terms }
 import ./reading { Reading }
+import ./stock { Stock }
+import ./world { Liters }
 
 const max_classes_per_member = 50  // taught, and as many again taken
 const max_students_per_class = 500
 const max_jars_per_student = 20  // in one class
+const max_experiments_per_class = 50
 
 pub type ClassName = Text
   where not it.is_blank() and it.size <= 200, "must have 1 to 200 bytes, and not be blank"
@@ -31,10 +34,33 @@ pub EnrollmentIndexes is store.Indexes<(Text, Text), Enrollment> {
   fn add_keys(edit self, key: (Text, Text), _enrollment: Enrollment) { @student.add(key.1) }
 }
 
-pub data JarIndexes { student: store.Index<(Text, Text)> }
+pub data Experiment {
+  name: ClassName,
+  due: Moment,
+  days: Days,
+  liters: Liters,
+  speed: Speed,
+  choice: Stock,
+}
+
+// The design of each of its jars. `id` is the experiment's.
+pub fn Experiment.design(self, id: Str) -> Design {
+  terms = Terms { experiment: id, due: @due, days: @days }
+  Design { liters: @liters, speed: @speed, choice: @choice, terms }
+}
+
+pub data JarIndexes {
+  student: store.Index<(Text, Text)>,
+  experiment: store.Index<(Text, Text, Text)>,  // a class, an experiment and a student
+}
 
 pub JarIndexes is store.Indexes<(Text, Text), Private<Jar>> {
-  fn add_keys(edit self, key: (Text, Text), jar: Private<Jar>) { @student.add((key.0, jar.owner)) }
+  fn add_keys(edit self, key: (Text, Text), jar: Private<Jar>) {
+    @student.add((key.0, jar.owner))
+    if jar.read_for_index(@experiment).design.terms is some(terms) {
+      @experiment.add_unique((key.0, terms.experiment, jar.owner))
+    }
+  }
 }
 
 pub data Discarded {}
@@ -54,6 +80,9 @@ pub type State {
   // The key is a class and a student.
   pub students: store.Table<(Text, Text), Enrollment, store.InMemory, EnrollmentIndexes> =
     store.Table(),
+
+  // The key is a class and an id. An experiment is owned by its teacher.
+  pub experiments: store.Table<(Text, Text), Private<Experiment>> = store.Table(),
 
   // The key is a class and an id. A jar is owned by its student.
   pub jars: store.Table<(Text, Text), Private<Jar>, store.InMemory, JarIndexes> = store.Table(),
@@ -84,6 +113,10 @@ pub fn State.classes_taught_by(self, teacher: Str) -> List<Text> {
 
 pub fn State.classes_taken_by(self, student: Str) -> List<Text> {
   @students.all_with_key(it => it.student, student).keys().map(((class, _)) => class)
+}
+
+pub fn State.give_jar(edit self, class: Str, id: Str, student: Str, design: Design) {
+  @jars.insert((class, id), Private(student, Jar(design)))
 }
 
 // Saves a jar along with the readings that it has just taken.
@@ -121,6 +154,12 @@ pub fn State.remove_student(edit self, class: Str, student: Str) {
   @students.remove((class, student))
 }
 
+// Its students have to have gone first, along with their jars.
+pub fn State.remove_class(edit self, class: Str) {
+  @classes.remove(class)
+  _ = @experiments.remove_range(:under(class))
+}
+
 pub fn State.clear_discarded(edit self, edit _tx: Tx, key: (Text, Text)) {
   if @jars.has(key) { panic("a jar's id is never used again") }
   _ = @readings.remove_range(:under(key))
@@ -131,7 +170,7 @@ pub fn State.clear_discarded(edit self, edit _tx: Tx, key: (Text, Text)) {
 // calls it as that member.
 pub fn State.remove_member(edit self, edit tx: Tx, _member_id: Str) -> Bool {
   // A new table won't compile until it's listed here.
-  State { classes: _, students: _, jars: _, readings: _, discarded: _ } = self
+  State { classes: _, students: _, experiments: _, jars: _, readings: _, discarded: _ } = self
 
   if @classes_taken_by(tx.user_id).first() is some(class) {
     @remove_part_of(class, tx.user_id)
@@ -141,7 +180,7 @@ pub fn State.remove_member(edit self, edit tx: Tx, _member_id: Str) -> Bool {
   class = @classes_taught_by(tx.user_id).first() else return false
   match @students.all().under(class).limit(1).keys().first() {
     some((_, student)) => @remove_part_of(class, student)
-    none => @classes.remove(class)
+    none => @remove_class(class)
   }
 
   true
@@ -192,7 +231,7 @@ pub State is saved_state.Stored {
   // This runs after every change, whichever route made it. If a rule is broken, nothing is saved.
   fn rules(before: State, after: State, edit tx: Tx) {
     // A new table won't compile until it's listed here.
-    State { classes, students, jars, readings, discarded: _ } = after
+    State { classes, students, experiments, jars, readings, discarded: _ } = after
     user = tx.user_id
 
     only_own_classes = classes.all_old_rows(before.classes, class => class.owner == user)
@@ -209,6 +248,16 @@ pub State is saved_state.Stored {
       only_own_enrollment,
     )
     proved require kept_only_own_enrollment
+
+    only_own_experiments = experiments.all_changes(before.experiments, ((class, _), was, now) => {
+      before.teaches(user, class) and (was is none or now is none)
+    })
+
+    kept_only_own_experiments = tx.keeps_rule(
+      "only the teacher sets or removes an experiment, and nobody edits one",
+      only_own_experiments,
+    )
+    proved require kept_only_own_experiments
 
     only_own_jars = jars.all_changes(before.jars, ((class, _), was, now) => {
       is_teacher = before.teaches(user, class)
@@ -274,6 +323,32 @@ pub State is saved_state.Stored {
         }
       }
     }
+
+    tx.guard_rule(
+      "a jar is given for an experiment before it's due, and as the experiment says",
+      jars.all_changes(before.jars, ((class, _), was, now) => {
+        if was is not none { return true }
+        design = jar_in(now else return true).design
+        terms = design.terms else return true
+        row = experiments.get((class, terms.experiment)) else return false
+        tx.now < terms.due and inside(row)?.design(terms.experiment) == design
+      }),
+    )
+
+    tx.guard_rule(
+      "a class's experiments go with it",
+      classes.all_changes(before.classes, (class, _, now) => {
+        now is not none or experiments.count_under(class) == 0
+      }),
+    )
+
+    tx.guard_rule(
+      "a class has a limited number of experiments",
+      experiments.all_changes(before.experiments, ((class, _), _, _) => {
+        experiments.count_under(class) <= max_experiments_per_class
+      }),
+      message: "The class has too many experiments.",
+    )
 
     tx.guard_rule(
       "a student has a limited number of jars",

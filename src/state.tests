@@ -193,3 +193,54 @@ test "a removed student's readings are cleared afterward, and nobody else's are"
   state.clear_discarded(edit tx, ("bio", "j"))
   expect state.discarded.size() == 0 and state.readings.all().keys() == [("bio", "j2", 0)]
 }
+
+// It's due two days after Bo sealed his own jar.
+const light = Experiment {
+  name: "Light",
+  due: start + 48h,
+  days: 1,
+  liters: 2,
+  speed: 1,
+  choice: balanced,
+}
+
+fn set_experiment(edit state: State, id: Str, experiment: Experiment = light) {
+  state.experiments.put(("bio", id), Private("ann", experiment))
+}
+
+test "only the teacher sets or removes an experiment, and nobody edits one" {
+  var before = school()
+  set_experiment(edit before, "e")
+  user = each("ann", "bo", "zed", "")
+  expect is_allowed_in(before, user, state => set_experiment(edit state, "f")) == (user == "ann")
+  expect is_allowed_in(before, user, state => state.experiments.remove(("bio", "e")))
+    == (user == "ann")
+
+  longer = Experiment { ..light, days: 2 }
+  expect not is_allowed_in(before, user, state => set_experiment(edit state, "e", longer))
+}
+
+test "a jar is given for an experiment before it's due, and as the experiment says" {
+  var before = school()
+  late = Experiment { ..light, due: start + 24h }
+  set_experiment(edit before, "e")
+  set_experiment(edit before, "late", late)
+  design = each(
+    light.design("e"),
+    light.design("missing"),
+    late.design("late"),
+    Experiment { ..light, days: 2 }.design("e"),
+  )
+
+  expect is_allowed_in(before, "ann", state => state.give_jar("bio", "k", "cy", design))
+    == (design == light.design("e"))
+}
+
+test "a class's experiments go with it, as when its teacher is removed" {
+  var state = school()
+  set_experiment(edit state, "e")
+  expect not is_allowed_in(state, "ann", after => after.classes.remove("bio"))
+  expect is_allowed_in(state, "ann", after => after.remove_class("bio"))
+  state.remove_all_of("ann")
+  expect state.experiments.size() == 0
+}

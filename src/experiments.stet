@@ -1,0 +1,72 @@
+// The routes for experiments. The teacher sets one, and every student gets the same jar to try.
+import error
+import json { Json }
+import server/http { Created, Reply, Request, Response, SignedIn }
+import server/private_rows { Private }
+import server/verbs { Verbs }
+import ./access
+import ./jar { max_days, Days, Speed }
+import ./state { database, ClassName, Experiment }
+import ./stock { usual_choice, Stock }
+import ./world { Liters }
+
+pub fn add_routes(edit router: http.Router<Text>) {
+  router.write("POST /classes/:class/experiments", create)
+  router.read("GET /classes/:class/experiments", list)
+}
+
+data ExperimentResponse is Json {
+  id: Text,
+  name: Text,
+  due: Moment,
+  days: Int,
+  liters: Int,
+  speed: Int,
+  choice: Stock,
+}
+
+fn describe(id: Str, experiment: Experiment) -> ExperimentResponse {
+  Experiment { name, due, days, liters, speed, choice } = experiment
+  ExperimentResponse { id, name, due, days, liters, speed, choice }
+}
+
+data NewExperiment is Json {
+  name: ClassName,
+  due: Moment,
+  days: Days = max_days,
+  liters: Liters = 2,
+  speed: Speed = 24,
+  choice: Stock = usual_choice,
+}
+
+fn create(caller: SignedIn<Text>, request: Request, class: Str, new: NewExperiment) -> Response {
+  database.write(request, caller, (state, tx) => {
+    access.require_teacher(state, access.writer_for(tx), class)
+    error.check(new.due > tx.now, "it has to be due in the future", code: "past_due")
+    error.check(new.choice.has_life(), "the choice needs something alive", code: "no_life")
+
+    NewExperiment { name, due, days, liters, speed, choice } = new
+    experiment = Experiment { name, due, days, liters, speed, choice }
+    id = tx.new_id()
+    state.experiments.insert((class, id), Private(tx.user_id, experiment))
+    for (_, student) in state.students.all().under(class).keys() {
+      state.give_jar(class, tx.new_id(), student, experiment.design(id))
+    }
+
+    Created(describe(id, experiment)).respond()
+  })
+}
+
+data ExperimentsResponse is Json { experiments: List<ExperimentResponse> }
+
+// Ids sort by when they were made, so the oldest is first.
+fn list(caller: SignedIn<Text>, request: Request, class: Str) -> ExperimentsResponse {
+  database.read(request, state => {
+    viewer = access.viewer_for(caller)
+    _ = access.class(state, viewer, class)
+    keys = state.experiments.all().under(class).keys()
+    ExperimentsResponse {
+      experiments: keys.map(((_, id)) => describe(id, access.experiment(state, viewer, class, id))),
+    }
+  })
+}

@@ -1,0 +1,132 @@
+// The ticket's cases and more, on the real server with a simulated network, disk and clock.
+import json
+import server/scenarios { TestClient, checkpoint }
+import ./main { enroll, sign_up, with_server }
+import ./samples { balanced }
+import ./stock { usual_choice, Stock }
+
+data Student { client: TestClient, id: Text }
+
+// Ann's class. `path` is the class's, and `students` is by name.
+data Lab { ann: TestClient, path: Text, code: Text, students: Map<Text, Student> = Map() }
+
+fn new_lab(names: [Str] = ["bo", "cy", "di", "ed", "flo"], teacher: Str = "ann") -> Lab {
+  ann = sign_up(teacher)
+  class = ann.post("/classes", `{"name":"Biology"}`)
+  var lab = Lab { ann, path: "/classes/{class.text_at("id")}", code: class.text_at("code") }
+  for name in names { lab.admit(name) }
+  lab
+}
+
+fn Lab.admit(edit self, name: Str) {
+  login = json.object().put("name", name).put("password", "a long password").finish()
+  joined = scenarios.anonymous().post("/join", login)
+  client = scenarios.as_user(name).with_login(joined)
+  expect enroll(client, @code).status() == 201
+  @students[name] = Student { client, id: joined.text_at("id") }
+}
+
+fn Lab.student(self, name: Str) -> Student { @students.get(name) else panic("there's no {name}") }
+fn Lab.client(self, name: Str) -> TestClient { @student(name).client }
+
+fn now() -> Moment { Moment.from_ms(checkpoint().at) }
+
+fn Lab.try_to_set(
+  self,
+  due_in: Duration = 1h,
+  days: Int = 100,
+  speed: Int = 24,
+) -> scenarios.Reply {
+  body = json.object().put("name", "Light").put("due", now() + due_in)
+  @ann.post("{@path}/experiments", body.put("days", days).put("speed", speed).finish())
+}
+
+// Returns the experiment's path.
+fn Lab.set(self, due_in: Duration = 1h, days: Int = 100, speed: Int = 24) -> Text {
+  "{@path}/experiments/{@try_to_set(due_in, days, speed).text_at("id")}"
+}
+
+fn Lab.count(self, what: Str) -> Int { @ann.get("{@path}/{what}?limit=200").int_at("{what}.size") }
+
+// Gives a student a jar that isn't in any experiment.
+fn Lab.give_own_jar(self, name: Str) -> Text {
+  body = json.object().put("student", @student(name).id).finish()
+  "{@path}/jars/{@ann.post("{@path}/jars", body).text_at("id")}"
+}
+
+test "setting an experiment gives every student one empty jar" with scenarios {
+  with_server(() => {
+    lab = new_lab()
+    made = lab.try_to_set(days: 100, speed: 8_640_000)
+    expect made.status() == 201 and lab.count("jars") == 5
+    for _, student in lab.students {
+      jars = student.client.get("{lab.path}/jars")
+      expect jars.int_at("jars.size") == 1 and jars.text_at("jars.0.stage") == "stocking"
+      expect jars.text_at("jars.0.experiment") == made.text_at("id")
+      expect jars.int_at("jars.0.speed") == 8_640_000
+      expect jars.json_at("jars.0.stock") == json.encode(Stock {})
+    }
+
+    expect not lab.ann.get(lab.give_own_jar("bo")).contains("experiment")
+  })
+}
+
+test "anyone in the class can list its experiments, oldest first" with scenarios {
+  with_server(() => {
+    lab = new_lab(["bo"])
+    list = "{lab.path}/experiments"
+    first = lab.ann.post(list, `{"name":"Z","due":"2031-01-01T13:00:00+01:00"}`)
+    expect first.body
+      == `{"id":"`
+        + first.text_at("id")
+        + `","name":"Z","due":"2031-01-01T12:00:00.000Z",`
+        + `"days":3650,"liters":2,"speed":24,"choice":`
+        + json.encode(usual_choice)
+        + "}"
+
+    body = json.object().put("name", "A").put("due", now() + 1h).put("liters", 7)
+    second = lab.ann.post(list, body.put("choice", balanced).finish())
+    expect each(lab.ann, lab.client("bo")).get(list).body
+      == "\{\"experiments\":[{first.body},{second.body}]}"
+
+    jars = lab.client("bo").get("{lab.path}/jars")
+    expect jars.int_at("jars.1.liters") == 7
+    expect jars.json_at("jars.1.choice") == json.encode(balanced)
+
+    (outsider, valid) = (sign_up("zed"), `{"name":"B","due":"2031-01-01T12:00:00Z"}`)
+    expect lab.client("bo").post(list, valid).status() == 403
+    expect outsider.post(list, valid).status() == 404 and outsider.get(list).status() == 404
+  })
+}
+
+test "if one student has no room for a jar, nothing is made" with scenarios {
+  with_server(() => {
+    lab = new_lab()
+    for _ in 0..20 { _ = lab.give_own_jar("flo") }
+    expect lab.try_to_set().status() == 409
+    expect lab.count("experiments") == 0 and lab.count("jars") == 20
+
+    for bad in [
+      `{"name":"Light","due":"2027-03-01T08:59:00.000Z"}`,
+      `{"name":"Light","due":"2031-01-01T12:00:00.000Z","days":0}`,
+      `{"name":"Light","due":"2031-01-01T12:00:00.000Z","days":3651}`,
+      `{"name":" ","due":"2031-01-01T12:00:00.000Z"}`,
+      `{"name":"Light","due":"2031-01-01T12:00:00.000Z","choice":{"nitrate":1}}`,
+      `{"name":"Light"}`,
+    ] {
+      expect lab.ann.post("{lab.path}/experiments", bad).status() == 400
+    }
+  })
+}
+
+test "a class has at most 50 experiments, which go with it" with scenarios {
+  with_server(() => {
+    lab = new_lab([])
+    for _ in 0..50 { expect lab.try_to_set().status() == 201 }
+    expect lab.try_to_set().status() == 409 and lab.count("experiments") == 50
+
+    // The rules would refuse this if it left any behind.
+    expect lab.ann.delete(lab.path).status() == 204
+    expect lab.ann.get("{lab.path}/experiments").status() == 404
+  })
+}
