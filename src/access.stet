@@ -97,7 +97,7 @@ pub fn own_jar(state: State, viewer: Viewer, class_id: Str, id: Str) -> Jar {
 pub data OpenedJar { contents: Contents, log: List<Reading> }
 
 // Returns everything about a jar, but only once it has been opened.
-pub fn opened_jar(state: State, viewer: Viewer, class_id: Str, id: Str) -> OpenedJar {
+pub fn opened_jar(state: State, viewer: Viewer, class_id: Str, id: Str, now: Moment) -> OpenedJar {
   claim before private_rows.read_as(owner) {
     owner == viewer.id or state.teaches(viewer.id, class_id)
   }
@@ -105,6 +105,7 @@ pub fn opened_jar(state: State, viewer: Viewer, class_id: Str, id: Str) -> Opene
   claim if succeeds { last jar returned found and found.jar.is_opened }
 
   found = jar(state, viewer, class_id, id)
+  found.jar.require_ready(now)
   contents =
     found.jar.contents() else fail error.conflict("the jar hasn't been opened", code: "not_opened")
   reader = private_rows.read_as(found.student)

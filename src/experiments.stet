@@ -2,17 +2,21 @@
 import error
 import json { Json }
 import server/http { Created, Reply, Request, Response, SignedIn }
+import server/jobs
 import server/private_rows { Private }
 import server/verbs { Verbs }
 import ./access
 import ./jar { max_days, Days, Speed }
-import ./state { database, ClassName, Experiment }
+import ./state { database, ClassName, Experiment, State }
 import ./stock { usual_choice, Stock }
 import ./world { Liters }
 
 pub fn add_routes(edit router: http.Router<Text>) {
   router.write("POST /classes/:class/experiments", create)
   router.read("GET /classes/:class/experiments", list)
+  router.background(() => {
+    jobs.when_due(database, state => state.alarms.times(it => it.due), State.answer_alarm)
+  })
 }
 
 data ExperimentResponse is Json {

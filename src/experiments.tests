@@ -1,9 +1,11 @@
 // The ticket's cases and more, on the real server with a simulated network, disk and clock.
 import json
-import server/scenarios { TestClient, checkpoint }
+import tasks
+import server/scenarios { TestClient, checkpoint, kill, move_clock, set_disk_fault, start, wait }
 import ./main { enroll, sign_up, with_server }
-import ./samples { balanced }
+import ./samples { balanced, report_after }
 import ./stock { usual_choice, Stock }
+import ./window { Place }
 
 data Student { client: TestClient, id: Text }
 
@@ -128,5 +130,118 @@ test "a class has at most 50 experiments, which go with it" with scenarios {
     // The rules would refuse this if it left any behind.
     expect lab.ann.delete(lab.path).status() == 204
     expect lab.ann.get("{lab.path}/experiments").status() == 404
+  })
+}
+
+// The path of the student's first jar.
+fn Lab.jar(self, name: Str) -> Text {
+  "{@path}/jars/{@client(name).get("{@path}/jars").text_at("jars.0.id")}"
+}
+
+// Stocks, places and seals the student's first jar, and returns its path.
+fn Lab.seal(self, name: Str, stock: Stock = balanced, place: Place = :desk) -> Text {
+  (client, jar) = (@client(name), @jar(name))
+  expect client.patch("{jar}/stock", json.encode(stock)).status() == 200
+  expect client.put("{jar}/place", json.object().put("place", place.name).finish()).status() == 200
+  expect client.post("{jar}/seal", "").text_at("stage") == "sealed"
+  jar
+}
+
+fn expect_error(reply: scenarios.Reply, status: Int, code: Str) {
+  expect reply.status() == status and reply.text_at("error") == code
+}
+
+fn expect_all_refused(client: TestClient, jar: Str, code: Str) {
+  expect_error(client.patch("{jar}/stock", `{"nitrate":1}`), 409, code)
+  expect_error(client.put("{jar}/place", `{"place":"cupboard"}`), 409, code)
+  for action in ["seal", "visit", "open"] {
+    expect_error(client.post("{jar}/{action}", ""), 409, code)
+  }
+}
+
+// Expects the report of the usual stock on the desk, which its student opened after `hours`.
+fn Lab.expect_report(self, jar: Str, hours: Int) {
+  expect @ann.get("{jar}/report").body == json.encode(report_after(balanced, hours * 1h))
+}
+
+test "a jar opens by itself when it has lived its days" with scenarios {
+  with_server(() => {
+    lab = new_lab(["bo", "cy"])
+    _ = lab.set(due_in: 1h, days: 100, speed: 8_640_000)
+    jar = lab.seal("bo")
+    wait(5s)
+    expect lab.ann.get(jar).text_at("stage") == "opened"
+    lab.expect_report(jar, hours: 2_400)
+    expect_all_refused(lab.client("bo"), jar, "opened")
+
+    // Cy's is sealed after the class's alarm has been put off until `due`.
+    expect lab.ann.get(lab.jar("cy")).text_at("stage") == "stocking"
+    later = lab.seal("cy")
+    wait(5s)
+    lab.expect_report(later, hours: 2_400)
+  })
+}
+
+test "jars end at `due`, even if the server is down" with scenarios {
+  with_server(() => {
+    lab = new_lab(["bo", "cy", "di"])
+    _ = lab.set(due_in: 3h, days: 100, speed: 24)
+    wait(29m)
+    (bos, cys, dis) = (lab.seal("bo"), lab.seal("cy"), lab.jar("di"))
+    expect lab.client("di").patch("{dis}/stock", json.encode(balanced)).status() == 200
+    wait(1h)
+    expect lab.client("cy").post("{cys}/open", "").int_at("web_days") == 1
+    wait(30m)
+    kill()
+    wait(4h)
+    start([])
+    wait(1s)
+
+    // Setting the clock back to before `due` changes none of this.
+    move_clock(each(0h, -5h))
+    lab.expect_report(bos, hours: 60)
+    lab.expect_report(cys, hours: 24)
+    expect lab.ann.get(bos).int_at("web_days") == 2
+    expect lab.ann.get(dis).text_at("stage") == "missed"
+    expect_all_refused(lab.client("di"), dis, "missed")
+    expect_error(lab.ann.get("{dis}/report"), 409, "not_opened")
+  })
+}
+
+test "a jar isn't shown as running while its outcome can't be saved" with scenarios {
+  with_server(() => {
+    lab = new_lab(["bo", "cy"])
+    _ = lab.set(due_in: 61s, speed: 1_440)
+    (bos, cys) = (lab.seal("bo"), lab.jar("cy"))
+    set_disk_fault(:full)
+    wait(2m)
+    for page in [bos[..], "{bos}/report", "{bos}/report.svg", "{lab.path}/jars"] {
+      expect_error(each(lab.ann, lab.client("bo")).get(page), 503, "not_ready")
+    }
+
+    // A classmate can't tell, and needn't wait.
+    expect lab.client("cy").get(bos).status() == 404
+    expect lab.client("cy").get("{lab.path}/jars").text_at("jars.0.stage") == "missed"
+    expect_error(lab.ann.get("{cys}/report"), 409, "not_opened")
+
+    set_disk_fault(:ok)
+    wait(2m)
+    lab.expect_report(bos, hours: 24)
+  })
+}
+
+test "whatever fails or races as its time runs out, a jar's result is the same" with scenarios {
+  with_server(() => {
+    lab = new_lab(["bo"])
+    _ = lab.set(due_in: 1h, days: 2, speed: 17_280)  // Its days take ten seconds.
+    jar = lab.seal("bo")
+    wait(9_990ms)
+    _ = simulate(() => tasks.map_index(3, i => {
+      wait(i * 10ms)
+      (if i == 1 { lab.ann } else { lab.client("bo") }).post("{jar}/visit", "")
+    }))
+
+    expect scenarios.becomes_true(2h, () => lab.ann.get("{jar}/report").status() == 200)
+    lab.expect_report(jar, hours: 48)
   })
 }

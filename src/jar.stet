@@ -132,6 +132,14 @@ pub fn Jar.ends_at(self) -> Moment? {
 // Whether its time is up, and it's waiting for `end`.
 pub fn Jar.is_overdue(self, now: Moment) -> Bool { @ends_at() is some(end) and end <= now }
 
+// Fails if it has opened by itself, but what's inside has yet to be worked out.
+pub fn Jar.require_ready(self, now: Moment) {
+  if @sealed is not none and @is_overdue(now) {
+    not_ready = error.unavailable(code: "not_ready")
+    fail error.with_client_message(not_ready, "a jar's outcome is still being worked out")
+  }
+}
+
 pub fn Jar.is_missed_by(self, now: Moment) -> Bool {
   @is_missed or (@sealed is none and @is_overdue(now))
 }

@@ -46,7 +46,7 @@ fn give(caller: SignedIn<Text>, request: Request, class: Str, new: NewJar) -> Re
     id = tx.new_id()
     jar = Jar(Design { liters: new.liters, speed: new.speed, choice: new.choice })
     state.jars.insert((class, id), Private(new.student, jar))
-    Created(describe(id, new.student, jar)).respond()
+    Created(describe(id, new.student, jar, tx.now)).respond()
   })
 }
 
@@ -58,11 +58,12 @@ JarsResponse is Json { writes_null = true }
 
 // The teacher gets every jar in the class, and a student gets their own.
 fn list(caller: SignedIn<Text>, request: Request, class: Str, wanted: Wanted) -> JarsResponse {
+  now = Clock.now()
   database.read(request, state => {
     viewer = access.viewer_for(caller)
     _ = access.class(state, viewer, class)
     page = state.jars.all().under(class).page(wanted.from, wanted.limit, ((_, id), stored) => {
-      replies.list_entry(state, viewer, class, id, stored)
+      replies.list_entry(state, viewer, class, id, stored, now)
     })
 
     JarsResponse { jars: page.items, next: page.next }
@@ -70,7 +71,8 @@ fn list(caller: SignedIn<Text>, request: Request, class: Str, wanted: Wanted) ->
 }
 
 fn show(caller: SignedIn<Text>, request: Request, class: Str, id: Str) -> JarResponse {
-  database.read(request, state => replies.show(state, access.viewer_for(caller), class, id))
+  now = Clock.now()
+  database.read(request, state => replies.show(state, access.viewer_for(caller), class, id, now))
 }
 
 fn take_back(caller: SignedIn<Text>, request: Request, class: Str, id: Str) -> Response {
@@ -123,7 +125,10 @@ fn open(caller: SignedIn<Text>, request: Request, class: Str, id: Str) -> Respon
 }
 
 fn show_report(caller: SignedIn<Text>, request: Request, class: Str, id: Str) -> Report {
-  database.read(request, state => replies.show_report(state, access.viewer_for(caller), class, id))
+  now = Clock.now()
+  database.read(request, state => {
+    replies.show_report(state, access.viewer_for(caller), class, id, now)
+  })
 }
 
 fn show_chart(caller: SignedIn<Text>, request: Request, class: Str, id: Str) -> Response {

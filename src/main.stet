@@ -23,13 +23,15 @@ import ./replies
 import ./state { database }
 import ./world
 
-// Private rows are only read by these functions, whose claims say who for, and by the rules.
+// Private rows are only read by these functions, whose claims say who for, and by the rules and
+// the job that ends jars, which return nothing.
 claim never uses private_rows.read_as except [
   access.class,
   access.experiment,
   access.read_jar,
   access.opened_jar,
   state.State.rules,
+  state.State.answer_alarm,
 ]
 
 // Jars are only read for these replies, which privacy.stet covers.

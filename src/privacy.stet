@@ -32,10 +32,10 @@ inline fn reply_to(edit state: State, asked: Asked, request: Request) -> Outcome
   match request {
     :list_entry => {
       stored = state.jars.get((class, id)) else return :described(none)
-      :described(replies.list_entry(state, viewer, class, id, stored))
+      :described(replies.list_entry(state, viewer, class, id, stored, now))
     }
-    :show => :described(replies.show(state, viewer, class, id))
-    :show_report => :reported(replies.show_report(state, viewer, class, id))
+    :show => :described(replies.show(state, viewer, class, id, now))
+    :show_report => :reported(replies.show_report(state, viewer, class, id, now))
     :visit => :seen(replies.visit(edit state, viewer, class, id, now))
     :restock(stock) => :described(replies.restock(edit state, viewer, class, id, _ => stock, now))
     :seal => :described(replies.seal(edit state, viewer, class, id, now))

@@ -12,7 +12,7 @@ import ./state { State }
 import ./stock { Stock }
 import ./window { Place }
 
-pub type Stage = stocking | sealed | opened
+pub type Stage = stocking | sealed | opened | missed
 
 // What can be said of a jar without looking into it. Once it's opened, `web_days` is its score.
 pub data JarResponse is Json {
@@ -29,19 +29,28 @@ pub data JarResponse is Json {
   web_days: Int?,
 }
 
-pub fn describe(id: Str, student: Str, jar: Jar) -> JarResponse {
-  sealed_at = jar.sealed_at()
+fn stage_of(jar: Jar, now: Moment) -> Stage {
+  // No jar is shown as running, or as still to be sealed, once its time is up.
+  claim if succeeds and result is :sealed | :stocking { not jar.is_overdue(now) }
+
+  jar.require_ready(now)
+  if jar.is_opened { return :opened }
+  if jar.is_missed_by(now) { return :missed }
+  if jar.sealed_at() is none { :stocking } else { :sealed }
+}
+
+pub fn describe(id: Str, student: Str, jar: Jar, now: Moment) -> JarResponse {
   JarResponse {
     id,
     student,
     experiment: jar.design.terms?.experiment,
-    stage: if jar.is_opened { :opened } else if sealed_at is none { :stocking } else { :sealed },
+    stage: stage_of(jar, now),
     liters: jar.design.liters,
     speed: jar.design.speed,
     choice: jar.design.choice,
     stock: jar.stock,
     place: jar.place,
-    sealed_at,
+    sealed_at: jar.sealed_at(),
     web_days: jar.contents().map(inside => inside.world.web_days()),
   }
 }
@@ -53,17 +62,18 @@ pub fn list_entry(
   class: Str,
   id: Str,
   stored: Private<Jar>,
+  now: Moment,
 ) -> JarResponse? {
-  describe(id, stored.owner, try access.read_jar(state, viewer, class, stored))
+  describe(id, stored.owner, try access.read_jar(state, viewer, class, stored), now)
 }
 
-pub fn show(state: State, viewer: Viewer, class: Str, id: Str) -> JarResponse {
+pub fn show(state: State, viewer: Viewer, class: Str, id: Str, now: Moment) -> JarResponse {
   found = access.jar(state, viewer, class, id)
-  describe(id, found.student, found.jar)
+  describe(id, found.student, found.jar, now)
 }
 
-pub fn show_report(state: State, viewer: Viewer, class: Str, id: Str) -> Report {
-  opened = access.opened_jar(state, viewer, class, id)
+pub fn show_report(state: State, viewer: Viewer, class: Str, id: Str, now: Moment) -> Report {
+  opened = access.opened_jar(state, viewer, class, id, now)
   Report(opened.contents, opened.log)
 }
 
@@ -86,11 +96,11 @@ pub fn restock(
   patch: pure fn(Stock) -> Stock fails error.Error,
   now: Moment,
 ) -> JarResponse {
-  tend(edit state, viewer, class, id, (jar, _) => jar.restock(patch(jar.stock), now))
+  tend(edit state, viewer, class, id, now, (jar, _) => jar.restock(patch(jar.stock), now))
 }
 
 pub fn seal(edit state: State, viewer: Viewer, class: Str, id: Str, now: Moment) -> JarResponse {
-  tend(edit state, viewer, class, id, (jar, _) => jar.seal(now))
+  tend(edit state, viewer, class, id, now, (jar, _) => jar.seal(now))
 }
 
 pub fn move(
@@ -101,11 +111,11 @@ pub fn move(
   place: Place,
   now: Moment,
 ) -> JarResponse {
-  tend(edit state, viewer, class, id, (jar, log) => jar.move(place, now, edit log))
+  tend(edit state, viewer, class, id, now, (jar, log) => jar.move(place, now, edit log))
 }
 
 pub fn open(edit state: State, viewer: Viewer, class: Str, id: Str, now: Moment) -> JarResponse {
-  tend(edit state, viewer, class, id, (jar, log) => jar.open(now, edit log))
+  tend(edit state, viewer, class, id, now, (jar, log) => jar.open(now, edit log))
 }
 
 // Makes a change that only the jar's own student may make.
@@ -114,11 +124,12 @@ fn tend(
   viewer: Viewer,
   class: Str,
   id: Str,
+  now: Moment,
   change: pure fn(edit Jar, edit List<Reading>) fails error.Error,
 ) -> JarResponse {
   var jar = access.own_jar(state, viewer, class, id)
   var log = List<Reading>()
   change(edit jar, edit log)
   state.save_jar(class, id, viewer.id, jar, log)
-  describe(id, viewer.id, jar)
+  describe(id, viewer.id, jar, now)
 }

@@ -52,6 +52,7 @@ pub fn Experiment.design(self, id: Str) -> Design {
 pub data JarIndexes {
   student: store.Index<(Text, Text)>,
   experiment: store.Index<(Text, Text, Text)>,  // a class, an experiment and a student
+  ending: store.Index<(Text, Moment)>,  // a class, and when the time of one of its jars is up
 }
 
 pub JarIndexes is store.Indexes<(Text, Text), Private<Jar>> {
@@ -60,7 +61,18 @@ pub JarIndexes is store.Indexes<(Text, Text), Private<Jar>> {
     if jar.read_for_index(@experiment).design.terms is some(terms) {
       @experiment.add_unique((key.0, terms.experiment, jar.owner))
     }
+
+    if jar.read_for_index(@ending).ends_at() is some(end) { @ending.add((key.0, end)) }
   }
+}
+
+// When to look for a jar whose time is up. There's one for a class, and not one for each jar, so
+// that classes take turns, and one with 500 jars to work out doesn't keep the others waiting.
+pub data Alarm { at: Moment }
+pub data AlarmIndexes { due: store.Due }
+
+pub AlarmIndexes is store.Indexes<Text, Alarm> {
+  fn add_keys(edit self, _class: Text, alarm: Alarm) { @due.add(alarm.at) }
 }
 
 pub data Discarded {}
@@ -92,6 +104,9 @@ pub type State {
   pub readings: store.Table<(Text, Text, Int), Private<List<Reading>>, store.OnDisk> =
     store.Table(),
 
+  // The key is a class. An alarm may be early, if its jar has been opened or removed since.
+  pub alarms: store.Table<Text, Alarm, store.InMemory, AlarmIndexes> = store.Table(),
+
   // The keys of jars that are gone, but whose readings have yet to be cleared.
   pub discarded: store.Table<(Text, Text), Discarded, store.InMemory, DiscardedIndexes> =
     store.Table(),
@@ -116,7 +131,9 @@ pub fn State.classes_taken_by(self, student: Str) -> List<Text> {
 }
 
 pub fn State.give_jar(edit self, class: Str, id: Str, student: Str, design: Design) {
-  @jars.insert((class, id), Private(student, Jar(design)))
+  jar = Jar(design)
+  @jars.insert((class, id), Private(student, jar))
+  @set_alarm_for(class, jar)
 }
 
 // Saves a jar along with the readings that it has just taken.
@@ -129,8 +146,37 @@ pub fn State.save_jar(
   take log: List<Reading>,
 ) {
   @jars.put((class, id), Private(student, jar))
+  @set_alarm_for(class, jar)
   first_hour = log.first()?.hour else return
   @readings.insert((class, id, first_hour), Private(student, log))
+}
+
+fn State.set_alarm_for(edit self, class: Str, jar: Jar) {
+  at = jar.ends_at() else return
+  if @alarms.get(class) is some(alarm) and alarm.at <= at { return }
+  @alarms.put(class, Alarm { at })
+}
+
+// Ends one of a class's jars whose time is up, if it has any, and sets its alarm for the next. Ten
+// years take about 30 ms, and other changes wait for that, so this does only one.
+pub fn State.answer_alarm(edit self, edit tx: Tx, class: Str) {
+  if @next_to_end(class) is some((id, row)) {
+    var jar = jar_in(row), log = List<Reading>()
+    if jar.is_overdue(tx.now) {
+      jar.end(tx.now, edit log)
+      @save_jar(class, id, row.owner, jar, log)
+    }
+  }
+
+  alarm = @alarms.get(class) else panic("an alarm that's due is there")
+  (_, next) = @next_to_end(class) else return @alarms.remove(class)
+  end = jar_in(next).ends_at() else panic("only jars that have yet to end are in the index")
+  @alarms.put(class, Alarm { at: max(end, alarm.at + 1ms) })
+}
+
+fn State.next_to_end(self, class: Str) -> (Text, Private<Jar>)? {
+  (_, id) = try @jars.all_by(it => it.ending).under(class).limit(1).keys().first()
+  (id, try @jars.get((class, id)))
 }
 
 pub fn State.remove_jar(edit self, class: Str, id: Str) {
@@ -158,6 +204,7 @@ pub fn State.remove_student(edit self, class: Str, student: Str) {
 pub fn State.remove_class(edit self, class: Str) {
   @classes.remove(class)
   _ = @experiments.remove_range(:under(class))
+  @alarms.remove(class)
 }
 
 pub fn State.clear_discarded(edit self, edit _tx: Tx, key: (Text, Text)) {
@@ -170,7 +217,8 @@ pub fn State.clear_discarded(edit self, edit _tx: Tx, key: (Text, Text)) {
 // calls it as that member.
 pub fn State.remove_member(edit self, edit tx: Tx, _member_id: Str) -> Bool {
   // A new table won't compile until it's listed here.
-  State { classes: _, students: _, experiments: _, jars: _, readings: _, discarded: _ } = self
+  State { classes: _, students: _, experiments: _, jars: _, readings: _, alarms: _, discarded: _ } =
+    self
 
   if @classes_taken_by(tx.user_id).first() is some(class) {
     @remove_part_of(class, tx.user_id)
@@ -194,7 +242,7 @@ fn State.remove_part_of(edit self, class: Str, student: Str) {
   }
 }
 
-// The rules read every student's jars. This is private, so that nothing else can.
+// The rules and the alarms read every student's jars. This is private, so that nothing else can.
 fn jar_in(row: Private<Jar>) -> Jar { row.read(private_rows.read_as(row.owner)) else never }
 
 // If a sealed jar has changed, it has lived out its hours up to `now` in the place where it stood,
@@ -231,7 +279,7 @@ pub State is saved_state.Stored {
   // This runs after every change, whichever route made it. If a rule is broken, nothing is saved.
   fn rules(before: State, after: State, edit tx: Tx) {
     // A new table won't compile until it's listed here.
-    State { classes, students, experiments, jars, readings, discarded: _ } = after
+    State { classes, students, experiments, jars, readings, alarms, discarded: _ } = after
     user = tx.user_id
 
     only_own_classes = classes.all_old_rows(before.classes, class => class.owner == user)
@@ -270,7 +318,11 @@ pub State is saved_state.Stored {
         (some(earlier), some(later)) => {
           // The teacher's visits move its clock on, and do nothing else.
           is_visit = jar_in(earlier).is_arranged_like(jar_in(later))
-          earlier.owner == later.owner and (later.owner == user or (is_teacher and is_visit))
+
+          // Once its time is up, the next rule only lets it be ended, so it doesn't matter who by.
+          is_ending = jar_in(earlier).is_overdue(tx.now)
+          earlier.owner == later.owner
+            and (later.owner == user or (is_teacher and is_visit) or is_ending)
         }
         (none, none) => true
       }
@@ -332,6 +384,14 @@ pub State is saved_state.Stored {
         terms = design.terms else return true
         row = experiments.get((class, terms.experiment)) else return false
         tx.now < terms.due and inside(row)?.design(terms.experiment) == design
+      }),
+    )
+
+    tx.guard_rule(
+      "a jar that has yet to end is saved with an alarm that's no later",
+      jars.all_changes(before.jars, ((class, _), _, now) => {
+        end = jar_in(now else return true).ends_at() else return true
+        alarms.get(class) is some(alarm) and alarm.at <= end
       }),
     )
 

@@ -244,3 +244,53 @@ test "a class's experiments go with it, as when its teacher is removed" {
   state.remove_all_of("ann")
   expect state.experiments.size() == 0
 }
+
+// Gives a student a jar in the experiment "e", which they sealed at `sealed_at`.
+fn seal_in_experiment(edit state: State, id: Str, student: Str, sealed_at: Moment) {
+  var jar = Jar(light.design("e"))
+  jar.restock(balanced, sealed_at)
+  jar.seal(sealed_at)
+  state.save_jar("bio", id, student, jar, [])
+}
+
+fn State.jar(self, id: Str) -> Jar { jar_in(@jars.get(("bio", id)) else panic("it's missing")) }
+
+test "nobody else can open a jar in an experiment until its time is up" {
+  var before = school(), log = List<Reading>()
+  sealed_at = start + each(0s, 1ms)
+  seal_in_experiment(edit before, "k", "cy", sealed_at)
+  var jar = before.jar("k")
+  now = start + 24h
+  if jar.is_overdue(now) { jar.end(now, edit log) } else { jar.open(now, edit log) }
+  expect is_allowed_in(before, each("", "ann"), state => put_jar(edit state, "k", "cy", jar))
+    == (sealed_at == start)
+}
+
+test "a jar that has yet to end is saved with an alarm that's no later" {
+  var before = school()
+  set_experiment(edit before, "e")
+  at = each(none, some(light.due), some(light.due + 1ms))
+  is_saved = is_allowed_in(before, "ann", state => {
+    put_jar(edit state, "k", "cy", Jar(light.design("e")))
+    if at is some(time) { state.alarms.put("bio", Alarm { at: time }) }
+  })
+
+  expect is_saved == (at == light.due)
+}
+
+test "an alarm ends one jar at a time, soonest first, and none early" {
+  var state = school(), tx = saved_state.fake_tx("", start + 25h)
+  for (id, hours) in [("a", 2), ("b", 1), ("c", 0), ("d", 1)] {
+    seal_in_experiment(edit state, id, "student {id}", start + hours * 1h)
+  }
+
+  for (opened, next) in [("c", 25h), ("bc", 25h + 1ms), ("bcd", 26h), ("bcd", 26h + 1ms)] {
+    state.answer_alarm(edit tx, "bio")
+    expect ["a", "b", "c", "d"].filter(id => state.jar(id).is_opened).join("") == opened
+    expect state.alarms.get("bio")?.at == start + next
+  }
+
+  state.remove_jar("bio", "a")
+  state.answer_alarm(edit tx, "bio")
+  expect state.alarms.size() == 0
+}
