@@ -62,6 +62,14 @@ pub fn experiment(state: State, viewer: Viewer, class_id: Str, id: Str) -> Exper
   stored.read(private_rows.read_as(stored.owner)) else never
 }
 
+// Returns an experiment that the viewer may run, as its teacher.
+pub fn own_experiment(state: State, viewer: Viewer, class_id: Str, id: Str) -> Experiment {
+  claim succeeds == (state.teaches(viewer.id, class_id) and state.experiments.has((class_id, id)))
+
+  require_teacher(state, viewer, class_id)
+  experiment(state, viewer, class_id, id)
+}
+
 // Returns none unless it's the viewer's own jar, or they teach `class_id`, which is the jar's
 // class.
 pub fn read_jar(state: State, viewer: Viewer, class_id: Str, stored: Private<Jar>) -> Jar? {

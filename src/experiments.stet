@@ -6,7 +6,8 @@ import server/jobs
 import server/private_rows { Private }
 import server/verbs { Verbs }
 import ./access
-import ./jar { max_days, Days, Speed }
+import ./jar { max_days, Days, Jar, Speed }
+import ./replies
 import ./state { database, ClassName, Experiment, State }
 import ./stock { usual_choice, Stock }
 import ./world { Liters }
@@ -14,6 +15,8 @@ import ./world { Liters }
 pub fn add_routes(edit router: http.Router<Text>) {
   router.write("POST /classes/:class/experiments", create)
   router.read("GET /classes/:class/experiments", list)
+  router.write("DELETE /classes/:class/experiments/:id", delete)
+  router.write("POST /classes/:class/experiments/:id/jars", give)
   router.background(() => {
     jobs.when_due(database, state => state.alarms.times(it => it.due), State.answer_alarm)
   })
@@ -72,5 +75,35 @@ fn list(caller: SignedIn<Text>, request: Request, class: Str) -> ExperimentsResp
     ExperimentsResponse {
       experiments: keys.map(((_, id)) => describe(id, access.experiment(state, viewer, class, id))),
     }
+  })
+}
+
+fn delete(caller: SignedIn<Text>, request: Request, class: Str, id: Str) -> Response {
+  database.write(request, caller, (state, tx) => {
+    tx.allow_when_full()  // It adds a few rows, but only so as to free many more.
+    _ = access.own_experiment(state, access.writer_for(tx), class, id)
+    state.remove_experiment(class, id)
+    http.empty(204)
+  })
+}
+
+data NewJar is Json { student: Text }
+
+// This is for someone who has joined since the experiment was set, or whose jar was thrown away.
+fn give(caller: SignedIn<Text>, request: Request, class: Str, id: Str, new: NewJar) -> Response {
+  database.write(request, caller, (state, tx) => {
+    experiment = access.own_experiment(state, access.writer_for(tx), class, id)
+    if not state.students.has((class, new.student)) {
+      fail error.not_found("there's no such student in the class")
+    }
+
+    if tx.now >= experiment.due { fail error.conflict("it's past due", code: "past_due") }
+    if state.jar_for(class, id, new.student) is not none {
+      fail error.conflict("they already have a jar in it", code: "has_jar")
+    }
+
+    (jar_id, design) = (tx.new_id(), experiment.design(id))
+    state.give_jar(class, jar_id, new.student, design)
+    Created(replies.describe(jar_id, new.student, Jar(design), tx.now)).respond()
   })
 }

@@ -245,3 +245,61 @@ test "whatever fails or races as its time runs out, a jar's result is the same" 
     lab.expect_report(jar, hours: 48)
   })
 }
+
+fn Lab.give(self, experiment: Str, name: Str) -> scenarios.Reply {
+  @ann.post("{experiment}/jars", json.object().put("student", @student(name).id).finish())
+}
+
+test "someone who joins late can be given one jar, until it's due" with scenarios {
+  with_server(() => {
+    var lab = new_lab(["bo"])
+    experiment = lab.set(due_in: 1h, speed: 48)
+    lab.admit("gus")
+    gus = lab.student("gus")
+    given = lab.give(experiment, "gus")
+    expect given.status() == 201 and given.body == gus.client.get(lab.jar("gus")).body
+    expect experiment.ends_with(given.text_at("experiment")) and given.int_at("speed") == 48
+    expect_error(lab.give(experiment, each("bo", "gus")), 409, "has_jar")
+
+    expect gus.client.delete("{lab.path}/students/{gus.id}").status() == 204
+    expect lab.give(experiment, "gus").status() == 404
+    expect enroll(gus.client, lab.code).status() == 201
+    expect gus.client.get("{lab.path}/jars").int_at("jars.size") == 0
+
+    move_clock(1h)
+    expect_error(lab.give(experiment, "gus"), 409, "past_due")
+  })
+}
+
+test "requests that race give a student one jar" with scenarios {
+  with_server(() => {
+    lab = new_lab(["bo"])
+    experiment = lab.set()
+    expect lab.ann.delete(lab.jar("bo")).status() == 204
+    statuses =
+      simulate(only: [], () => { tasks.map_index(3, _ => lab.give(experiment, "bo").status()) })
+
+    expect statuses.sorted() == [201, 409, 409] and lab.count("jars") == 1
+  })
+}
+
+test "deleting an experiment takes its jars, and no others" with scenarios {
+  with_server(() => {
+    lab = new_lab(["bo", "cy"])
+    own = lab.give_own_jar("bo")
+    expect lab.seal("bo") == own
+    experiment = lab.set()
+    (bos, cys) = (lab.client("bo").get("{lab.path}/jars").text_at("jars.1.id"), lab.seal("cy"))
+    _ = lab.set()
+    expect lab.client("bo").delete(experiment).status() == 403
+    expect new_lab([], teacher: "zed").ann.delete(experiment).status() == 404
+
+    expect lab.ann.delete(experiment).status() == 204
+    expect lab.ann.delete(experiment).status() == 404
+    expect lab.give(experiment, "bo").status() == 404
+    expect lab.ann.get(each("{lab.path}/jars/{bos}", cys)).status() == 404
+    expect lab.count("experiments") == 1 and lab.count("jars") == 3
+    wait(2h)
+    expect lab.client("bo").post("{own}/visit", "").int_at("day") == 3
+  })
+}

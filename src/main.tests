@@ -524,6 +524,12 @@ test "an old session needs the password to delete the account" with scenarios {
   })
 }
 
+fn Classroom.take_back_last_jar(self) {
+  jars = @teacher.get("{@path}/jars")
+  id = jars.text_at("jars.{jars.int_at("jars.size") - 1}.id")
+  expect @teacher.delete("{@path}/jars/{id}").status() == 204
+}
+
 // A customer is a class. The next two tests find each route by themselves.
 fn set_up_customer(name: Str) -> Customer {
   room = new_classroom(name, "{name}-student")
@@ -534,7 +540,16 @@ fn set_up_customer(name: Str) -> Customer {
   _ = room.student.post("{opened}/open", "")
   for page in ["report", "report.svg"] { _ = room.teacher.get("{opened}/{page}") }
   experiment = json.object().put("name", "{name}'s experiment").put("due", "2027-03-02T09:00:00Z")
-  _ = room.teacher.post("{room.path}/experiments", experiment.put("days", 1).finish())
+  set = room.teacher.post("{room.path}/experiments", experiment.put("days", 1).finish())
+
+  // The student's jar in it is replaced and sealed. Another experiment is left without one.
+  jars = "{room.path}/experiments/{set.text_at("id")}/jars"
+  room.take_back_last_jar()
+  given = room.teacher.post(jars, json.object().put("student", room.student_id).finish())
+  _ = room.student.patch("{room.path}/jars/{given.text_at("id")}/stock", `{"green_algae":1}`)
+  _ = room.student.post("{room.path}/jars/{given.text_at("id")}/seal", "")
+  _ = room.teacher.post("{room.path}/experiments", `{"name":"Later","due":"2031-01-01T12:00:00Z"}`)
+  room.take_back_last_jar()
   spare = log_in(name)
   Customer {
     people: [room.teacher, room.student],

@@ -130,6 +130,12 @@ pub fn State.classes_taken_by(self, student: Str) -> List<Text> {
   @students.all_with_key(it => it.student, student).keys().map(((class, _)) => class)
 }
 
+// Returns the id of a student's jar in an experiment.
+pub fn State.jar_for(self, class: Str, experiment: Str, student: Str) -> Text? {
+  ((_, id), _) = try @jars.find(it => it.experiment, (class, experiment, student))
+  id
+}
+
 pub fn State.give_jar(edit self, class: Str, id: Str, student: Str, design: Design) {
   jar = Jar(design)
   @jars.insert((class, id), Private(student, jar))
@@ -193,11 +199,24 @@ pub fn State.remove_student(edit self, class: Str, student: Str) {
       }
     }
 
-    @jars.remove((class, id))
-    @discarded.put((class, id), Discarded {})
+    @discard_jar(class, id)
   }
 
   @students.remove((class, student))
+}
+
+// Its jars go with it, and their readings follow later.
+pub fn State.remove_experiment(edit self, class: Str, experiment: Str) {
+  for key in @jars.all_by(it => it.experiment).under((class, experiment)).keys() {
+    @discard_jar(class, key.1)
+  }
+
+  @experiments.remove((class, experiment))
+}
+
+fn State.discard_jar(edit self, class: Str, id: Str) {
+  @jars.remove((class, id))
+  @discarded.put((class, id), Discarded {})
 }
 
 // Its students have to have gone first, along with their jars.
@@ -392,6 +411,13 @@ pub State is saved_state.Stored {
       jars.all_changes(before.jars, ((class, _), _, now) => {
         end = jar_in(now else return true).ends_at() else return true
         alarms.get(class) is some(alarm) and alarm.at <= end
+      }),
+    )
+
+    tx.guard_rule(
+      "an experiment's jars go with it",
+      experiments.all_changes(before.experiments, (key, _, now) => {
+        now is not none or jars.all_by(it => it.experiment).under(key).count() == 0
       }),
     )
 

@@ -294,3 +294,22 @@ test "an alarm ends one jar at a time, soonest first, and none early" {
   state.answer_alarm(edit tx, "bio")
   expect state.alarms.size() == 0
 }
+
+test "an experiment's jars go with it, and their readings afterward" {
+  var state = school()
+  set_experiment(edit state, "e")
+  seal_in_experiment(edit state, "k", "cy", start)
+  expect not is_allowed_in(state, "ann", after => after.experiments.remove(("bio", "e")))
+  expect is_allowed_in(state, "ann", after => after.remove_experiment("bio", "e"))
+  state.remove_experiment("bio", "e")
+  expect state.jars.all().keys() == [("bio", "j")]
+    and state.discarded.all().keys() == [("bio", "k")]
+}
+
+test "the store refuses a student's second jar in one experiment" {
+  var state = school()
+  state.give_jar("bio", "k", "cy", light.design("e"))
+  (student, experiment) = (each("bo", "cy"), each("e", "f"))
+  expect state.jars.has_conflict(("bio", "l"), Private(student, Jar(light.design(experiment))))
+    == (student == "cy" and experiment == "e")
+}
