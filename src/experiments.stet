@@ -8,6 +8,7 @@ import server/verbs { Verbs }
 import ./access
 import ./jar { max_days, Days, Jar, Speed }
 import ./replies
+import ./results { Results, Row }
 import ./state { database, ClassName, Experiment, State }
 import ./stock { usual_choice, Stock }
 import ./world { Liters }
@@ -17,6 +18,7 @@ pub fn add_routes(edit router: http.Router<Text>) {
   router.read("GET /classes/:class/experiments", list)
   router.write("DELETE /classes/:class/experiments/:id", delete)
   router.write("POST /classes/:class/experiments/:id/jars", give)
+  router.read("GET /classes/:class/experiments/:id/results", show_results)
   router.background(() => {
     jobs.when_due(database, state => state.alarms.times(it => it.due), State.answer_alarm)
   })
@@ -105,5 +107,24 @@ fn give(caller: SignedIn<Text>, request: Request, class: Str, id: Str, new: NewJ
     (jar_id, design) = (tx.new_id(), experiment.design(id))
     state.give_jar(class, jar_id, new.student, design)
     Created(replies.describe(jar_id, new.student, Jar(design), tx.now)).respond()
+  })
+}
+
+fn show_results(caller: SignedIn<Text>, request: Request, class: Str, id: Str) -> Results {
+  (members, now) = (database.members(), Clock.now())
+  database.read(request, state => {
+    viewer = access.viewer_for(caller)
+    _ = access.own_experiment(state, viewer, class, id)
+    var rows = List<Row>()
+    for (_, student) in state.students.all().under(class).keys() {
+      // Someone who has just deleted their account is still enrolled for a moment.
+      name = members.get(student)?.name else continue
+      rows.push(match state.jar_for(class, id, student) {
+        some(jar) => replies.result_row(state, viewer, class, jar, name, now)
+        none => Row { student, name }
+      })
+    }
+
+    Results(rows)
   })
 }

@@ -185,7 +185,7 @@ test "a jar opens by itself when it has lived its days" with scenarios {
 test "jars end at `due`, even if the server is down" with scenarios {
   with_server(() => {
     lab = new_lab(["bo", "cy", "di"])
-    _ = lab.set(due_in: 3h, days: 100, speed: 24)
+    experiment = lab.set(due_in: 3h, days: 100, speed: 24)
     wait(29m)
     (bos, cys, dis) = (lab.seal("bo"), lab.seal("cy"), lab.jar("di"))
     expect lab.client("di").patch("{dis}/stock", json.encode(balanced)).status() == 200
@@ -203,6 +203,8 @@ test "jars end at `due`, even if the server is down" with scenarios {
     lab.expect_report(cys, hours: 24)
     expect lab.ann.get(bos).int_at("web_days") == 2
     expect lab.ann.get(dis).text_at("stage") == "missed"
+    expect lab.standings(experiment)
+      == ["bo opened 1 2 2 true", "cy opened 2 1 1 true", "di missed null null null null"]
     expect_all_refused(lab.client("di"), dis, "missed")
     expect_error(lab.ann.get("{dis}/report"), 409, "not_opened")
   })
@@ -211,13 +213,15 @@ test "jars end at `due`, even if the server is down" with scenarios {
 test "a jar isn't shown as running while its outcome can't be saved" with scenarios {
   with_server(() => {
     lab = new_lab(["bo", "cy"])
-    _ = lab.set(due_in: 61s, speed: 1_440)
+    experiment = lab.set(due_in: 61s, speed: 1_440)
     (bos, cys) = (lab.seal("bo"), lab.jar("cy"))
     set_disk_fault(:full)
     wait(2m)
     for page in [bos[..], "{bos}/report", "{bos}/report.svg", "{lab.path}/jars"] {
       expect_error(each(lab.ann, lab.client("bo")).get(page), 503, "not_ready")
     }
+
+    expect_error(lab.ann.get("{experiment}/results"), 503, "not_ready")
 
     // A classmate can't tell, and needn't wait.
     expect lab.client("cy").get(bos).status() == 404
@@ -256,6 +260,13 @@ test "someone who joins late can be given one jar, until it's due" with scenario
     experiment = lab.set(due_in: 1h, speed: 48)
     lab.admit("gus")
     gus = lab.student("gus")
+    without_jar = `{"student":"`
+      + gus.id
+      + `","name":"gus","jar":null,"stage":"no_jar",`
+      + `"stock":null,"place":null,"rank":null,"web_days":null,"days_sealed":null,`
+      + `"is_web_alive":null,"extinctions":null}`
+    expect lab.ann.get("{experiment}/results").json_at("rows.1") == without_jar
+
     given = lab.give(experiment, "gus")
     expect given.status() == 201 and given.body == gus.client.get(lab.jar("gus")).body
     expect experiment.ends_with(given.text_at("experiment")) and given.int_at("speed") == 48
@@ -263,8 +274,10 @@ test "someone who joins late can be given one jar, until it's due" with scenario
 
     expect gus.client.delete("{lab.path}/students/{gus.id}").status() == 204
     expect lab.give(experiment, "gus").status() == 404
+    expect lab.standings(experiment) == ["bo stocking null null null null"]
     expect enroll(gus.client, lab.code).status() == 201
     expect gus.client.get("{lab.path}/jars").int_at("jars.size") == 0
+    expect lab.ann.get("{experiment}/results").json_at("rows.1") == without_jar
 
     move_clock(1h)
     expect_error(lab.give(experiment, "gus"), 409, "past_due")
@@ -297,9 +310,88 @@ test "deleting an experiment takes its jars, and no others" with scenarios {
     expect lab.ann.delete(experiment).status() == 204
     expect lab.ann.delete(experiment).status() == 404
     expect lab.give(experiment, "bo").status() == 404
+    expect lab.ann.get("{experiment}/results").status() == 404
     expect lab.ann.get(each("{lab.path}/jars/{bos}", cys)).status() == 404
     expect lab.count("experiments") == 1 and lab.count("jars") == 3
     wait(2h)
     expect lab.client("bo").post("{own}/visit", "").int_at("day") == 3
+  })
+}
+
+// Each row's name, stage, rank, web_days, days_sealed and is_web_alive.
+fn Lab.standings(self, experiment: Str) -> List<Text> {
+  results = @ann.get("{experiment}/results")
+  List.filled_by(results.int_at("rows.size"), at => {
+    ["name", "stage", "rank", "web_days", "days_sealed", "is_web_alive"]
+      .map(field => results.json_at("rows.{at}.{field}").replace(`"`, ""))
+      .join(" ")
+  })
+}
+
+// Plays the ticket's first case, and returns the experiment's path.
+fn Lab.compare_light(self) -> Text {
+  experiment = @set(due_in: 1h, days: 100, speed: 8_640_000)
+  _ = @seal("di", place: :windowsill)
+  _ = @seal("bo")
+  _ = @seal("cy", place: :cupboard)
+  _ = @seal("ed", Stock { water_fleas: 1 })
+  wait(5s)
+  experiment
+}
+
+test "the results rank the class, though nobody opened a jar" with scenarios {
+  with_server(() => {
+    lab = new_lab(["flo", "ed", "di", "cy", "bo"])
+    experiment = lab.compare_light()
+    expect lab.standings(experiment) == [
+      "bo opened 1 100 100 true",
+      "di opened 1 100 100 true",
+      "cy opened 3 23 100 false",
+      "ed opened 4 0 100 false",
+      "flo stocking null null null null",
+    ]
+
+    results = lab.ann.get("{experiment}/results")
+    expect results.text_at("rows.1.student") == lab.student("di").id
+    expect lab.jar("di").ends_with(results.text_at("rows.1.jar"))
+    expect results.text_at("rows.1.place") == "windowsill"
+    expect results.json_at("rows.1.stock") == json.encode(balanced)
+    expect results.json_at("rows.1.extinctions") == "[]"
+    expect results.json_at("rows.2.extinctions")
+      == `[{"species":"water_fleas","day":22,"shortage":"oxygen"},`
+        + `{"species":"green_algae","day":24,"shortage":"oxygen"},`
+        + `{"species":"ramshorn_snails","day":24,"shortage":"oxygen"},`
+        + `{"species":"film_algae","day":25,"shortage":"oxygen"},`
+        + `{"species":"bacteria","day":25,"shortage":"oxygen"}]`
+    expect results.json_at("rows.3.extinctions")
+      == `[{"species":"water_fleas","day":5,"shortage":"food"}]`
+    expect results.json_at("rows.4.extinctions") == "null"
+    expect results.json_at("shortages") == `{"food":1,"oxygen":5,"light":0,"carbon":0,"nitrogen":0}`
+  })
+}
+
+test "the results are the teacher's, and don't show that a sealed jar is dead" with scenarios {
+  with_server(() => {
+    lab = new_lab(["bo", "ed"])
+    experiment = lab.set(due_in: 24h * 7, days: 100, speed: 24)
+    jars = [lab.seal("bo"), lab.seal("ed", Stock { water_fleas: 1 })]
+    wait(10h)
+    expect lab.ann.post("{jars[1]}/visit", "").int_at("animals.size") == 0
+    expect lab.standings(experiment)
+      == ["bo sealed null null null null", "ed sealed null null null null"]
+
+    results = lab.ann.get("{experiment}/results")
+    expect results.json_at("rows.1.extinctions") == "null"
+    expect results.json_at("shortages") == `{"food":0,"oxygen":0,"light":0,"carbon":0,"nitrogen":0}`
+    for jar in jars {
+      expect lab.ann.post("{jar}/open", "").status() == 403
+      expect_error(lab.ann.get("{jar}/report"), 409, "not_opened")
+    }
+
+    other_teacher = new_lab([], teacher: "zed").ann
+    for page in ["results"] {
+      expect lab.client("bo").get("{experiment}/{page}").status() == 403
+      expect other_teacher.get("{experiment}/{page}").status() == 404
+    }
   })
 }

@@ -39,6 +39,7 @@ claim never uses access.read_jar except [
   replies.list_entry,
   replies.show,
   replies.show_report,
+  replies.result_row,
   replies.visit,
   replies.restock,
   replies.seal,

@@ -125,10 +125,18 @@ test "a jar is seen only by its student and their teacher" with scenarios {
 }
 
 fn Classroom.sealed_jar(self, stock: Stock = balanced, speed: Int = 24) -> Text {
-  jar = @give_jar(speed)
+  @seal(@give_jar(speed), stock)
+}
+
+fn Classroom.seal(self, jar: Str, stock: Stock) -> Text {
   expect @student.patch("{jar}/stock", json.encode(stock)).status() == 200
   expect @student.post("{jar}/seal", "").text_at("stage") == "sealed"
   jar
+}
+
+fn Classroom.last_jar(self) -> Text {
+  jars = @teacher.get("{@path}/jars")
+  "{@path}/jars/{jars.text_at("jars.{jars.int_at("jars.size") - 1}.id")}"
 }
 
 fn visit(client: TestClient, jar: Str) -> Reply { client.post("{jar}/visit", "") }
@@ -273,13 +281,15 @@ test "another class can't get a report, by either class's path" with scenarios {
   })
 }
 
-// The jar spends 100 days in `place`, and is then put back on the desk. Its film of algae thrives
+// The jars spend 100 days in `place`, and are then put back on the desk. A film of algae thrives
 // on the desk and dies in the cupboard, and neither shows from outside.
-fn Classroom.keep_for_100_days(self, jar: Str, place: Place) {
-  expect @student.put("{jar}/place", json.object().put("place", place.name).finish()).status()
-    == 200
+fn Classroom.keep_for_100_days(self, jars: [Text], place: Place) {
+  body = json.object().put("place", place.name).finish()
+  for jar in jars { expect @student.put("{jar}/place", body).status() == 200 }
   wait(100m)
-  expect @student.put("{jar}/place", `{"place":"desk"}`).status() == 200
+  for jar in jars {
+    expect @student.put("{jar}/place", `{"place":"desk"}`).status() == 200
+  }
 }
 
 const film = Stock { film_algae: 3, carbonate: 12, nitrate: 10 }
@@ -288,7 +298,7 @@ test "a film of algae thrives on the desk and dies in the cupboard" with scenari
   with_server(() => {
     (room, place) = (new_classroom(), each(Place.desk, Place.cupboard))
     jar = room.sealed_jar(film, speed: day_a_minute)
-    room.keep_for_100_days(jar, place)
+    room.keep_for_100_days([jar], place)
     _ = room.student.post("{jar}/open", "")
     report = room.student.get("{jar}/report")
     expect (report.json_at("populations.0.extinction") == "null") == (place is :desk)
@@ -311,25 +321,36 @@ test "nobody can tell a thriving jar from a dead one that looks the same" with s
       (room, witness) = (new_classroom(), sign_up("di"))
       jar = room.sealed_jar(film, speed: day_a_minute)
 
+      // The other is in an experiment, and its row of the results mustn't tell either.
+      body = json.object().put("name", "Film").put("due", "2031-01-01T12:00:00Z")
+      set = room.teacher.post("{room.path}/experiments", body.put("speed", day_a_minute).finish())
+      experiment = "{room.path}/experiments/{set.text_at("id")}"
+      other = room.seal(room.last_jar(), film)
+
       // The library needs someone who can tell the worlds apart, so Di logs out in one of them.
       _ = worlds.secretly_either(
         owner: witness,
         outsiders: [room.student, room.teacher],
         () => {
-          room.keep_for_100_days(jar, :desk)
+          room.keep_for_100_days([jar, other], :desk)
           witness.get("/classes")
         },
         () => {
-          room.keep_for_100_days(jar, :cupboard)
+          room.keep_for_100_days([jar, other], :cupboard)
           witness.post("/logout", "")
         },
       )
 
       wait(1m)
-      for client in [room.student, room.teacher] { try_everything(client, jar) }
+      for client in [room.student, room.teacher] {
+        try_everything(client, jar)
+        try_everything(client, other)
+        _ = client.post("{experiment}/jars", json.object().put("student", room.student_id).finish())
+      }
+
       expect room.teacher.post("{jar}/open", "").status() == 403
       _ = room.give_jar()
-      worlds.also_get(["{room.path}/jars?limit=1"])
+      worlds.also_get(["{room.path}/jars?limit=1", "{experiment}/results"])
     },
     except: ["POST /classes/:class/jars/:id/open"],
   )
@@ -524,12 +545,6 @@ test "an old session needs the password to delete the account" with scenarios {
   })
 }
 
-fn Classroom.take_back_last_jar(self) {
-  jars = @teacher.get("{@path}/jars")
-  id = jars.text_at("jars.{jars.int_at("jars.size") - 1}.id")
-  expect @teacher.delete("{@path}/jars/{id}").status() == 204
-}
-
 // A customer is a class. The next two tests find each route by themselves.
 fn set_up_customer(name: Str) -> Customer {
   room = new_classroom(name, "{name}-student")
@@ -544,12 +559,11 @@ fn set_up_customer(name: Str) -> Customer {
 
   // The student's jar in it is replaced and sealed. Another experiment is left without one.
   jars = "{room.path}/experiments/{set.text_at("id")}/jars"
-  room.take_back_last_jar()
-  given = room.teacher.post(jars, json.object().put("student", room.student_id).finish())
-  _ = room.student.patch("{room.path}/jars/{given.text_at("id")}/stock", `{"green_algae":1}`)
-  _ = room.student.post("{room.path}/jars/{given.text_at("id")}/seal", "")
+  _ = room.teacher.delete(room.last_jar())
+  _ = room.teacher.post(jars, json.object().put("student", room.student_id).finish())
+  _ = room.seal(room.last_jar(), balanced)
   _ = room.teacher.post("{room.path}/experiments", `{"name":"Later","due":"2031-01-01T12:00:00Z"}`)
-  room.take_back_last_jar()
+  _ = room.teacher.delete(room.last_jar())
   spare = log_in(name)
   Customer {
     people: [room.teacher, room.student],

@@ -7,6 +7,7 @@ import ./jar { Jar }
 import ./reading { Reading }
 import ./replies { JarResponse }
 import ./report { Report }
+import ./results { Row }
 import ./sight { Sight }
 import ./state { State }
 import ./stock { Stock }
@@ -17,6 +18,7 @@ pub type Request =
   | list_entry
   | show
   | show_report
+  | result_row(name: Text)
   | visit
   | restock(Stock)
   | seal
@@ -25,7 +27,12 @@ pub type Request =
 
 pub data Asked { viewer: Viewer, class: Text, id: Text, now: Moment }
 
-type Outcome = described(JarResponse?) | reported(Report) | seen(Sight) | refused(error.Error)
+type Outcome =
+  | described(JarResponse?)
+  | reported(Report)
+  | listed(Row)
+  | seen(Sight)
+  | refused(error.Error)
 
 inline fn reply_to(edit state: State, asked: Asked, request: Request) -> Outcome {
   Asked { viewer, class, id, now } = asked
@@ -36,6 +43,7 @@ inline fn reply_to(edit state: State, asked: Asked, request: Request) -> Outcome
     }
     :show => :described(replies.show(state, viewer, class, id, now))
     :show_report => :reported(replies.show_report(state, viewer, class, id, now))
+    :result_row(name) => :listed(replies.result_row(state, viewer, class, id, name, now))
     :visit => :seen(replies.visit(edit state, viewer, class, id, now))
     :restock(stock) => :described(replies.restock(edit state, viewer, class, id, _ => stock, now))
     :seal => :described(replies.seal(edit state, viewer, class, id, now))
@@ -97,6 +105,12 @@ pub fn report_hides(edit state: State, asked: Asked, twins: Twins) -> ProofOnly<
   claim result
 
   hides_inside(edit state, asked, :show_report, twins)
+}
+
+pub fn results_hide(edit state: State, asked: Asked, twins: Twins, name: Text) -> ProofOnly<Bool> {
+  claim result
+
+  hides_inside(edit state, asked, :result_row(name), twins)
 }
 
 // A visit may see another cloudiness or other animals, and nothing else.

@@ -7,12 +7,11 @@ import ./access { Viewer }
 import ./jar { Jar }
 import ./reading { Reading }
 import ./report { Report }
+import ./results { Row, Stage }
 import ./sight { Sight }
 import ./state { State }
 import ./stock { Stock }
 import ./window { Place }
-
-pub type Stage = stocking | sealed | opened | missed
 
 // What can be said of a jar without looking into it. Once it's opened, `web_days` is its score.
 pub data JarResponse is Json {
@@ -75,6 +74,22 @@ pub fn show(state: State, viewer: Viewer, class: Str, id: Str, now: Moment) -> J
 pub fn show_report(state: State, viewer: Viewer, class: Str, id: Str, now: Moment) -> Report {
   opened = access.opened_jar(state, viewer, class, id, now)
   Report(opened.contents, opened.log)
+}
+
+// A jar's row in its experiment's results, before it's ranked. `name` is its student's.
+pub fn result_row(
+  state: State,
+  viewer: Viewer,
+  class: Str,
+  id: Str,
+  name: Str,
+  now: Moment,
+) -> Row {
+  access.FoundJar { student, jar } = access.jar(state, viewer, class, id)
+  stage = stage_of(jar, now)
+  var row = Row { student, name, jar: id, stage, stock: jar.stock, place: jar.place }
+  if jar.contents() is some(contents) { row.reveal_contents(contents) }
+  row
 }
 
 // A visit saves the hours that it shows, so that what was seen stays true even if the machine's
