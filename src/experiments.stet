@@ -9,6 +9,7 @@ import ./access
 import ./jar { max_days, Days, Jar, Speed }
 import ./replies
 import ./results { Results, Row }
+import ./spreadsheet
 import ./state { database, ClassName, Experiment, State }
 import ./stock { usual_choice, Stock }
 import ./world { Liters }
@@ -19,6 +20,7 @@ pub fn add_routes(edit router: http.Router<Text>) {
   router.write("DELETE /classes/:class/experiments/:id", delete)
   router.write("POST /classes/:class/experiments/:id/jars", give)
   router.read("GET /classes/:class/experiments/:id/results", show_results)
+  router.read("GET /classes/:class/experiments/:id/results.csv", show_spreadsheet)
   router.background(() => {
     jobs.when_due(database, state => state.alarms.times(it => it.due), State.answer_alarm)
   })
@@ -127,4 +129,9 @@ fn show_results(caller: SignedIn<Text>, request: Request, class: Str, id: Str) -
 
     Results(rows)
   })
+}
+
+fn show_spreadsheet(caller: SignedIn<Text>, request: Request, class: Str, id: Str) -> Response {
+  sheet = spreadsheet.write(show_results(caller, request, class, id).rows)
+  http.bytes(200, "text/csv; charset=utf-8", sheet.into_bytes()).as_attachment("results.csv")
 }

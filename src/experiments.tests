@@ -221,7 +221,7 @@ test "a jar isn't shown as running while its outcome can't be saved" with scenar
       expect_error(each(lab.ann, lab.client("bo")).get(page), 503, "not_ready")
     }
 
-    expect_error(lab.ann.get("{experiment}/results"), 503, "not_ready")
+    expect_error(lab.ann.get("{experiment}/{each("results", "results.csv")}"), 503, "not_ready")
 
     // A classmate can't tell, and needn't wait.
     expect lab.client("cy").get(bos).status() == 404
@@ -370,6 +370,29 @@ test "the results rank the class, though nobody opened a jar" with scenarios {
   })
 }
 
+test "the spreadsheet has the same rows" with scenarios {
+  with_server(() => {
+    var lab = new_lab()
+    experiment = lab.compare_light()
+    sheet = lab.ann.get("{experiment}/results.csv")
+    expect sheet.header("content-type") == "text/csv; charset=utf-8"
+    expect sheet.body
+      == "name,stage,rank,web_days,days_sealed,place,green_algae,film_algae,water_fleas,copepods,"
+        + "ramshorn_snails,trumpet_snails,bacteria,water_mold,carbonate,nitrate,"
+        + "green_algae_shortage,film_algae_shortage,water_fleas_shortage,copepods_shortage,"
+        + "ramshorn_snails_shortage,trumpet_snails_shortage,bacteria_shortage,water_mold_shortage\r\n"
+        + "bo,opened,1,100,100,desk,3,3,10,0,2,0,3,0,12,10,,,,,,,,\r\n"
+        + "di,opened,1,100,100,windowsill,3,3,10,0,2,0,3,0,12,10,,,,,,,,\r\n"
+        + "cy,opened,3,23,100,cupboard,3,3,10,0,2,0,3,0,12,10,oxygen,oxygen,oxygen,,oxygen,,oxygen,\r\n"
+        + "ed,opened,4,0,100,desk,0,0,1,0,0,0,0,0,0,0,,,food,,,,,\r\n"
+        + "flo,stocking,,,,desk,0,0,0,0,0,0,0,0,0,0,,,,,,,,\r\n"
+
+    for name in ["a,b", "=a+b"] { lab.admit(name) }
+    lines = lab.ann.get("{experiment}/results.csv").body.lines().map<Text>(line => line)
+    expect lines[5].starts_with("'=a+b,no_jar,") and lines[6].starts_with(`"a,b",no_jar,`)
+  })
+}
+
 test "the results are the teacher's, and don't show that a sealed jar is dead" with scenarios {
   with_server(() => {
     lab = new_lab(["bo", "ed"])
@@ -389,7 +412,7 @@ test "the results are the teacher's, and don't show that a sealed jar is dead" w
     }
 
     other_teacher = new_lab([], teacher: "zed").ann
-    for page in ["results"] {
+    for page in ["results", "results.csv"] {
       expect lab.client("bo").get("{experiment}/{page}").status() == 403
       expect other_teacher.get("{experiment}/{page}").status() == 404
     }

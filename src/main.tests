@@ -350,7 +350,11 @@ test "nobody can tell a thriving jar from a dead one that looks the same" with s
 
       expect room.teacher.post("{jar}/open", "").status() == 403
       _ = room.give_jar()
-      worlds.also_get(["{room.path}/jars?limit=1", "{experiment}/results"])
+      worlds.also_get([
+        "{room.path}/jars?limit=1",
+        "{experiment}/results",
+        "{experiment}/results.csv",
+      ])
     },
     except: ["POST /classes/:class/jars/:id/open"],
   )
