@@ -3,7 +3,6 @@ import error
 import json { Json }
 import server/http { Created, Reply, Request, Response, SignedIn }
 import server/jobs
-import server/private_rows { Private }
 import server/verbs { Verbs }
 import ./access
 import ./jar { max_days, Days, Jar, Speed }
@@ -58,12 +57,7 @@ fn create(caller: SignedIn<Text>, request: Request, class: Str, new: NewExperime
 
     NewExperiment { name, due, days, liters, speed, choice } = new
     experiment = Experiment { name, due, days, liters, speed, choice }
-    id = tx.new_id()
-    state.experiments.insert((class, id), Private(tx.user_id, experiment))
-    for (_, student) in state.students.all().under(class).keys() {
-      state.give_jar(class, tx.new_id(), student, experiment.design(id))
-    }
-
+    id = state.set_experiment(edit tx, class, experiment)
     Created(describe(id, experiment)).respond()
   })
 }

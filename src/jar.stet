@@ -41,6 +41,13 @@ pub type Jar {
 }
   claim if @sealed is some(inside) { is_in_range(inside) and not @is_missed }
 
+  // A jar in an experiment was sealed before it was due, and never lives an hour past its time.
+  claim if @sealed is some(inside) and @design.terms is some(terms) {
+    inside.at < terms.due
+      and inside.age <= 24 * terms.days
+      and inside.age <= hours_between(inside.at, terms.due, @design.speed)
+  }
+
   // Once a jar is sealed it stays so, with the same stock, and its world only moves on.
   claim every method {
     if old @sealed is some(before) {
@@ -67,12 +74,15 @@ spec fn continues(before: Sealed, after: Sealed) -> Bool {
 
 // A jar's age goes by the clock alone, never goes back, and stops when its time is up.
 spec fn age_at(sealed: Sealed, design: Design, now: Moment) -> Int {
-  terms = design.terms else return max(sealed.age, min(hours_until(sealed, design, now), 87_600))
-  max(sealed.age, min(hours_until(sealed, design, min(now, terms.due)), 24 * terms.days))
+  max(sealed.age, match design.terms {
+    some(terms) => min(hours_between(sealed.at, min(now, terms.due), design.speed), 24 * terms.days)
+    none => min(hours_between(sealed.at, now, design.speed), 87_600)
+  })
 }
 
-spec fn hours_until(sealed: Sealed, design: Design, time: Moment) -> Int {
-  (time - sealed.at).ms() * design.speed / 3_600_000
+spec fn hours_between(start: Moment, end: Moment, speed: Speed) -> Int {
+  opaque
+  (end - start).ms() * speed / 3_600_000
 }
 
 pub spec fn Jar.age_by(self, now: Moment) -> Size {
@@ -125,8 +135,7 @@ pub fn Jar.ends_at(self) -> Moment? {
   terms = try @design.terms
   if @is_opened or @is_missed { return none }
   sealed = @sealed else return terms.due
-  lifetime = (terms.days * hours_per_day * 1h.ms()).ceil_div(@design.speed)
-  min(terms.due, sealed.at + Duration.from_ms(lifetime))
+  min(terms.due, sealed.at + time_to_live(terms.days, @design.speed))
 }
 
 // Whether its time is up, and it's waiting for `end`.
@@ -134,11 +143,13 @@ pub fn Jar.is_overdue(self, now: Moment) -> Bool { @ends_at() is some(end) and e
 
 // Fails if it has opened by itself, but what's inside has yet to be worked out.
 pub fn Jar.require_ready(self, now: Moment) {
-  if @sealed is not none and @is_overdue(now) {
-    not_ready = error.unavailable(code: "not_ready")
-    fail error.with_client_message(not_ready, "a jar's outcome is still being worked out")
-  }
+  if @sealed is not none and @is_overdue(now) { fail not_ready }
 }
+
+const not_ready = error.with_client_message(
+  error.unavailable(code: "not_ready"),
+  "a jar's outcome is still being worked out",
+)
 
 pub fn Jar.is_missed_by(self, now: Moment) -> Bool {
   @is_missed or (@sealed is none and @is_overdue(now))
@@ -256,6 +267,10 @@ pub fn Jar.move(edit self, place: Place, now: Moment, edit log: List<Reading>) {
   claim never panics
   claim succeeds == not (old self).is_over(now)
   claim (fails or @place == place) and @is_opened == old @is_opened
+  claim @is_missed == old @is_missed and @is_overdue(now) == (old self).is_overdue(now)
+  claim identical(@design, old @design)
+    and identical(@stock, old @stock)
+    and @sealed_at() == (old self).sealed_at()
   claim catches_up_unless_overdue(old self, self, old log, log, now)
   claim (old self).may_become(self, now)
 
@@ -282,6 +297,10 @@ pub fn Jar.end(edit self, now: Moment, edit log: List<Reading>) {
   proved require @is_overdue(now)
   claim never panics
   claim @place == old @place and @stock == old @stock
+  claim if @sealed is some(inside) and @design.terms is some(terms) {
+    inside.age == min(24 * terms.days, hours_between(inside.at, terms.due, @design.speed))
+  }
+
   claim @is_opened == (old @sealed is not none) and @is_missed == (old @sealed is none)
   claim has_caught_up(old self, self, now) and identical(log, old log + readings_due(old self, now))
   claim (old self).may_become(self, now)
@@ -353,6 +372,13 @@ fn Jar.refuse_unless_closed(self, now: Moment) {
 fn Design.age_between(self, start: Moment, now: Moment) -> Size {
   terms = @terms else return age_after(now - start, @speed)
   min(age_after(min(now, terms.due) - start, @speed), terms.days * hours_per_day)
+}
+
+// The real time that it takes a jar to live `days`.
+fn time_to_live(days: Days, speed: Speed) -> Duration {
+  claim never panics
+
+  Duration.from_ms((days * hours_per_day * 1h.ms()).ceil_div(speed))
 }
 
 // How many whole hours a jar lives through in `elapsed` of real time.

@@ -3,7 +3,7 @@
 import error
 import server/private_rows { Private }
 import ./access { Viewer }
-import ./jar { Jar }
+import ./jar { twins_keep_time, Jar }
 import ./reading { Reading }
 import ./replies { JarResponse }
 import ./report { Report }
@@ -67,6 +67,7 @@ inline fn outcomes(
   twins: Twins,
 ) -> (Outcome, Outcome) fails nothing {
   Twins { student, one, two, hour, log } = twins
+  proof twins_keep_time(one, two, asked.now)
   state.jars.put((asked.class, asked.id), Private(student, one))
   first = outcome_of(edit state, asked, request)
 
@@ -104,7 +105,14 @@ pub fn show_hides(edit state: State, asked: Asked, twins: Twins) -> ProofOnly<Bo
 pub fn report_hides(edit state: State, asked: Asked, twins: Twins) -> ProofOnly<Bool> {
   claim result
 
-  hides_inside(edit state, asked, :show_report, twins)
+  (first, second) = outcomes(edit state, asked, :show_report, twins)
+  spec are_alike = twins.one.differs_only_inside(twins.two)
+  prove if are_alike { (first is :refused(_)) == (second is :refused(_)) }
+  prove if are_alike and first is :refused(a) and second is :refused(b) { identical(a, b) } by {
+    cases twins.one.is_overdue(asked.now)
+  }
+
+  proof_only(if are_alike { identical(first, second) })
 }
 
 pub fn results_hide(edit state: State, asked: Asked, twins: Twins, name: Text) -> ProofOnly<Bool> {
@@ -121,7 +129,6 @@ pub fn visit_hides(edit state: State, asked: Asked, twins: Twins) -> ProofOnly<B
   spec are_alike = twins.one.differs_only_inside(twins.two)
   prove if are_alike { (first is :seen(_)) == (second is :seen(_)) }
   prove if are_alike and first is not :seen(_) { identical(first, second) }
-  prove if are_alike { twins.one.age_by(asked.now) == twins.two.age_by(asked.now) }
   prove if first is :seen(a) { a.is_at(twins.one.age_by(asked.now)) }
   prove if second is :seen(b) { b.is_at(twins.two.age_by(asked.now)) }
 
@@ -145,13 +152,27 @@ pub fn restock_hides(
 pub fn seal_hides(edit state: State, asked: Asked, twins: Twins) -> ProofOnly<Bool> {
   claim result
 
-  hides_inside(edit state, asked, :seal, twins)
+  (first, second) = outcomes(edit state, asked, :seal, twins)
+  spec are_alike = twins.one.differs_only_inside(twins.two)
+  prove if are_alike { (first is :refused(_)) == (second is :refused(_)) }
+  prove if are_alike and first is :refused(a) and second is :refused(b) { identical(a, b) } by {
+    cases twins.one.is_overdue(asked.now)
+  }
+
+  proof_only(if are_alike { identical(first, second) })
 }
 
 pub fn move_hides(edit state: State, asked: Asked, twins: Twins, place: Place) -> ProofOnly<Bool> {
   claim result
 
-  hides_inside(edit state, asked, :move(place), twins)
+  (first, second) = outcomes(edit state, asked, :move(place), twins)
+  spec are_alike = twins.one.differs_only_inside(twins.two)
+  prove if are_alike { (first is :refused(_)) == (second is :refused(_)) }
+  prove if are_alike and first is :refused(a) and second is :refused(b) { identical(a, b) } by {
+    cases twins.one.is_overdue(asked.now)
+  }
+
+  proof_only(if are_alike { identical(first, second) })
 }
 
 // Its student is meant to find out, by opening it.

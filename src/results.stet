@@ -45,6 +45,17 @@ pub data Shortages { food: Int, oxygen: Int, light: Int, carbon: Int, nitrogen: 
 pub data Results is Json { rows: List<Row>, shortages: Shortages }
 
 pub fn Results.new(rows: [Row]) -> Results {
+  // Nobody is left out, and a rank is one more than the number of higher scores.
+  claim result.rows.size == rows.size
+  claim every row in result.rows {
+    if row.web_days is some(own) {
+      row.rank is some(rank)
+        and rank == 1 + rows.count(other => other.web_days is some(score) and score > own)
+    } else {
+      row.rank is none
+    }
+  }
+
   scores = rows.filter_map(row => row.web_days)
   var ranked = rows.map(row => Row { ..row, rank: row.web_days.map(own => rank_of(own, scores)) })
   ranked.sort_by(row => (row.rank is none, row.rank else 0, unicode.lower(row.name)))

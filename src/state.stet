@@ -130,6 +130,28 @@ pub fn State.classes_taken_by(self, student: Str) -> List<Text> {
   @students.all_with_key(it => it.student, student).keys().map(((class, _)) => class)
 }
 
+// Gives every student in the class a jar for it, and returns its id.
+pub fn State.set_experiment(edit self, edit tx: Tx, class: Str, experiment: Experiment) -> Text {
+  id = tx.new_id()
+  design = experiment.design(id)
+  for (_, student) in @students.all().under(class).keys() {
+    invariant tx.user_id == old tx.user_id and tx.now == old tx.now
+    invariant every key: (Text, Text) {
+      identical(@jars.row(key), (old @jars).row(key))
+        or ((old @jars).row(key) is none
+          and key.0 == class
+          and @jars.row(key) is some(row)
+          and @students.row((class, row.owner)) is not none
+          and identical(row, Private(row.owner, Jar(design))))
+    }
+
+    @give_jar(class, tx.new_id(), student, design)
+  }
+
+  @experiments.insert((class, id), Private(tx.user_id, experiment))
+  id
+}
+
 // Returns the id of a student's jar in an experiment.
 pub fn State.jar_for(self, class: Str, experiment: Str, student: Str) -> Text? {
   ((_, id), _) = try @jars.find(it => it.experiment, (class, experiment, student))
@@ -197,6 +219,10 @@ pub fn State.remove_student(edit self, class: Str, student: Str) {
       if (old @jars).row(key) is some(jar) and @jars.row(key) is none {
         key.0 == class and jar.owner == student
       }
+    }
+
+    invariant every key: (Text, Text) {
+      @jars.row(key) is none or identical(@jars.row(key), (old @jars).row(key))
     }
 
     @discard_jar(class, id)

@@ -58,14 +58,50 @@ pub fn visit_leaves_no_trace(
   proof_only(identical((outcome, visited, log), (outcome_of_left, left, log_of_left)))
 }
 
+// A jar's time is up at `due`, or once it has lived its days, and no sooner. Outside an experiment,
+// it never is.
+pub proof fn is_overdue_on_time(jar: Jar, now: Moment) {
+  require not jar.is_opened and not jar.is_missed
+
+  claim jar.is_overdue(now)
+    == (jar.design.terms is some(terms)
+      and (now >= terms.due
+        or (jar.sealed is some(sealed)
+          and hours_between(sealed.at, now, jar.design.speed) >= 24 * terms.days)))
+}
+
+// Once its time is up, it makes no difference when a jar is ended, to it or to its readings.
+pub fn ends_the_same_whenever(jar: Jar, one: Moment, other: Moment) -> ProofOnly<Bool>
+    fails nothing {
+  claim result
+
+  if not jar.is_overdue(one) or not jar.is_overdue(other) { return proof_only(true) }
+  var first = copy jar, log_of_first = List<Reading>()
+  first.end(one, edit log_of_first)
+  var second = copy jar, log_of_second = List<Reading>()
+  second.end(other, edit log_of_second)
+  proof_only(identical((first, log_of_first), (second, log_of_second)))
+}
+
 // Both are sealed and unopened, and nothing but their worlds may differ.
 pub spec fn Jar.differs_only_inside(self, other: Jar) -> Bool {
   one = @sealed else return false
   two = other.sealed else return false
   not @is_opened
     and not other.is_opened
-    and (@design, @stock, @place, one.at, one.age)
-      == (other.design, other.stock, other.place, two.at, two.age)
+    and identical(
+      (@design, @stock, @place, @is_missed, one.at, one.age),
+      (other.design, other.stock, other.place, other.is_missed, two.at, two.age),
+    )
+}
+
+// What's inside has no bearing on a jar's clock.
+pub proof fn twins_keep_time(one: Jar, two: Jar, now: Moment) {
+  claim if one.differs_only_inside(two) {
+    one.ends_at() == two.ends_at()
+      and one.is_overdue(now) == two.is_overdue(now)
+      and one.age_by(now) == two.age_by(now)
+  }
 }
 
 // Until they're opened or their time is up, whatever is done to two such jars has the same outcome,
