@@ -107,10 +107,7 @@ pub fn report_hides(edit state: State, asked: Asked, twins: Twins) -> ProofOnly<
 
   (first, second) = outcomes(edit state, asked, :show_report, twins)
   spec are_alike = twins.one.differs_only_inside(twins.two)
-  prove if are_alike { (first is :refused(_)) == (second is :refused(_)) }
-  prove if are_alike and first is :refused(a) and second is :refused(b) { identical(a, b) } by {
-    cases twins.one.is_overdue(asked.now)
-  }
+  prove if are_alike and first is :refused(a) and second is :refused(b) { identical(a, b) }
 
   proof_only(if are_alike { identical(first, second) })
 }
@@ -155,9 +152,7 @@ pub fn seal_hides(edit state: State, asked: Asked, twins: Twins) -> ProofOnly<Bo
   (first, second) = outcomes(edit state, asked, :seal, twins)
   spec are_alike = twins.one.differs_only_inside(twins.two)
   prove if are_alike { (first is :refused(_)) == (second is :refused(_)) }
-  prove if are_alike and first is :refused(a) and second is :refused(b) { identical(a, b) } by {
-    cases twins.one.is_overdue(asked.now)
-  }
+  prove if are_alike and first is :refused(a) and second is :refused(b) { identical(a, b) }
 
   proof_only(if are_alike { identical(first, second) })
 }
@@ -168,9 +163,7 @@ pub fn move_hides(edit state: State, asked: Asked, twins: Twins, place: Place) -
   (first, second) = outcomes(edit state, asked, :move(place), twins)
   spec are_alike = twins.one.differs_only_inside(twins.two)
   prove if are_alike { (first is :refused(_)) == (second is :refused(_)) }
-  prove if are_alike and first is :refused(a) and second is :refused(b) { identical(a, b) } by {
-    cases twins.one.is_overdue(asked.now)
-  }
+  prove if are_alike and first is :refused(a) and second is :refused(b) { identical(a, b) }
 
   proof_only(if are_alike { identical(first, second) })
 }

@@ -135,7 +135,6 @@ pub fn State.set_experiment(edit self, edit tx: Tx, class: Str, experiment: Expe
   id = tx.new_id()
   design = experiment.design(id)
   for (_, student) in @students.all().under(class).keys() {
-    invariant tx.user_id == old tx.user_id and tx.now == old tx.now
     invariant every key: (Text, Text) {
       identical(@jars.row(key), (old @jars).row(key))
         or ((old @jars).row(key) is none
