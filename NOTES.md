@@ -54,6 +54,8 @@ The ticket for experiments leaves these open, so they were decided here. The own
 - A jar's time is up at `due` itself, and it lives only the whole hours before then.
 - Until a jar whose time is up has been worked out, reading it, its report, a page of jars that reaches it
   or its experiment's results gets 503 `not_ready`. Changing or visiting it already gets 409 `opened`.
+- A write that's repeated with its idempotency key gets its first answer, even if the jar's time is now up.
+- A jar that's sealed in the last instant before `due` counts, though it may read as `missed` until that's saved.
 - In results, extinctions go by their hour, and then in the catalog's order. The spreadsheet is UTF-8 with
   no byte-order mark, and its lines end in CR LF.
 - Deleting a teacher's account deletes their classes, and their students' jars.

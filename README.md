@@ -4,7 +4,8 @@ An idle ecology game, as an HTTP service. A teacher gives each student a jar and
 grazers, snails, microbes and minerals. The student stocks it and seals it, and from then on can only
 move it nearer to the window or further away. Visits show how cloudy the water is and which animals
 can be seen. Opening the jar ends it, and reveals the population curves and the shortage behind each
-extinction. The score is the number of days for which it had both algae and animals.
+extinction. The score is the number of days for which it had both algae and animals. A teacher can also
+set one experiment for the whole class, and compare the results.
 
 ## Running it
 
@@ -41,7 +42,7 @@ api $bo GET $jar/report.svg > /tmp/jar.svg
 
 ## Routes
 Bodies are JSON. A write may have an `idempotency-key` header, which makes it safe to send again.
-JAR stands for `/classes/:class/jars/:id`.
+JAR stands for `/classes/:class/jars/:id`, and EXP for `/classes/:class/experiments/:id`.
 
 | Route | Who | What |
 |-|-|-|
@@ -52,20 +53,42 @@ JAR stands for `/classes/:class/jars/:id`.
 | `POST /enrollments` | a member | Joins a class by its `{code}` |
 | `GET /classes/:class/students` | the teacher | Each student's `id` and `name` |
 | `DELETE /classes/:class/students/:student` | either | Removes the student, with their jars |
-| `DELETE /classes/:class` | the teacher | Removes a class that has no students |
+| `DELETE /classes/:class` | the teacher | Removes a class that has no students, with its experiments |
 | `POST /classes/:class/jars` | the teacher | Gives out a jar: `{student, liters, speed, choice}` |
 | `GET /classes/:class/jars` | either | All the jars, or a student's own. Pass `next` as `?from=` for more |
-| `GET JAR` | either | Its stage, stock and place, and its `web_days` once it's opened |
+| `GET JAR` | either | Its stage, stock, place and any `experiment`, and its `web_days` once it's opened |
 | `DELETE JAR` | the teacher | Throws it away |
 | `PATCH JAR/stock` | the student | Sets the portions of the things named, until it's sealed |
 | `PUT JAR/place` | the student | `{place}` is `cupboard`, `bookshelf`, `desk` or `windowsill` |
-| `POST JAR/seal`, `POST JAR/open` | the student | Starts the experiment, and ends it |
+| `POST JAR/seal`, `POST JAR/open` | the student | Starts its clock, and stops it |
 | `POST JAR/visit` | either | The day and time, the cloudiness and the visible animals |
 | `GET JAR/report`, `GET JAR/report.svg` | either | An opened jar's curves and extinctions, as data or a picture |
+| `POST /classes/:class/experiments` | the teacher | Gives every student a jar: `{name, due, days, liters, speed, choice}` |
+| `GET /classes/:class/experiments` | either | The class's `experiments`, oldest first |
+| `POST EXP/jars` | the teacher | Gives a jar to a `{student}` who has none in it, until it's due |
+| `DELETE EXP` | the teacher | Removes it, with its jars |
+| `GET EXP/results`, `GET EXP/results.csv` | the teacher | A ranked row for each student, as data or a spreadsheet |
 
 A new jar needs only `student`. `liters` is 1 to 10, and 2 by default. `speed` is the jar's hours for
 each real hour, up to 31,536,000, and by default is 24, or a day an hour. `choice` is the most portions
 of each thing, up to 100, and what it leaves out isn't on offer.
+
+## Experiments
+An experiment needs a `name` and a `due` in the future, such as `2027-03-01T12:00:00.000Z`. `days` is 1 to
+3,650, and 3,650 by default. If any student has no room for a jar, it's 409, and nothing is made.
+
+A sealed jar's time is up when it has lived `days` days, or at `due`, whichever is first. It then opens by
+itself, as if its student had opened it at that moment, even if the server was down. One that isn't
+sealed before `due` is `missed`, and can't be used any more.
+
+Those jars are worked out in the background, one at a time, and classes take turns. Until then, a
+request that needs the outcome gets 503 `not_ready`. For 500 ten-year jars that lasts 20 to 30 s, and
+another class waits about 0.2 s at most. slow/full_class.stet checks that, and says how to run it.
+
+Each of the results' `rows` has `student`, `name`, `jar`, `stage`, `stock` and `place`. Once the jar is opened
+it also has `rank`, `web_days`, `days_sealed`, `is_web_alive` and `extinctions`, which are null until then. A
+student without a jar has the stage `no_jar`. `rank` is one more than the number of higher scores, and rows
+go by rank and then by name. `shortages` counts the extinctions that each shortage caused.
 
 ## What happens in a jar
 Everything is counted in whole units, and a unit of tissue holds six of carbon and one of nitrogen.
@@ -81,8 +104,8 @@ even a good one runs down, usually in a year or two. The hours are worked out wh
 moves or opens the jar, so it lives on while nobody looks, and while the server is down.
 
 src/world.stet has the hour, src/species.stet the species, src/jar.stet a jar's life, src/access.stet
-who may do what, src/replies.stet what they're told, and src/state.stet what's saved. NOTES.md has the
-smaller rules.
+who may do what, src/replies.stet what they're told, src/results.stet how a class is ranked, and
+src/state.stet what's saved. NOTES.md has the smaller rules.
 
 ## What's proved, and what isn't
 The proofs take the store and the other libraries at their word, and assume that memory and time don't
@@ -102,17 +125,30 @@ run out.
   first, or until the opening if both are alive.
 - Catching up gives the world and the readings that living each hour as it came would have. A visit
   makes no difference to any later visit, move or opening, unless the clock is set back in between.
-- A sealed jar can't be restocked or unsealed, and its age never goes back. An opened one never changes.
-- An unopened, sealed jar can always be visited, moved and opened: none of its arithmetic overflows in
-  any hour of its ten years. That the store then takes it, and that its report and its picture can be
-  made, is only tested.
+- A sealed jar can't be restocked or unsealed, and its age never goes back. An opened or missed one
+  never changes.
+- An unopened, sealed jar can always be visited, moved and opened, unless its time is up: none of its
+  arithmetic overflows in any hour of its ten years. That the store then takes it, and that its report
+  and its picture can be made, is only tested.
+
+**Proved of a jar in an experiment:**
+- Its time is up at `due`, or once it has lived its days, and no sooner. From then on it can't be stocked,
+  sealed, moved, visited or opened by a request.
+- It never lives an hour past its time. Ending it gives it just the hours that it had by then, and the same
+  world and readings however late that's done, and whether or not it was visited. That the background
+  job does end it, and how soon, is only tested.
+- A rank is one more than the number of higher scores among the rows. Which rows there are, their order,
+  that they agree with the reports, the `shortages` and the spreadsheet are only tested.
 
 **Proved of what's saved,** for every route and job:
 - Only its teacher changes a class. Students enroll themselves, and only they or their teacher undo it.
-- A jar is given out empty by the teacher. Only its student stocks, seals, moves or opens it. Its stock
-  is within the teacher's choice, and it's sealed with just that stock inside.
-- A sealed jar that changes has lived exactly the hours on the clock, in the place where it stood, and
-  those hours' readings are saved with it. Readings are never rewritten, and only go once their jar has.
+- Only the teacher sets or removes an experiment, and nobody edits one.
+- A jar is given out empty by the teacher. Only its student stocks, seals, moves or opens it, except that
+  once its time is up, the one change that can be saved is to open it where it stands, or mark it missed.
+  Its stock is within the teacher's choice, and it's sealed with just that stock inside.
+- A sealed jar that changes has lived exactly the hours on the clock, as far as its time allows, in the
+  place where it stood, and those hours' readings are saved with it. Readings are never rewritten, and
+  only go once their jar has.
 
 Every save is checked against those too, and refused if it breaks one. That check doesn't live the hours
 again: it looks at the jar's hour, totals, species and extinctions, and leaves the rest to the proof.
@@ -121,18 +157,21 @@ It's also proved that no change deletes more than one jar's readings, so that a 
 a removed student's jars go, and then their readings, is only tested.
 
 **Proved of replies** (src/privacy.stet):
-- Until its student opens a sealed jar, no reply or refusal about it depends on what's inside or on its
-  readings, whoever asks, except for a visit's cloudiness and animals. Those are the drifting algae and
-  bacteria as one percentage, and a count of each animal that's in view.
+- Until a sealed jar is opened, no reply or refusal about it depends on what's inside or on its readings,
+  whoever asks, except for a visit's cloudiness and animals. Those are the drifting algae and bacteria as
+  one percentage, and a count of each animal that's in view. This covers its row in the results too.
+- Once a jar's time is up, its stage is never given as `stocking` or `sealed`.
 - To anyone but its student and their teacher, a request to see, visit or change a jar gets just what it
   would if there were no such jar.
 
 These cover the functions in src/replies.stet, which are the only way for a route to look inside a jar.
-They stop at the handlers: that those pass the real caller and add nothing, how a list is paged, and the
-other routes and other jars' replies are only tested, by playing every route in two worlds that differ
-in the secret. Nothing covers timing, and a dead jar does catch up faster than a living one.
+They stop at the handlers: that those pass the real caller and time and add nothing, how a list is paged
+or ranked, and the other routes and other jars' replies are only tested, as by playing every route in two
+worlds that differ in the secret. Nothing covers timing, and a dead jar does catch up faster than a living one.
 
-**Only checked on every save:** the quotas on classes, students and jars.
+**Only checked on every save:** that no student has two jars in one experiment; that a jar is given for an
+experiment before it's due, and as the experiment says; that an experiment's jars go with it, and it goes
+with its class; and the quotas on classes, students, experiments and jars.
 
 **Only tested:** the ecology itself, hour by hour against a plain model (src/plain.tests); that the order
 of stocking makes no difference; each point of a report's curves, against the same model; what its picture
