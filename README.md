@@ -82,7 +82,7 @@ itself, as if its student had opened it at that moment, even if the server was d
 sealed before `due` is `missed`, and can't be used any more.
 
 Those jars are worked out in the background, one at a time, and classes take turns. Until then, a
-request that needs the outcome gets 503 `not_ready`. For 500 ten-year jars that lasts 20 to 30 s, and
+request that needs the outcome gets 503 `not_ready`. For 500 ten-year jars that lasts about 20 s, and
 another class waits about 0.2 s at most. slow/full_class.stet checks that, and says how to run it.
 
 Each of the results' `rows` has `student`, `name`, `jar`, `stage`, `stock` and `place`. Once the jar is opened
