@@ -1,10 +1,12 @@
 # Notes
 
 ## Open questions
-The ticket for experiments leaves these open, so they were decided here. The owner may want otherwise.
-- **Do capitals count when results go by name?** No: amy comes before Zed. Accented letters come after z.
-- **Should a name such as `a;=b` be guarded in the spreadsheet too?** It isn't, since only a name's first
-  character gets a `'`. A spreadsheet that's set to split at semicolons could take the rest for a formula.
+The ticket for changing `due` leaves these open, so they were decided here. The owner may want otherwise.
+- **Does a later `due` bring back a jar whose time was already up?** No, by rule 11: an opened jar keeps its
+  result, even if that had yet to be worked out, and a missed jar stays missed. To give its student another
+  go, the teacher throws it away and gives a new one, which has to be stocked again.
+- **What if the server's clock has been set back, and a running jar is already past the new `due`?** The change
+  gets 400 `past_due`, since the jar would break rule 11.
 
 ## Rules that must always hold
 1. The carbon and the nitrogen in my sealed jar never change by a single unit.
@@ -23,6 +25,8 @@ The ticket for experiments leaves these open, so they were decided here. The own
     looks, or if nobody does.
 12. No student has two jars in one experiment.
 13. An experiment's results show nothing of what's happening inside a sealed jar.
+14. Only the class's teacher can change an experiment, and only its `due`.
+15. A change of `due` is made for the whole class or not at all, and it outlasts a restart.
 
 ## Other rules
 - Anyone who starts a class is its teacher, and nothing limits what all the classes store together.
@@ -55,9 +59,12 @@ The ticket for experiments leaves these open, so they were decided here. The own
 - Until a jar whose time is up has been worked out, reading it, its report, a page of jars that reaches it
   or its experiment's results gets 503 `not_ready`. Changing or visiting it already gets 409 `opened`.
 - A write that's repeated with its idempotency key gets its first answer, even if the jar's time is now up.
-- A jar that's sealed in the last instant before `due` counts, though it may read as `missed` until that's saved.
-- In results, extinctions go by their hour, and then in the catalog's order. The spreadsheet is UTF-8 with
-  no byte-order mark, and its lines end in CR LF.
+- A seal or a change of `due` in the last instant before `due` counts, though a jar may read as `missed` or
+  `not_ready` until that's saved.
+- In results, names are sorted without regard to capitals, and accented letters come after z. Extinctions go
+  by their hour, and then in the catalog's order.
+- The spreadsheet is UTF-8 with no byte-order mark, and its lines end in CR LF. A name with a comma, a
+  semicolon or a quote is put in quotes, and one that begins with `=`, `+`, `-` or `@` gets a `'` in front.
 - Deleting a teacher's account deletes their classes, and their students' jars.
 - Quotas: a jar's clock stops at 3,650 days, a student has 20 jars in a class, a class has 500 students
   and 50 experiments, and a member teaches 50 classes and takes 50.
