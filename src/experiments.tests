@@ -393,6 +393,14 @@ test "the spreadsheet has the same rows" with scenarios {
   })
 }
 
+test "a name with a semicolon is quoted in the spreadsheet" with scenarios {
+  with_server(() => {
+    lab = new_lab(["bo", "a;=b", "=a;b"])
+    lines = lab.ann.get("{lab.set()}/results.csv").body.lines().map<Text>(line => line.cut(',').0)
+    expect lines == ["name", `"'=a;b"`, `"a;=b"`, "bo"]
+  })
+}
+
 test "the results are the teacher's, and don't show that a sealed jar is dead" with scenarios {
   with_server(() => {
     lab = new_lab(["bo", "ed"])

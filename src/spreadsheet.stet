@@ -16,12 +16,23 @@ pub fn write(rows: [Row]) -> Text {
   for species in Species.all { sheet.write_cell("{species.name}_shortage") }
   sheet.end_row()
 
-  for row in rows { write_row(edit sheet, row) }
-  sheet.take_text()
+  var text = sheet.take_text()
+  for row in rows {
+    write_after_name(edit sheet, row)
+    text.add("{name_cell(row.name)},{sheet.take_text()}")
+  }
+
+  text
 }
 
-fn write_row(edit sheet: csv.Writer, row: Row) {
-  sheet.write_cell(without_formula(row.name))
+// Some spreadsheets split at semicolons, and the writer can't be told to quote a cell for one.
+fn name_cell(name: Str) -> Text {
+  cell = without_formula(name)
+  needs_quotes = cell.find_in(ascii_set(",;\"\r\n")) is not none or cell.starts_with("\u{feff}")
+  if needs_quotes { `"` + cell.replace(`"`, `""`) + `"` } else { cell }
+}
+
+fn write_after_name(edit sheet: csv.Writer, row: Row) {
   sheet.write_cell(row.stage.name)
   for amount in [row.rank, row.web_days, row.days_sealed] { sheet.write_cell(number(amount)) }
   sheet.write_cell(row.place?.name else "")

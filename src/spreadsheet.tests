@@ -11,10 +11,21 @@ test "a name is quoted if it has to be, and is never run as a formula" {
     ("a,b", `"a,b"`),
     ("=a,b", `"'=a,b"`),
     (`a"b`, `"a""b"`),
+    ("a;=b", `"a;=b"`),
+    ("=a;b", `"'=a;b"`),
+    (`a;"b",c`, `"a;""b"",c"`),
+    ("bo", "bo"),
     ("Émile", "Émile"),
   )
 
   expect write([Row { student: "s", name }]).lines()[1] == "{cell},no_jar" + ",".repeat(22)
+}
+
+test "a name with no semicolon is quoted just as the library would" (rest: Text) {
+  name = each("a", "\r", "\n", "\u{feff}") + rest.replace(";", ",")
+  var line = ""
+  csv.add_exact_row(edit line, [name], ',')
+  expect "{name_cell(name)}\r\n" == line
 }
 
 test "each amount and each shortage is in its own column" {
