@@ -55,7 +55,9 @@ pub type Jar {
     }
   }
 
-  claim every method { @design == old @design }
+  // Of its design only `due` can change, and then nothing else does.
+  claim every method { (old @design).differs_only_in_due(@design) }
+  claim every method { @design == old @design or @differs_only_in_design(old self) }
   claim every method {
     if old @is_opened or old @is_missed { identical(self, old self) }
   }
@@ -156,7 +158,7 @@ pub fn Jar.is_missed_by(self, now: Moment) -> Bool {
 }
 
 // Whether it's opened or missed, or is about to be.
-spec fn Jar.is_over(self, now: Moment) -> Bool { @is_opened or @is_missed or @is_overdue(now) }
+pub fn Jar.is_over(self, now: Moment) -> Bool { @is_opened or @is_missed or @is_overdue(now) }
 
 pub data Contents { age: Size, place: Place, world: World }
 
@@ -307,6 +309,45 @@ pub fn Jar.end(edit self, now: Moment, edit log: List<Reading>) {
 
   @catch_up(now, edit log)
   if @sealed is none { @is_missed = true } else { @is_opened = true }
+}
+
+// Gives it its experiment's new `due`. It lives no hours now, so this is quick for a whole class.
+// A jar whose time is up keeps the old one, or its result would depend on how soon it was ended.
+pub fn Jar.change_due(edit self, due: Moment, now: Moment) {
+  terms = @design.terms else return
+  if @is_over(now) { return }
+
+  // If the clock has been set back, a time in the future may already be past for the jar.
+  if due <= now or @has_lived_past(due) { fail past_due }
+  @design = Design { ..@design, terms: Terms { ..terms, due } }
+}
+
+pub const past_due = error.bad_request("it has to be due in the future", code: "past_due")
+
+fn Jar.has_lived_past(self, due: Moment) -> Bool {
+  sealed = @sealed else return false
+  sealed.at >= due or sealed.age > age_after(due - sealed.at, @design.speed)
+}
+
+// Whether `later` is this jar with a `due` in the future, and its own time isn't up.
+pub fn Jar.may_change_due_to(self, later: Jar, now: Moment) -> Bool {
+  terms = later.design.terms else return false
+  not @is_over(now)
+    and now < terms.due
+    and @design.differs_only_in_due(later.design)
+    and @differs_only_in_design(later)
+}
+
+fn Jar.differs_only_in_design(self, other: Jar) -> Bool {
+  // A new field won't compile until it's listed here.
+  Jar { design: _, stock, place, sealed, is_opened, is_missed } = other
+  (@stock, @place, @sealed, @is_opened, @is_missed) == (stock, place, sealed, is_opened, is_missed)
+}
+
+fn Design.differs_only_in_due(self, other: Design) -> Bool {
+  terms = @terms else return other == self
+  due = other.terms?.due else return false
+  other == Design { ..self, terms: Terms { ..terms, due } }
 }
 
 // Whether a saved jar may be replaced by `later`, at `now`. The claims on Jar cover its methods,

@@ -268,3 +268,79 @@ test "a saved jar whose time is up can only be ended, and isn't missed any soone
 
   expect not jar.may_become(other, start + 9h)
 }
+
+// Some minutes pass, the jar may be visited, and then it's made due some minutes from then.
+type DueChanges = List<(u8, Bool, u8)> where it.size <= 10
+
+test "a jar ends as if opened at the first `due` that came" (changes: DueChanges, is_prompt: Bool) {
+  var due = start + 3h, now = start
+  var jar = experiment_jar(3h, days: 3, speed: 12), log = List<Reading>()
+  jar.seal(start)
+  for (wait, is_visited, minutes) in changes {
+    now += wait * 1m
+    if is_prompt and jar.is_overdue(now) { jar.end(now, edit log) }
+    if is_visited { _ = act(edit jar, :visit, now, edit log) }
+    new_due = now + minutes * 1m + 1m
+    jar.change_due(new_due, now)
+    if now < due { due = new_due }
+  }
+
+  if not jar.is_opened { jar.end(now + 24h, edit log) }
+  var opened = sealed_jar(balanced), log_of_opened = List<Reading>()
+  opened.open(start + min((due - start) * 12, 72h), edit log_of_opened)
+  expect jar.contents() == opened.contents() and log == log_of_opened
+}
+
+test "an unsealed jar keeps its stock, and is missed at its new `due`" {
+  var jar = experiment_jar(5h, days: 1)
+  due = start + each(2h, 5h, 9h, 24h * 365 * 7_000)
+  jar.change_due(due, start + 1h)
+  expect jar.stock == balanced and not jar.is_missed_by(due - 1us) and jar.is_missed_by(due)
+}
+
+test "a new `due` doesn't touch a jar whose time is up, or one outside an experiment" {
+  var jar = experiment_jar(5h, days: 1), log = List<Reading>(), own = sealed_jar(balanced)
+  now = start + 5h
+  if each(false, true) { jar.seal(start) }
+  if each(false, true) { jar.end(now, edit log) }
+  before = jar
+  jar.change_due(start + 9h, now)
+  own.change_due(start + 9h, now)
+  expect jar == before and own == sealed_jar(balanced)
+}
+
+test "a jar can't be made due in its own past, even if the clock is set back" {
+  var jar = experiment_jar(9h, days: 1), log = List<Reading>()
+  jar.seal(start + 1h)
+  (visited_after, soonest) = each((1h, 1h + 1us), (210m, 3h))
+  _ = jar.visit(start + visited_after, edit log)
+  before = jar
+  expect jar.change_due(start + soonest - 1us, start) fails error.Error { code: "past_due", .. }
+  expect jar.change_due(start + 4h, start + 4h) fails error.Error { code: "past_due", .. }
+  expect jar == before
+  jar.change_due(start + soonest, start)
+  expect jar.ends_at() == start + soonest
+}
+
+test "a saved jar takes a new `due` only before its time is up, and with nothing else" {
+  var jar = experiment_jar(5h, days: 1)
+  jar.seal(start)
+  var later = copy jar
+  later.change_due(start + 9h, start)
+  expect jar.may_change_due_to(later, start + 4h) and not jar.may_change_due_to(later, start + 5h)
+  expect later.may_change_due_to(jar, start + 4h) and not later.may_change_due_to(jar, start + 5h)
+
+  terms = later.design.terms else panic("it's in an experiment")
+  other = each(
+    Jar { ..later, place: :cupboard },
+    Jar { ..later, stock: Stock {} },
+    Jar { ..later, sealed: caught_up(1).sealed },
+    Jar { ..later, is_opened: true },
+    Jar { ..later, design: Design { ..later.design, speed: 2 } },
+    Jar { ..later, design: Design { ..later.design, terms: none } },
+    Jar { ..later, design: Design { ..later.design, terms: Terms { ..terms, days: 2 } } },
+    Jar { ..later, design: Design { ..later.design, terms: Terms { ..terms, experiment: "f" } } },
+  )
+
+  expect not jar.may_change_due_to(other, start + 1h)
+}
