@@ -3,9 +3,10 @@ import error
 import json { Json }
 import server/http { Created, Reply, Request, Response, SignedIn }
 import server/jobs
+import server/private_rows { Private }
 import server/verbs { Verbs }
 import ./access
-import ./jar { max_days, Days, Jar, Speed }
+import ./jar { max_days, past_due, Days, Jar, Speed }
 import ./replies
 import ./results { Results, Row }
 import ./spreadsheet
@@ -16,6 +17,7 @@ import ./world { Liters }
 pub fn add_routes(edit router: http.Router<Text>) {
   router.write("POST /classes/:class/experiments", create)
   router.read("GET /classes/:class/experiments", list)
+  router.write("PATCH /classes/:class/experiments/:id", change_due)
   router.write("DELETE /classes/:class/experiments/:id", delete)
   router.write("POST /classes/:class/experiments/:id/jars", give)
   router.read("GET /classes/:class/experiments/:id/results", show_results)
@@ -52,7 +54,7 @@ data NewExperiment is Json {
 fn create(caller: SignedIn<Text>, request: Request, class: Str, new: NewExperiment) -> Response {
   database.write(request, caller, (state, tx) => {
     access.require_teacher(state, access.writer_for(tx), class)
-    error.check(new.due > tx.now, "it has to be due in the future", code: "past_due")
+    if new.due <= tx.now { fail past_due }
     error.check(new.choice.has_life(), "the choice needs something alive", code: "no_life")
 
     NewExperiment { name, due, days, liters, speed, choice } = new
@@ -73,6 +75,30 @@ fn list(caller: SignedIn<Text>, request: Request, class: Str) -> ExperimentsResp
     ExperimentsResponse {
       experiments: keys.map(((_, id)) => describe(id, access.experiment(state, viewer, class, id))),
     }
+  })
+}
+
+data NewDue is Json { due: Moment }
+
+// It's one change, so if any jar refuses the new `due`, none gets it.
+fn change_due(
+  caller: SignedIn<Text>,
+  request: Request,
+  class: Str,
+  id: Str,
+  new: NewDue,
+) -> Response {
+  database.write(request, caller, (state, tx) => {
+    viewer = access.writer_for(tx)
+    experiment = Experiment { ..access.own_experiment(state, viewer, class, id), due: new.due }
+    if new.due <= tx.now { fail past_due }
+
+    for (_, jar) in state.jars.all_by(it => it.experiment).under((class, id)).keys() {
+      replies.change_due(edit state, viewer, class, jar, new.due, tx.now)
+    }
+
+    state.experiments.put((class, id), Private(viewer.id, experiment))
+    http.json_of(200, describe(id, experiment))
   })
 }
 

@@ -1,6 +1,7 @@
 // The ticket's cases and more, on the real server with a simulated network, disk and clock.
 import json
 import tasks
+import time
 import server/scenarios { TestClient, checkpoint, kill, move_clock, set_disk_fault, start, wait }
 import ./main { enroll, sign_up, with_server }
 import ./samples { balanced, report_after }
@@ -424,5 +425,170 @@ test "the results are the teacher's, and don't show that a sealed jar is dead" w
       expect lab.client("bo").get("{experiment}/{page}").status() == 403
       expect other_teacher.get("{experiment}/{page}").status() == 404
     }
+  })
+}
+
+// A time on the day that a scene starts, which is just after 09:00.
+fn at(clock: Str) -> Moment {
+  time.parse("2027-03-01T{clock}:00Z") else panic("it isn't a time")
+}
+
+fn wait_until(clock: Str) { wait(at(clock) - now()) }
+
+// Requests take a few ms, and a jar that's sealed that late would live one whole hour less.
+fn wait_to_seal_at(clock: Str) { wait(at(clock) - now() - 1s) }
+
+fn due_body(due: Moment) -> Text { json.object().put("due", due).finish() }
+
+fn Lab.set_for(self, clock: Str, days: Int = 100, name: Str = "Light") -> Text {
+  body = json.object().put("name", name).put("due", at(clock)).put("days", days).finish()
+  "{@path}/experiments/{@ann.post("{@path}/experiments", body).text_at("id")}"
+}
+
+fn Lab.list(self) -> scenarios.Reply { @ann.get("{@path}/experiments") }
+
+// Changes the first experiment's `due`, and expects the list to show that and nothing else.
+fn Lab.change_due(self, experiment: Str, clock: Str) {
+  (before, changed) = (@list(), @ann.patch(experiment, due_body(at(clock))))
+  expect changed.status() == 200 and changed.body == @list().json_at("experiments.0")
+  expect changed.text_at("due") == "2027-03-01T{clock}:00.000Z"
+  old_due = before.text_at("experiments.0.due")
+  expect changed.body == before.json_at("experiments.0").replace(old_due, changed.text_at("due"))
+}
+
+fn Lab.stage(self, jar: Str) -> Text { @ann.get(jar).text_at("stage") }
+
+test "with a later `due`, jars live on and can still be sealed" with scenarios {
+  with_server(() => {
+    lab = new_lab(["bo", "cy", "di"])
+    experiment = lab.set_for("12:00")
+    wait_to_seal_at("09:30")
+    (bos, dis) = (lab.seal("bo"), lab.jar("di"))
+    expect lab.client("di").patch("{dis}/stock", json.encode(balanced)).status() == 200
+    wait_until("11:00")
+    lab.change_due(experiment, "14:00")
+
+    wait_to_seal_at("13:00")
+    expect lab.client("di").post("{dis}/seal", "").status() == 200
+    wait_until("13:00")
+    seen = lab.client("bo").post("{bos}/visit", "")
+    expect seen.int_at("day") == 4 and seen.text_at("time") == "18:00"
+    expect seen.int_at("cloudiness") == 43
+    expect seen.json_at("animals")
+      == `[{"species":"water_fleas","count":9},{"species":"ramshorn_snails","count":2}]`
+
+    wait_until("14:01")
+    lab.expect_report(bos, hours: 108)
+    lab.expect_report(dis, hours: 24)
+    expect lab.standings(experiment)
+      == ["bo opened 1 4 4 true", "di opened 2 1 1 true", "cy missed null null null null"]
+  })
+}
+
+test "with an earlier `due`, jars end then, even if the server is down" with scenarios {
+  with_server(() => {
+    lab = new_lab(["bo", "cy", "di"])
+    experiment = lab.set(due_in: 24h * 7)
+    wait_to_seal_at("09:30")
+    jar = lab.seal("bo")
+    wait_until("10:00")
+    lab.change_due(experiment, "11:00")
+    if each(true, false) {
+      wait_until("10:30")
+      scenarios.power_loss()
+      wait_until("15:00")
+      start([])
+      wait(1s)
+    } else {
+      wait_until("11:01")
+    }
+
+    expect lab.list().text_at("experiments.0.due") == "2027-03-01T11:00:00.000Z"
+    lab.expect_report(jar, hours: 36)
+    expect lab.standings(experiment)
+      == ["bo opened 1 1 1 true", "cy missed null null null null", "di missed null null null null"]
+  })
+}
+
+test "`due` can be changed again and again, and `days` still limits a jar" with scenarios {
+  with_server(() => {
+    lab = new_lab(["bo", "cy", "di"])
+    experiment = lab.set_for("11:00", days: 2)
+    wait_to_seal_at("09:30")
+    jar = lab.seal("bo")
+    wait_until("10:00")
+    for clock in ["10:45", "18:00", "18:00"] { lab.change_due(experiment, clock) }
+    wait_until("11:15")
+    expect lab.client("bo").post("{jar}/visit", "").status() == 200
+    wait_until("11:31")
+    lab.expect_report(jar, hours: 48)
+    expect lab.ann.get(jar).int_at("web_days") == 2
+    wait_until("17:00")
+    expect lab.stage(lab.jar("cy")) == "stocking"
+  })
+}
+
+test "a new `due` after the old one has passed lets a latecomer in" with scenarios {
+  with_server(() => {
+    var lab = new_lab([])
+    experiment = lab.set_for("12:00")
+    wait_until("13:00")
+    lab.admit("gus")
+    expect_error(lab.give(experiment, "gus"), 409, "past_due")
+    lab.change_due(experiment, "15:00")
+    expect lab.give(experiment, "gus").status() == 201
+    wait_to_seal_at("14:00")
+    jar = lab.seal("gus")
+    wait_until("15:01")
+    lab.expect_report(jar, hours: 24)
+    expect lab.standings(experiment) == ["gus opened 1 1 1 true"]
+  })
+}
+
+test "only the teacher changes `due`, to the future, and nothing with it" with scenarios {
+  with_server(() => {
+    lab = new_lab(["bo", "cy", "di"])
+    (experiment, deleted) = (lab.set_for("12:00"), lab.set_for("12:00"))
+    expect lab.ann.delete(deleted).status() == 204
+    (before, good) = (lab.list().body, due_body(at("14:00")))
+    expect_error(lab.ann.patch(experiment, due_body(now() - 1m)), 400, "past_due")
+    expect lab.list().body == before
+
+    for (client, path, body, status) in [
+      (lab.ann, experiment[..], "\{}", 400),
+      (lab.ann, experiment, `{"due":null}`, 400),
+      (lab.ann, experiment, `{"due":"tomorrow"}`, 400),
+      (lab.ann, experiment, `{"due":"2027-03-01T14:00:00.000Z","days":100}`, 400),
+      (lab.ann, experiment, `{"due":"2027-03-01T14:00:00.000Z","name":"Light"}`, 400),
+      (lab.client("bo"), experiment, good, 403),
+      (new_lab([], teacher: "zed").ann, experiment, good, 404),
+      (lab.ann, deleted, good, 404),
+    ] {
+      expect client.patch(path, body).status() == status and lab.list().body == before
+    }
+  })
+}
+
+test "a new `due` leaves other experiments and other jars alone" with scenarios {
+  with_server(() => {
+    lab = new_lab(["bo", "cy", "di"])
+    (light, _) = (lab.set_for("12:00"), lab.set_for("12:00", name: "Dark"))
+    _ = lab.give_own_jar("bo")
+    (bo, dark) = (lab.client("bo"), lab.list().json_at("experiments.1"))
+    jars =
+      List.filled_by(3, i => "{lab.path}/jars/{bo.get("{lab.path}/jars").text_at("jars.{i}.id")}")
+    wait_to_seal_at("09:30")
+    for jar in jars {
+      expect bo.patch("{jar}/stock", json.encode(balanced)).status() == 200
+      expect bo.post("{jar}/seal", "").status() == 200
+    }
+
+    wait_until("10:00")
+    lab.change_due(light, "14:00")
+    expect lab.list().json_at("experiments.1") == dark
+    wait_until("13:00")
+    expect lab.stage(jars[1]) == "opened"
+    lab.expect_report(jars[1], hours: 60)
+    expect bo.post("{jars[each(0, 2)]}/visit", "").status() == 200
   })
 }

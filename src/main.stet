@@ -41,6 +41,7 @@ claim never uses access.read_jar except [
   replies.show_report,
   replies.result_row,
   replies.visit,
+  replies.change_due,
   replies.restock,
   replies.seal,
   replies.move,

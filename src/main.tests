@@ -345,6 +345,7 @@ test "nobody can tell a thriving jar from a dead one that looks the same" with s
       for client in [room.student, room.teacher] {
         try_everything(client, jar)
         try_everything(client, other)
+        _ = client.patch(experiment, `{"due":"2032-01-01T12:00:00Z"}`)
         _ = client.post("{experiment}/jars", json.object().put("student", room.student_id).finish())
       }
 
@@ -560,6 +561,11 @@ fn set_up_customer(name: Str) -> Customer {
   for page in ["report", "report.svg"] { _ = room.teacher.get("{opened}/{page}") }
   experiment = json.object().put("name", "{name}'s experiment").put("due", "2027-03-02T09:00:00Z")
   set = room.teacher.post("{room.path}/experiments", experiment.put("days", 1).finish())
+
+  _ = room.teacher.patch(
+    "{room.path}/experiments/{set.text_at("id")}",
+    `{"due":"2027-03-02T10:00:00Z"}`,
+  )
 
   // The student's jar in it is replaced and sealed. Another experiment is left without one.
   jars = "{room.path}/experiments/{set.text_at("id")}/jars"

@@ -20,6 +20,7 @@ pub type Request =
   | show_report
   | result_row(name: Text)
   | visit
+  | change_due(Moment)
   | restock(Stock)
   | seal
   | move(Place)
@@ -45,6 +46,10 @@ inline fn reply_to(edit state: State, asked: Asked, request: Request) -> Outcome
     :show_report => :reported(replies.show_report(state, viewer, class, id, now))
     :result_row(name) => :listed(replies.result_row(state, viewer, class, id, name, now))
     :visit => :seen(replies.visit(edit state, viewer, class, id, now))
+    :change_due(due) => {
+      replies.change_due(edit state, viewer, class, id, due, now)
+      :described(none)
+    }
     :restock(stock) => :described(replies.restock(edit state, viewer, class, id, _ => stock, now))
     :seal => :described(replies.seal(edit state, viewer, class, id, now))
     :move(place) => :described(replies.move(edit state, viewer, class, id, place, now))
@@ -133,6 +138,17 @@ pub fn visit_hides(edit state: State, asked: Asked, twins: Twins) -> ProofOnly<B
     and second is :seen(b)
     and (a.cloudiness != b.cloudiness or a.animals != b.animals)
   proof_only(if are_alike { looks_different or identical(first, second) })
+}
+
+pub fn change_due_hides(
+  edit state: State,
+  asked: Asked,
+  twins: Twins,
+  due: Moment,
+) -> ProofOnly<Bool> {
+  claim result
+
+  hides_inside(edit state, asked, :change_due(due), twins)
 }
 
 pub fn restock_hides(

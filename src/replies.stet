@@ -102,6 +102,20 @@ pub fn visit(edit state: State, viewer: Viewer, class: Str, id: Str, now: Moment
   sight
 }
 
+// One jar's part in a change of its experiment's `due`. All that it can tell is a refusal.
+pub fn change_due(
+  edit state: State,
+  viewer: Viewer,
+  class: Str,
+  id: Str,
+  due: Moment,
+  now: Moment,
+) {
+  var found = access.jar(state, viewer, class, id)
+  found.jar.change_due(due, now)
+  state.save_jar(class, id, found.student, found.jar, [])
+}
+
 // `patch` is given the stock so far, and returns what the student wants.
 pub fn restock(
   edit state: State,

@@ -289,8 +289,10 @@ fn State.remove_part_of(edit self, class: Str, student: Str) {
 // The rules and the alarms read every student's jars. This is private, so that nothing else can.
 fn jar_in(row: Private<Jar>) -> Jar { row.read(private_rows.read_as(row.owner)) else never }
 
-// If a sealed jar has changed, it has lived out its hours up to `now` in the place where it stood,
-// and the readings from those hours have been saved with it.
+fn experiment_in(row: Private<Experiment>) -> Experiment { inside(row) else never }
+
+// If a sealed jar has changed in more than its `due`, it has lived out its hours up to `now` in the
+// place where it stood, and the readings from those hours have been saved with it.
 spec fn has_lived_on(before: State, after: State, class: Text, id: Text, now: Moment) -> Bool {
   old_row = before.jars.row((class, id)) else return true
   new_row = after.jars.row((class, id)) else return true
@@ -298,6 +300,7 @@ spec fn has_lived_on(before: State, after: State, class: Text, id: Text, now: Mo
   earlier = inside(old_row) else return true
   later = inside(new_row) else return true
   if earlier.sealed_at() is none or later == earlier { return true }
+  if earlier.may_change_due_to(later, now) { return true }
 
   (expected, due) = earlier.as_of(now) else return true
   later.holds_the_same_as(expected)
@@ -342,11 +345,14 @@ pub State is saved_state.Stored {
     proved require kept_only_own_enrollment
 
     only_own_experiments = experiments.all_changes(before.experiments, ((class, _), was, now) => {
-      before.teaches(user, class) and (was is none or now is none)
+      if not before.teaches(user, class) { return false }
+      earlier = experiment_in(was else return true)
+      later = experiment_in(now else return true)
+      later == Experiment { ..earlier, due: later.due }
     })
 
     kept_only_own_experiments = tx.keeps_rule(
-      "only the teacher sets or removes an experiment, and nobody edits one",
+      "only the teacher sets, changes or removes an experiment, and only its `due` changes",
       only_own_experiments,
     )
     proved require kept_only_own_experiments
@@ -360,12 +366,13 @@ pub State is saved_state.Stored {
         }
         (some(jar), none) => is_teacher or jar.owner == user
         (some(earlier), some(later)) => {
-          // The teacher's visits move its clock on, and do nothing else.
+          // The teacher's visits move its clock on, and a new `due` is all else that they give it.
           is_visit = jar_in(earlier).is_arranged_like(jar_in(later))
 
           // Once its time is up, the next rule only lets it be ended, so it doesn't matter who by.
           is_ending = jar_in(earlier).is_overdue(tx.now)
           earlier.owner == later.owner
+            and (is_teacher or jar_in(earlier).design == jar_in(later).design)
             and (later.owner == user or (is_teacher and is_visit) or is_ending)
         }
         (none, none) => true
@@ -379,7 +386,8 @@ pub State is saved_state.Stored {
     proved require kept_only_own_jars
 
     stays_sealed = jars.all_changes(before.jars, (_, was, now) => {
-      jar_in(was else return true).may_become(jar_in(now else return true), tx.now)
+      (earlier, later) = (jar_in(was else return true), jar_in(now else return true))
+      earlier.may_become(later, tx.now) or earlier.may_change_due_to(later, tx.now)
     })
 
     kept_stays_sealed = tx.keeps_rule(
@@ -421,13 +429,24 @@ pub State is saved_state.Stored {
     }
 
     tx.guard_rule(
-      "a jar is given for an experiment before it's due, and as the experiment says",
+      "a jar gets its design from its experiment, before that's due",
       jars.all_changes(before.jars, ((class, _), was, now) => {
-        if was is not none { return true }
         design = jar_in(now else return true).design
+        if was is some(earlier) and jar_in(earlier).design == design { return true }
         terms = design.terms else return true
         row = experiments.get((class, terms.experiment)) else return false
         tx.now < terms.due and inside(row)?.design(terms.experiment) == design
+      }),
+    )
+
+    tx.guard_rule(
+      "a new `due` goes to every jar in the experiment whose time isn't up",
+      experiments.all_changes(before.experiments, (key, _, now) => {
+        due = experiment_in(now else return true).due
+        jars.all_by(it => it.experiment).under(key).values().all(row => {
+          jar = jar_in(row)
+          jar.is_over(tx.now) or jar.design.terms?.due == due
+        })
       }),
     )
 

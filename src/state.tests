@@ -204,11 +204,13 @@ const light = Experiment {
   choice: balanced,
 }
 
+const put_off = Experiment { ..light, due: start + 72h }
+
 fn set_experiment(edit state: State, id: Str, experiment: Experiment = light) {
   state.experiments.put(("bio", id), Private("ann", experiment))
 }
 
-test "only the teacher sets or removes an experiment, and nobody edits one" {
+test "only the teacher sets, changes or removes an experiment, and only its `due` changes" {
   var before = school()
   set_experiment(edit before, "e")
   user = each("ann", "bo", "zed", "")
@@ -216,8 +218,19 @@ test "only the teacher sets or removes an experiment, and nobody edits one" {
   expect is_allowed_in(before, user, state => state.experiments.remove(("bio", "e")))
     == (user == "ann")
 
-  longer = Experiment { ..light, days: 2 }
-  expect not is_allowed_in(before, user, state => set_experiment(edit state, "e", longer))
+  expect is_allowed_in(before, user, state => set_experiment(edit state, "e", put_off))
+    == (user == "ann")
+
+  other = each(
+    Experiment { ..light, days: 2 },
+    Experiment { ..put_off, days: 2 },
+    Experiment { ..put_off, name: "Dark" },
+    Experiment { ..put_off, liters: 3 },
+    Experiment { ..put_off, speed: 2 },
+    Experiment { ..put_off, choice: Stock {} },
+  )
+
+  expect not is_allowed_in(before, user, state => set_experiment(edit state, "e", other))
 }
 
 test "a jar is given for an experiment before it's due, and as the experiment says" {
@@ -312,4 +325,35 @@ test "the store refuses a student's second jar in one experiment" {
   (student, experiment) = (each("bo", "cy"), each("e", "f"))
   expect state.jars.has_conflict(("bio", "l"), Private(student, Jar(light.design(experiment))))
     == (student == "cy" and experiment == "e")
+}
+
+// Gives one jar the `due` of `put_off`, as if it were `now`.
+fn put_off_jar(edit state: State, id: Str, student: Str, now: Moment = start + 24h) {
+  var jar = state.jar(id)
+  jar.change_due(put_off.due, now)
+  state.save_jar("bio", id, student, jar, [])
+}
+
+test "a new `due` goes to the experiment and all its running jars, or to none" {
+  var before = school()
+  set_experiment(edit before, "e")
+  seal_in_experiment(edit before, "k", "cy", start + 1h)
+  before.give_jar("bio", "l", "bo", light.design("e"))
+  changes = [each(false, true), each(false, true), each(false, true)]
+  is_saved = is_allowed_in(before, "ann", state => {
+    if changes[0] { set_experiment(edit state, "e", put_off) }
+    if changes[1] { put_off_jar(edit state, "k", "cy") }
+    if changes[2] { put_off_jar(edit state, "l", "bo") }
+  })
+
+  expect is_saved == (changes[0] == changes[1] and changes[1] == changes[2])
+}
+
+test "only the teacher gives a jar a new `due`, and not once its time is up" {
+  var before = school()
+  set_experiment(edit before, "e", put_off)
+  (user, sealed_at) = (each("ann", "cy", ""), start + each(0s, 1ms))
+  seal_in_experiment(edit before, "k", "cy", sealed_at)
+  expect is_allowed_in(before, user, state => put_off_jar(edit state, "k", "cy", now: start + 1h))
+    == (user == "ann" and sealed_at > start)
 }
