@@ -592,3 +592,103 @@ test "a new `due` leaves other experiments and other jars alone" with scenarios 
     expect bo.post("{jars[each(0, 2)]}/visit", "").status() == 200
   })
 }
+
+test "a later `due` brings back no jar that has ended, saved or not" with scenarios {
+  with_server(() => {
+    lab = new_lab(["bo", "cy", "di"])
+    experiment = lab.set_for("12:00")
+    wait_to_seal_at("09:30")
+    (bos, cys, dis) = (lab.seal("bo"), lab.seal("cy"), lab.jar("di"))
+    wait_until("10:30")
+    expect lab.client("cy").post("{cys}/open", "").status() == 200
+    is_saved = each(true, false)
+    if not is_saved { set_disk_fault(:full) }
+    wait_until("12:10")
+    set_disk_fault(:ok)
+    lab.change_due(experiment, "15:00")
+    expect lab.ann.get(bos).status() == if is_saved { 200 } else { 503 }
+    expect_all_refused(lab.client("bo"), bos, "opened")
+    expect_all_refused(lab.client("di"), dis, "missed")
+
+    wait_until(each("14:00", "16:00"))
+    lab.expect_report(bos, hours: 60)
+    lab.expect_report(cys, hours: 24)
+    expect lab.standings(experiment)
+      == ["bo opened 1 2 2 true", "cy opened 2 1 1 true", "di missed null null null null"]
+  })
+}
+
+test "a student who missed it can be given a new jar, once it's due later" with scenarios {
+  with_server(() => {
+    lab = new_lab(["bo"])
+    experiment = lab.set_for("12:00")
+    wait_until("13:00")
+    lab.change_due(experiment, "15:00")
+    expect_error(lab.give(experiment, "bo"), 409, "has_jar")
+    expect lab.ann.delete(lab.jar("bo")).status() == 204
+    expect lab.give(experiment, "bo").status() == 201
+    _ = lab.seal("bo")
+  })
+}
+
+test "if one jar is already past a new `due`, nobody gets it" with scenarios {
+  with_server(() => {
+    lab = new_lab(["bo", "cy", "di"])
+    experiment = lab.set_for("12:00")
+    wait_to_seal_at("09:30")
+    jars = [lab.seal("bo"), lab.seal("cy"), lab.seal("di")]
+    wait_until("11:00")
+    expect lab.ann.post("{jars[each(0..3)]}/visit", "").status() == 200
+    move_clock(-1h)
+    before = lab.list().body
+    expect_error(lab.ann.patch(experiment, due_body(at("10:30"))), 400, "past_due")
+    expect lab.list().body == before
+    wait_until("12:01")
+    for jar in jars { lab.expect_report(jar, hours: 60) }
+  })
+}
+
+// Every jar was sealed at 09:30, and has to end at the `due` that the list shows.
+fn Lab.expect_all_to_end_as_listed(self, jars: [Text]) {
+  due = time.parse(@list().text_at("experiments.0.due")) else panic("it isn't a time")
+  wait(8h)
+  for jar in jars {
+    @expect_report(jar, hours: (due - at("09:30")).ms() * 24 / 1h.ms())
+  }
+}
+
+test "whatever fails or races, the whole class has one `due`" with scenarios {
+  with_server(() => {
+    lab = new_lab(["bo", "cy"])
+    experiment = lab.set_for("12:00")
+    wait_to_seal_at("09:30")
+    jars = [lab.seal("bo"), lab.seal("cy")]
+    dues = [at("11:00"), at("14:00")]
+    replies = simulate(() => tasks.map_index(3, i => {
+      if i == 2 { return lab.client("bo").post("{jars[0]}/visit", "") }
+      lab.ann.patch(experiment, due_body(dues[i]))
+    }))
+
+    if replies[..2].any(reply => reply.end is :status(200)) {
+      expect lab.list().text_at("experiments.0.due") != "2027-03-01T12:00:00.000Z"
+    }
+
+    lab.expect_all_to_end_as_listed(jars)
+  })
+}
+
+test "a change that races with the old `due` saves every jar or none" with scenarios {
+  with_server(() => {
+    lab = new_lab(["bo", "cy", "di"])
+    experiment = lab.set_for("12:00")
+    wait_to_seal_at("09:30")
+    jars = [lab.seal("bo"), lab.seal("cy"), lab.seal("di")]
+    wait(at("12:00") - now() + each(-20ms, -2ms, -1ms, 0ms, 1ms, 20ms))
+    changed = simulate(only: [], () => lab.ann.patch(experiment, due_body(at("14:00"))))
+    expect changed.status() == 200
+    wait(1m)
+    hours = if lab.stage(jars[0]) == "opened" { 60 } else { 108 }
+    wait_until("14:01")
+    for jar in jars { lab.expect_report(jar, hours) }
+  })
+}
