@@ -1,5 +1,6 @@
 // A class's ten-year jars run out of time while the server is down. They have to be worked out
-// within a minute, and another class mustn't wait a second meanwhile.
+// within a minute, and another class mustn't wait a second meanwhile. Nor must it while the class's
+// `due` is changed.
 import error
 import exec
 import json
@@ -18,9 +19,9 @@ fn new_class(name: Str, size: Int) -> Class {
   Class { id: made.at("id").text(), teacher, students }
 }
 
-// Sets an experiment at top speed, has everyone seal their jar, and returns its id.
-fn Class.begin(self, days: Int) -> Text {
-  body = "\{\"name\":\"Light\",\"due\":\"{Clock.now() + 1h}\",\"days\":{days},\"speed\":31536000,\"choice\":{long_lived}}"
+// Sets an experiment, by default at top speed, has everyone seal their jar, and returns its id.
+fn Class.begin(self, days: Int, speed: Int = 31_536_000) -> Text {
+  body = "\{\"name\":\"Light\",\"due\":\"{Clock.now() + 1h}\",\"days\":{days},\"speed\":{speed},\"choice\":{long_lived}}"
   id = call(@teacher, "POST", "/classes/{@id}/experiments", body).at("id").text()
   for student in @students {
     jar = json.parse(student.get("/classes/{@id}/jars").body).at("jars").item(0).at("id").text()
@@ -45,6 +46,11 @@ fn Class.delete(self, experiment: Str) {
   _ = @teacher.request("/classes/{@id}/experiments/{experiment}", web.Request { method: "DELETE" })
 }
 
+fn Class.change_due(self, experiment: Str, due: Moment) {
+  body = json.object().put("due", due).finish()
+  _ = call(@teacher, "PATCH", "/classes/{@id}/experiments/{experiment}", body)
+}
+
 fn within_a_second(work: fn() fails error.Error | json.Error) {
   began = Clock.monotonic()
   work()
@@ -58,6 +64,16 @@ fn Class.run_quick_experiment(self) {
   within_a_second(() => @delete(experiment))
 }
 
+fn Class.wait_for_results(self, experiment: Str, other: Class) {
+  began = Clock.monotonic()
+  while @count_opened(experiment) is none {
+    if Clock.monotonic() - began > 1m { panic("the results took over a minute") }
+    other.run_quick_experiment()
+  }
+
+  if @count_opened(experiment) != @students.size { panic("a jar wasn't opened") }
+}
+
 // This is several seconds of work. slow/full_class.stet has the largest class.
 fn main() { play(students: 60) }
 
@@ -68,17 +84,19 @@ pub fn play(students: Int) {
   _ = exec.stop(server, :kill, 0s)
   _ = tasks.sleep(10.1s)
   server = start()
-
-  began = Clock.monotonic()
-  while full.count_opened(experiment) is none {
-    if Clock.monotonic() - began > 1m { panic("the results took over a minute") }
-    other.run_quick_experiment()
-  }
-
-  if full.count_opened(experiment) != students { panic("a jar wasn't opened") }
+  full.wait_for_results(experiment, other)
 
   // Their readings are cleared in the background.
   full.delete(experiment)
   for _ in 0..20 { other.run_quick_experiment() }
+
+  // These would run for six minutes. Other classes wait for a change, so it has to be quick itself.
+  moved = full.begin(days: 3_650, speed: 864_000)
+  within_a_second(() => full.change_due(moved, Clock.now() + 2h))
+  within_a_second(() => full.change_due(moved, Clock.now() + 2s))
+  _ = exec.stop(server, :kill, 0s)
+  _ = tasks.sleep(2s)
+  server = start()
+  full.wait_for_results(moved, other)
   _ = exec.stop(server, :term, 10s)
 }
