@@ -5,12 +5,12 @@ import server/http { Created, Reply, Request, Response, SignedIn }
 import server/jobs
 import server/private_rows { Private }
 import server/verbs { Verbs }
-import ./access
+import ./access { Viewer }
 import ./jar { max_days, past_due, Days, Jar, Speed }
 import ./replies
 import ./results { Results, Row }
 import ./spreadsheet
-import ./state { database, ClassName, Experiment, State }
+import ./state { database, has_at_most_new_due, ClassName, Experiment, State }
 import ./stock { usual_choice, Stock }
 import ./world { Liters }
 
@@ -93,13 +93,29 @@ fn change_due(
     experiment = Experiment { ..access.own_experiment(state, viewer, class, id), due: new.due }
     if new.due <= tx.now { fail past_due }
 
-    for (_, jar) in state.jars.all_by(it => it.experiment).under((class, id)).keys() {
-      replies.change_due(edit state, viewer, class, jar, new.due, tx.now)
-    }
-
+    change_due_of_jars(edit state, viewer, class, id, new.due, tx.now)
     state.experiments.put((class, id), Private(viewer.id, experiment))
     http.json_of(200, describe(id, experiment))
   })
+}
+
+fn change_due_of_jars(
+  edit state: State,
+  viewer: Viewer,
+  class: Str,
+  experiment: Str,
+  due: Moment,
+  now: Moment,
+) {
+  for (_, id) in state.jars.all_by(it => it.experiment).under((class, experiment)).keys() {
+    invariant identical(state, State { ..old state, jars: state.jars, alarms: state.alarms })
+    invariant every key: (Text, Text) {
+      identical(state.jars.row(key), (old state).jars.row(key))
+        or (key.0 == class and has_at_most_new_due(old state, state, key, now))
+    }
+
+    replies.change_due(edit state, viewer, class, id, due, now)
+  }
 }
 
 fn delete(caller: SignedIn<Text>, request: Request, class: Str, id: Str) -> Response {

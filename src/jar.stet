@@ -314,6 +314,24 @@ pub fn Jar.end(edit self, now: Moment, edit log: List<Reading>) {
 // Gives it its experiment's new `due`. It lives no hours now, so this is quick for a whole class.
 // A jar whose time is up keeps the old one, or its result would depend on how soon it was ended.
 pub fn Jar.change_due(edit self, due: Moment, now: Moment) {
+  claim never panics
+  claim if succeeds and old @design.terms is not none and not (old self).is_over(now) {
+    @design.terms?.due == due and (old self).may_change_due_to(self, now) and not @is_over(now)
+  } else {
+    identical(self, old self)
+  }
+
+  claim fails
+    == (old @design.terms is not none
+      and not (old self).is_over(now)
+      and (due <= now or (old self).has_lived_past(due)))
+
+  // A time in the future is only refused if the jar is ahead of the clock.
+  claim if fails and due > now {
+    @sealed is some(inside)
+      and (inside.at > now or inside.age > hours_between(inside.at, now, @design.speed))
+  }
+
   terms = @design.terms else return
   if @is_over(now) { return }
 

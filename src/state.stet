@@ -310,6 +310,21 @@ spec fn has_lived_on(before: State, after: State, class: Text, id: Text, now: Mo
     }
 }
 
+// The jar is still there and its student's, and all that may have happened to it is a new `due`.
+pub spec fn has_at_most_new_due(
+  before: State,
+  after: State,
+  key: (Text, Text),
+  now: Moment,
+) -> Bool {
+  old_row = before.jars.row(key) else return false
+  new_row = after.jars.row(key) else return false
+  if new_row.owner != old_row.owner { return false }
+  earlier = inside(old_row) else return true
+  later = inside(new_row) else return true
+  later == earlier or earlier.may_change_due_to(later, now)
+}
+
 spec fn loses_readings(before: State, after: State, jar: (Text, Text)) -> Bool {
   any hour: Int {
     before.readings.row((jar.0, jar.1, hour)) is not none

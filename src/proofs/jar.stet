@@ -3,7 +3,7 @@
 part of jar
 
 // Everything that can be done to a jar.
-pub type Action = restock(Stock) | seal | move(Place) | visit | open
+pub type Action = restock(Stock) | seal | move(Place) | visit | open | change_due(Moment)
 
 type Outcome = done | seen(Sight) | refused(error.Error)
 
@@ -22,6 +22,7 @@ fn act(edit jar: Jar, action: Action, now: Moment, edit log: List<Reading>) -> O
       :move(place) => jar.move(place, now, edit log)
       :visit => return :seen(jar.visit(now, edit log))
       :open => jar.open(now, edit log)
+      :change_due(due) => jar.change_due(due, now)
     }
   } catch refusal {
     return :refused(refusal)
@@ -41,7 +42,7 @@ pub fn visit_leaves_no_trace(
 ) -> ProofOnly<Bool> fails nothing {
   claim result
 
-  if now < visited_at or next is :restock(_) | :seal { return proof_only(true) }
+  if now < visited_at or next is :restock(_) | :seal | :change_due(_) { return proof_only(true) }
 
   var visited = copy jar, log = List<Reading>()
   _ = outcome_of(edit visited, :visit, visited_at, edit log)
@@ -56,6 +57,45 @@ pub fn visit_leaves_no_trace(
   }
 
   proof_only(identical((outcome, visited, log), (outcome_of_left, left, log_of_left)))
+}
+
+// A jar that's visited and then gets a new `due` is just like one that had it at the visit. So by
+// the last proof, that visit can be left out too.
+pub fn visit_ignores_new_due(
+  jar: Jar,
+  visited_at: Moment,
+  due: Moment,
+  now: Moment,
+) -> ProofOnly<Bool> fails nothing {
+  claim result
+
+  if now < visited_at { return proof_only(true) }
+
+  var one = copy jar, log = List<Reading>()
+  seen = act(edit one, :visit, visited_at, edit log)
+  changed = act(edit one, :change_due(due), now, edit log)
+
+  var other = copy jar, log_of_other = List<Reading>()
+  changed_first = act(edit other, :change_due(due), now, edit log_of_other)
+  seen_second = act(edit other, :visit, visited_at, edit log_of_other)
+  proof_only(
+    identical((seen, changed, one, log), (seen_second, changed_first, other, log_of_other))
+  )
+}
+
+// Once its time is up, no new `due` changes a jar's result, whether it comes before the jar has
+// been ended or after.
+pub fn new_due_keeps_result(jar: Jar, due: Moment, now: Moment) -> ProofOnly<Bool> fails nothing {
+  claim result
+
+  if not jar.is_overdue(now) { return proof_only(true) }
+  var left = copy jar, log_of_left = List<Reading>()
+  left.end(now, edit log_of_left)
+
+  var changed = copy jar, log = List<Reading>()
+  _ = outcome_of(edit changed, :change_due(due), now, edit log)
+  _ = outcome_of(edit changed, :change_due(due), now, edit log)
+  proof_only(identical((changed, log), (left, log_of_left)))
 }
 
 // A jar's time is up at `due`, or once it has lived its days, and no sooner. Outside an experiment,
