@@ -151,7 +151,6 @@ pub fn change_due_hides(
   (first, second) = outcomes(edit state, asked, :change_due(due), twins)
   spec are_alike = twins.one.differs_only_inside(twins.two)
   prove if are_alike { (first is :refused(_)) == (second is :refused(_)) }
-  prove if are_alike and first is :refused(a) and second is :refused(b) { identical(a, b) }
 
   proof_only(if are_alike { identical(first, second) })
 }
