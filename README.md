@@ -65,6 +65,7 @@ JAR stands for `/classes/:class/jars/:id`, and EXP for `/classes/:class/experime
 | `GET JAR/report`, `GET JAR/report.svg` | either | An opened jar's curves and extinctions, as data or a picture |
 | `POST /classes/:class/experiments` | the teacher | Gives every student a jar: `{name, due, days, liters, speed, choice}` |
 | `GET /classes/:class/experiments` | either | The class's `experiments`, oldest first |
+| `PATCH EXP` | the teacher | Changes its `{due}` to another time in the future |
 | `POST EXP/jars` | the teacher | Gives a jar to a `{student}` who has none in it, until it's due |
 | `DELETE EXP` | the teacher | Removes it, with its jars |
 | `GET EXP/results`, `GET EXP/results.csv` | the teacher | A ranked row for each student, as data or a spreadsheet |
@@ -84,6 +85,10 @@ sealed before `due` is `missed`, and can't be used any more.
 Those jars are worked out in the background, one at a time, and classes take turns. Until then, a
 request that needs the outcome gets 503 `not_ready`. For 500 ten-year jars that lasts about 20 s, and
 another class waits about 0.2 s at most. slow/full_class.stet checks that, and says how to run it.
+
+The teacher can move `due` earlier or later, even once it has passed. Jars that are still running or being
+stocked then go by the new one, and so does giving out jars. A jar whose time was already up stays opened or
+missed. For 500 jars, the change takes about 5 ms.
 
 Each of the results' `rows` has `student`, `name`, `jar`, `stage`, `stock` and `place`. Once the jar is opened
 it also has `rank`, `web_days`, `days_sealed`, `is_web_alive` and `extinctions`, which are null until then. A
@@ -137,18 +142,22 @@ run out.
 - It never lives an hour past its time. Ending it gives it just the hours that it had by then, and the same
   world and readings however late that's done, and whether or not it was visited. That the background
   job does end it, and how soon, is only tested.
+- A new `due` changes nothing else in it, and can't be before an hour that it has lived. One in the future is
+  only refused if the jar is ahead of the clock. Once its time is up, a new `due` makes no difference to it,
+  whether or not it has been ended yet.
 - A rank is one more than the number of higher scores among the rows. Which rows there are, their order,
   that they agree with the reports, the `shortages` and the spreadsheet are only tested.
 
 **Proved of what's saved,** for every route and job:
 - Only its teacher changes a class. Students enroll themselves, and only they or their teacher undo it.
-- Only the teacher sets or removes an experiment, and nobody edits one.
+- Only the teacher sets, changes or removes an experiment, and only its `due` can change. Only the teacher
+  changes a jar's `due`, to a time in the future, and not once the jar's time is up.
 - A jar is given out empty by the teacher. Only its student stocks, seals, moves or opens it, except that
   once its time is up, the one change that can be saved is to open it where it stands, or mark it missed.
   Its stock is within the teacher's choice, and it's sealed with just that stock inside.
-- A sealed jar that changes has lived exactly the hours on the clock, as far as its time allows, in the
-  place where it stood, and those hours' readings are saved with it. Readings are never rewritten, and
-  only go once their jar has.
+- A sealed jar that changes in more than its `due` has lived exactly the hours on the clock, as far as its
+  time allows, in the place where it stood, and those hours' readings are saved with it. Readings are never
+  rewritten, and only go once their jar has.
 
 Every save is checked against those too, and refused if it breaks one. That check doesn't live the hours
 again: it looks at the jar's hour, totals, species and extinctions, and leaves the rest to the proof.
@@ -159,7 +168,8 @@ a removed student's jars go, and then their readings, is only tested.
 **Proved of replies** (src/privacy.stet):
 - Until a sealed jar is opened, no reply or refusal about it depends on what's inside or on its readings,
   whoever asks, except for a visit's cloudiness and animals. Those are the drifting algae and bacteria as
-  one percentage, and a count of each animal that's in view. This covers its row in the results too.
+  one percentage, and a count of each animal that's in view. This covers its row in the results too,
+  and whether it refuses a new `due`.
 - Once a jar's time is up, its stage is never given as `stocking` or `sealed`.
 - To anyone but its student and their teacher, a request to see, visit or change a jar gets just what it
   would if there were no such jar.
@@ -170,9 +180,11 @@ or ranked, and the other routes and other jars' replies are only tested, as by p
 worlds that differ in the secret. Nothing covers timing, and a dead jar does catch up faster than a living one.
 
 **Only checked on every save:** that no student has two jars in one experiment; that a jar is given for an
-experiment before it's due, and as the experiment says; that an experiment's jars go with it, and it goes
-with its class; and the quotas on classes, students, experiments and jars.
+experiment before it's due, and as the experiment says; that a new `due` goes to an experiment and all of its
+jars whose time isn't up, or to none; that an experiment's jars go with it, and it goes with its class; and
+the quotas on classes, students, experiments and jars.
 
 **Only tested:** the ecology itself, hour by hour against a plain model (src/plain.tests); that the order
 of stocking makes no difference; each point of a report's curves, against the same model; what its picture
-shows; and that jars come through crashes, failed disks, racing requests and a clock that's set back.
+shows; and that jars and a new `due` come through crashes, failed disks, racing requests and a clock that's
+set back.
