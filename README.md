@@ -114,7 +114,8 @@ src/state.stet what's saved. NOTES.md has the smaller rules.
 
 ## What's proved, and what isn't
 The proofs take the store and the other libraries at their word, and assume that memory and time don't
-run out.
+run out. A request's time is when the server gets to it, so on a busy server, one that was sent before
+`due` can count as late (see REVIEWS.md). Below, a jar's readings are the points of its curves.
 
 **Proved of a jar:**
 - No hour, visit, move or opening changes a sealed jar's total carbon or nitrogen. Nor its oxygen,
@@ -128,7 +129,7 @@ run out.
   gives that hour and that shortage. Working out the costs, and when too few are left, is only tested.
 - A report's score is the whole days until the last algae or the last animals died, whichever went
   first, or until the opening if both are alive.
-- Catching up gives the world and the readings that living each hour as it came would have. A visit
+- Working out a jar's hours later gives the same contents and readings as following it live. A visit
   makes no difference to any later visit, move or opening, unless the clock is set back in between.
 - A sealed jar can't be restocked or unsealed, and its age never goes back. An opened or missed one
   never changes.
@@ -136,30 +137,34 @@ run out.
   arithmetic overflows in any hour of its ten years. That the store then takes it, and that its report
   and its picture can be made, is only tested.
 
-**Proved of a jar in an experiment:**
+**Proved of a jar in an experiment.** Each jar has its own copy of `due` and `days`, and these rules go by
+that copy. That it gets them from its experiment is only checked on every save.
 - Its time is up at `due`, or once it has lived its days, and no sooner. From then on it can't be stocked,
   sealed, moved, visited or opened by a request.
-- It never lives an hour past its time. Ending it gives it just the hours that it had by then, and the same
-  world and readings however late that's done, and whether or not it was visited. That the background
-  job does end it, and how soon, is only tested.
-- A new `due` changes nothing else in it, and can't be before an hour that it has lived. One in the future is
-  only refused if the jar is ahead of the clock. Once its time is up, a new `due` makes no difference to it,
-  whether or not it has been ended yet.
+- It never lives an hour past its time. When it opens by itself, it has lived just the hours up to then. Its
+  contents and readings are the same however late they're worked out, and whether or not it was visited.
+  That the background job does work them out, and how soon, is only tested.
+- A new `due` changes nothing else in it, and can't be before an hour that it has lived. A jar only refuses
+  one in the future if it's ahead of the server's clock, as when that has been set back. Once its time is
+  up, a new `due` makes no difference to it, even if its result has yet to be worked out.
 - A rank is one more than the number of higher scores among the rows. Which rows there are, their order,
   that they agree with the reports, the `shortages` and the spreadsheet are only tested.
 
 **Proved of what's saved,** for every route and job:
 - Only its teacher changes a class. Students enroll themselves, and only they or their teacher undo it.
+  That they need the class's code is only tested.
 - Only the teacher sets, changes or removes an experiment, and only its `due` can change. Only the teacher
   changes a jar's `due`, to a time in the future, and not once the jar's time is up.
 - A jar is given out empty by the teacher. Only its student stocks, seals, moves or opens it, except that
-  once its time is up, the one change that can be saved is to open it where it stands, or mark it missed.
+  once its time is up, it's opened where it stands or marked as missed, and can change in no other way.
   Its stock is within the teacher's choice, and it's sealed with just that stock inside.
+- Only its teacher or its student removes a jar. That a student can't throw one away, short of leaving the
+  class, is only tested.
 - A sealed jar that changes in more than its `due` has lived exactly the hours on the clock, as far as its
   time allows, in the place where it stood, and those hours' readings are saved with it. Readings are never
   rewritten, and only go once their jar has.
 
-Every save is checked against those too, and refused if it breaks one. That check doesn't live the hours
+Every save is checked against those rules too, and refused if it breaks one. That check doesn't live the hours
 again: it looks at the jar's hour, totals, species and extinctions, and leaves the rest to the proof.
 
 It's also proved that no change deletes more than one jar's readings, so that a removal stays small. That
@@ -170,7 +175,9 @@ a removed student's jars go, and then their readings, is only tested.
   whoever asks, except for a visit's cloudiness and animals. Those are the drifting algae and bacteria as
   one percentage, and a count of each animal that's in view. This covers its row in the results too,
   and whether it refuses a new `due`.
-- Once a jar's time is up, its stage is never given as `stocking` or `sealed`.
+- Once a jar's time is up, its stage is never given as `stocking` or `sealed`. That's proved only until the
+  jar is saved as opened or missed, and from then on it's only tested. A write that's repeated with its
+  idempotency key is an exception, since it gets its first answer.
 - To anyone but its student and their teacher, a request to see, visit or change a jar gets just what it
   would if there were no such jar.
 
