@@ -1,5 +1,43 @@
 # Reviews
 
+## 2027-01-09, at b8f7263
+This one looked where the review below didn't, on the server from `stet build`, on four cores. No new bug was
+found. The code hasn't changed since that review, so its bug and its questions are still open.
+
+### For the owner to decide
+Each of these was seen, and none breaks a rule as README.md and NOTES.md give it.
+- **Should a student be able to wipe out a bad result?** Cy's jar had opened with 21 days, at rank 2. He left
+  the class and joined again with the same code. His row became `no_jar`, just like a latecomer's, and Ann
+  could give him a fresh jar (201). His result is gone for good, and nothing tells her that he had one.
+- **Should a student be able to try a stock out first?** Two accounts from outside the class started their own,
+  and ran the same stock at top speed. In ten seconds they had just the populations and the score, 560 days,
+  that the real jar later gave. So anyone can learn what's inside a sealed jar from its stock and its moves,
+  or search for the best stock before sealing.
+- **Should a stranger be able to fill the server?** Anyone can sign up, and nothing limits the total. Twenty
+  accounts stored 190 MB of curves in under two minutes. With `STET_MEMORY=128M`, 400 accounts filled the memory
+  with empty jars in 21 s. A student in another class then got 507 for a seal, and was `missed` at `due`.
+- **Does it matter that a visit's speed shows whether a jar is alive?** After ten years, two jars both showed
+  clear water and no animals. The visit took 50 ms for a well-stocked one, and 3 ms for one that had been left
+  to die in the cupboard. It should only show in a jar that has months to catch up on.
+
+### Tried, and found right
+- 1,200 random jars of 1 to 10 liters, in every place, for ten years. The date of each of their 5,774 extinctions
+  agreed with its curve, and every point and extinction label in the pictures agreed with the report. For each
+  species and shortage, the two least likely cases were read against the curves, and the blame was fair.
+- 500 students at once logging in, listing their jars among 10,000, fetching ten-year reports and pictures, and
+  leaving or deleting their accounts. Nobody was refused, and another class waited 0.8 s at most.
+- 1,000 classes whose ten-year jars ran out together. Another class's writes waited 0.1 s, and its results 0.9 s.
+- The journal and the tables cut short, changed by a bit or removed. The server refused to start, answered 500
+  `damaged`, or gave the right reports, and never gave a wrong one. Also a second server on the same data, and
+  data behind a link.
+- Writes that failed at a limit on file size while 30 jars were ending. The results got 503, and were ready
+  3 s after the limit was lifted, with no reading missing. With memory full, logging in, changing `due`,
+  ending jars, removals and a restart all still worked.
+- Another student's idempotency key, a removal that's repeated after the student has rejoined, a deleted
+  account's name taken again, odd stock bodies, codes and paths, and deleting a jar with 65,000 visits.
+
+A clock that's set back and a disk that's really full are still left to the project's own tests.
+
 ## 2027-01-09, at 065ac2b
 Everything was tried on the server from `stet build`, on four cores. One bug was found.
 
