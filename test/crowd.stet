@@ -8,9 +8,9 @@ import tasks
 import web
 import ./helpers { call, long_lived, sign_up, start }
 
-data Class { id: Text, teacher: web.Client, students: List<web.Client> }
+pub data Class { id: Text, teacher: web.Client, students: List<web.Client> }
 
-fn new_class(name: Str, size: Int) -> Class {
+pub fn new_class(name: Str, size: Int) -> Class {
   teacher = sign_up(name)
   made = call(teacher, "POST", "/classes", `{"name":"Biology"}`)
   code = json.object().put("code", made.at("code").text()).finish()
@@ -46,12 +46,12 @@ fn Class.delete(self, experiment: Str) {
   _ = @teacher.request("/classes/{@id}/experiments/{experiment}", web.Request { method: "DELETE" })
 }
 
-fn Class.change_due(self, experiment: Str, due: Moment) {
+pub fn Class.change_due(self, experiment: Str, due: Moment) {
   body = json.object().put("due", due).finish()
   _ = call(@teacher, "PATCH", "/classes/{@id}/experiments/{experiment}", body)
 }
 
-fn within_a_second(work: fn() fails error.Error | json.Error) {
+pub fn within_a_second(work: fn() fails error.Error | json.Error) {
   began = Clock.monotonic()
   work()
   if Clock.monotonic() - began >= 1s { panic("another class waited a second") }
