@@ -11,11 +11,13 @@ import server/members
 import server/private_rows
 import server/saved_state
 import server/saved_state_disk
+import server/slots
 import ./access
 import ./accounts
 import ./catalog
 import ./classes
 import ./experiments
+import ./jar
 import ./jars
 import ./population
 import ./privacy
@@ -47,6 +49,10 @@ claim never uses access.read_jar except [
   replies.move,
   replies.open,
 ]
+
+// Every other change waits while a jar lives its hours. So a request only does that once it has a
+// slot, which limits how many hours can be ahead of anyone. The job ends one jar at a time.
+claim before jar.Jar.catch_up inside slots.run_when_free_by_size, state.State.answer_alarm { true }
 
 // Nothing eats or breathes except through the two functions that are proved to share by need.
 claim never uses population.Population.eat except [world.serve]

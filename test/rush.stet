@@ -1,5 +1,6 @@
-// A whole class opens its ten-year jars at once, just before another class's experiment is due. A
-// seal and a new `due` that are sent a second before then have to count.
+// A whole class opens, visits or moves its ten-year jars at once, just before an experiment is due.
+// A seal and a new `due` that are sent a second before then have to count, in that class and in
+// another. Nor must the other class wait a second for a ten-year jar of its own.
 import clock
 import exec
 import json
@@ -11,13 +12,21 @@ import ./helpers { call, long_lived, start }
 data StudentJar { student: web.Client, path: Url }
 
 fn stock(class: Class, student: web.Client, id: Str) -> StudentJar {
-  path: Url = "/classes/{class.id}/jars/{id}"
-  _ = call(student, "PATCH", "{path}/stock", long_lived)
-  _ = call(student, "PUT", "{path}/place", `{"place":"bookshelf"}`)
-  StudentJar { student: web.Client { ..student, timeout: 1m }, path }
+  jar = StudentJar {
+    student: web.Client { ..student, timeout: 1m },
+    path: "/classes/{class.id}/jars/{id}",
+  }
+
+  _ = call(student, "PATCH", "{jar.path}/stock", long_lived)
+  jar.move("bookshelf")
+  jar
 }
 
 fn StudentJar.post(self, action: Str) { _ = call(@student, "POST", "{@path}/{action}") }
+
+fn StudentJar.move(self, place: Str) {
+  _ = call(@student, "PUT", "{@path}/place", json.object().put("place", place).finish())
+}
 
 fn StudentJar.stage(self) -> Text { json.parse(@student.get(@path).body).at("stage").text() }
 
@@ -35,7 +44,7 @@ fn seal_ten_year_jars(class: Class) -> List<StudentJar> {
 }
 
 // Bo has sealed his jar in it, and Cy has only stocked his.
-data Experiment { id: Text, bos: StudentJar, cys: StudentJar }
+data Experiment { class: Class, id: Text, bos: StudentJar, cys: StudentJar }
 
 fn set_experiment(class: Class) -> Experiment {
   body = "\{\"name\":\"Light\",\"due\":\"{Clock.now() + 1h}\",\"choice\":{long_lived}}"
@@ -46,38 +55,56 @@ fn set_experiment(class: Class) -> Experiment {
   }) else never
 
   bos.post("seal")
-  Experiment { id, bos, cys }
+  Experiment { class, id, bos, cys }
 }
 
-// This is several seconds of work. slow/full_rush.stet has the largest class.
-fn main() { play(students: 60) }
+// Cy seals his jar, Bo visits his and the teacher puts `due` off, all a second before it.
+fn Experiment.act_just_before(self, due: Moment) {
+  _ = clock.sleep_until(due - 1s)
+  within_a_second(() => {
+    _ = tasks.all(
+      () => @cys.post("seal"),
+      () => @bos.post("visit"),
+      () => @class.change_due(@id, due + 1h),
+    )
+  })
+
+  _ = clock.sleep_until(due)
+  if [@bos, @cys].any(jar => jar.stage() != "sealed") { panic("a seal or a new `due` was lost") }
+}
+
+type Rush = open | visit | move
+
+fn StudentJar.join(self, rush: Rush) {
+  if rush is :move { @move("desk") } else { @post(rush.name) }
+}
+
+// This is several seconds of work each time. slow/full_rush.stet has the largest class.
+fn main() { play(students: 40) }
 
 pub fn play(students: Int) {
   server = start()
   (busy, other) = (new_class("zed", students), new_class("ann", 2))
-  jars = seal_ten_year_jars(busy)
+  jars = Rush.all.map(_ => (seal_ten_year_jars(busy), seal_ten_year_jars(other)))
   _ = tasks.sleep(10.1s)
 
-  experiment = set_experiment(other)
-  due = Clock.now() + 1.5s
-  other.change_due(experiment.id, due)
-  _ = tasks.all(
-    () => tasks.each_index(jars.size, at => jars[at].post("open")),
-    () => {
-      _ = clock.sleep_until(due - 1s)
-      within_a_second(() => {
-        _ = tasks.all(
-          () => experiment.cys.post("seal"),
-          () => experiment.bos.post("visit"),
-          () => other.change_due(experiment.id, due + 1h),
-        )
-      })
-    },
-  )
-
-  _ = clock.sleep_until(due)
-  for jar in [experiment.bos, experiment.cys] {
-    if jar.stage() != "sealed" { panic("a seal or a new `due` was lost") }
+  for at, rush in Rush.all {
+    (crowd, others) = jars[at]
+    (own, theirs) = (set_experiment(busy), set_experiment(other))
+    due = Clock.now() + 1.5s
+    busy.change_due(own.id, due)
+    other.change_due(theirs.id, due)
+    _ = tasks.all(
+      () => tasks.each_index(crowd.size, i => crowd[i].join(rush)),
+      () => own.act_just_before(due),
+      () => theirs.act_just_before(due),
+      () => {
+        for jar in others {
+          _ = tasks.sleep(300ms)
+          within_a_second(() => jar.join(rush))
+        }
+      },
+    )
   }
 
   _ = exec.stop(server, :term, 10s)
