@@ -27,6 +27,8 @@ The ticket for changing `due` leaves these open, so they were decided here. The 
 13. An experiment's results show nothing of what's happening inside a sealed jar.
 14. Only the class's teacher can change an experiment, and only its `due`.
 15. A change of `due` is made for the whole class or not at all, and it outlasts a restart.
+16. One busy class doesn't cost me a seal or a new `due` that I sent in time, and one that's sent late still
+    revives no jar.
 
 ## Other rules
 - Anyone who starts a class is its teacher, and nothing limits what all the classes store together.
@@ -59,8 +61,9 @@ The ticket for changing `due` leaves these open, so they were decided here. The 
 - Until a jar whose time is up has been worked out, reading it, its report, a page of jars that reaches it
   or its experiment's results gets 503 `not_ready`. Changing or visiting it already gets 409 `opened`.
 - A write that's repeated with its idempotency key gets its first answer, even if the jar's time is now up.
-- A seal or a change of `due` in the last instant before `due` counts, though a jar may read as `missed` or
-  `not_ready` until that's saved.
+- A seal or a change of `due` counts if the store gets to it before `due`, though a jar may read as `missed` or
+  `not_ready` until that's saved. For rule 16, "in time" is a second or more before `due`.
+- A visit, a move or an opening counts from when its turn comes, and not from when it was sent.
 - In results, names are sorted without regard to capitals, and accented letters come after z. Extinctions go
   by their hour, and then in the catalog's order.
 - The spreadsheet is UTF-8 with no byte-order mark, and its lines end in CR LF. A name with a comma, a

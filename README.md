@@ -95,6 +95,22 @@ it also has `rank`, `web_days`, `days_sealed`, `is_web_alive` and `extinctions`,
 student without a jar has the stage `no_jar`. `rank` is one more than the number of higher scores, and rows
 go by rank and then by name. `shortages` counts the extinctions that each shortage caused.
 
+## When it's busy
+Ten years in a jar take about 30 ms to work out, and changes are saved one at a time. So visits, moves and
+openings wait their turns, class by class, and other requests go ahead of them. If 500 students open their
+ten-year jars at once, the last is answered after about 15 s. Meanwhile another class waits about 0.2 s at
+most, and so does a seal or a change of `due` in the busy class. So one that's sent a second before `due`
+counts. slow/full_rush.stet checks that, and says how to run it.
+
+A request's time is still when the server gets to it, and these are the limits:
+- With more busy classes, a seal or a change of `due` waits about 0.3 s. But a jar that has over a month to
+  catch up on, or that lives a month in a minute, waits about 60 ms more for each of those classes.
+- A visit, a move or an opening that has waited a minute gets 503 `busy`, and changes nothing. That takes
+  about 2,000 ten-year jars at once.
+- Three of them can wait for each MiB of `STET_MEMORY`, so a class of 500 needs 256M, and about 2,000 open
+  files. Past that, other visits, moves, openings and logins wait too, though a seal or a new `due` doesn't.
+- A stalled disk, or a flood of other requests, can still make a request late.
+
 ## What happens in a jar
 Everything is counted in whole units, and a unit of tissue holds six of carbon and one of nitrogen.
 In each hour:
@@ -109,13 +125,12 @@ even a good one runs down, usually in a year or two. The hours are worked out wh
 moves or opens the jar, so it lives on while nobody looks, and while the server is down.
 
 src/world.stet has the hour, src/species.stet the species, src/jar.stet a jar's life, src/access.stet
-who may do what, src/replies.stet what they're told, src/results.stet how a class is ranked, and
-src/state.stet what's saved. NOTES.md has the smaller rules.
+who may do what, src/replies.stet what they're told, src/results.stet how a class is ranked,
+src/turns.stet who waits, and src/state.stet what's saved. NOTES.md has the smaller rules.
 
 ## What's proved, and what isn't
 The proofs take the store and the other libraries at their word, and assume that memory and time don't
-run out. A request's time is when the server gets to it, so on a busy server, one that was sent before
-`due` can count as late (see REVIEWS.md). Below, a jar's readings are the points of its curves.
+run out. Below, a jar's readings are the points of its curves.
 
 **Proved of a jar:**
 - No hour, visit, move or opening changes a sealed jar's total carbon or nitrogen. Nor its oxygen,
@@ -170,11 +185,14 @@ again: it looks at the jar's hour, totals, species and extinctions, and leaves t
 It's also proved that no change deletes more than one jar's readings, so that a removal stays small. That
 a removed student's jars go, and then their readings, is only tested.
 
+It's proved too that no request lives a jar's hours without waiting for a turn. That the turns are small
+enough, and so how soon anyone is answered, is only tested.
+
 **Proved of replies** (src/privacy.stet):
 - Until a sealed jar is opened, no reply or refusal about it depends on what's inside or on its readings,
   whoever asks, except for a visit's cloudiness and animals. Those are the drifting algae and bacteria as
   one percentage, and a count of each animal that's in view. This covers its row in the results too,
-  and whether it refuses a new `due`.
+  whether it refuses a new `due`, and the size of its turn.
 - Once a jar's time is up, its stage is never given as `stocking` or `sealed`. That's proved only until the
   jar is saved as opened or missed, and from then on it's only tested. A write that's repeated with its
   idempotency key is an exception, since it gets its first answer.

@@ -692,3 +692,149 @@ test "a change that races with the old `due` saves every jar or none" with scena
     for jar in jars { lab.expect_report(jar, hours) }
   })
 }
+
+// In two liters on the bookshelf, this is still alive after ten years.
+const long_lived = Stock { ..balanced, carbonate: 100, nitrate: 100 }
+
+data OwnJar { client: TestClient, path: Text }
+
+// Each student seals a jar outside any experiment, which is ten years old ten seconds later.
+fn Lab.seal_ten_year_jars(self) -> List<OwnJar> {
+  @students.values().map(student => {
+    body = json.object().put("student", student.id).put("speed", 31_536_000)
+    given = @ann.post("{@path}/jars", body.put("choice", long_lived).finish())
+    (client, path) = (student.client, "{@path}/jars/{given.text_at("id")}")
+    expect client.patch("{path}/stock", json.encode(long_lived)).status() == 200
+    expect client.put("{path}/place", `{"place":"bookshelf"}`).status() == 200
+    expect client.post("{path}/seal", "").status() == 200
+    OwnJar { client, path }
+  })
+}
+
+type Rush = open | visit | move
+
+fn OwnJar.join(self, rush: Rush) -> scenarios.Reply {
+  if rush is :move { return @client.put("{@path}/place", `{"place":"desk"}`) }
+  @client.post("{@path}/{rush.name}", "")
+}
+
+// Runs `meanwhile` while a crowd is at its jars. Work takes no time in a scene, so a slow disk
+// keeps them waiting for their turns. test/rush.stet has the real timing.
+fn during_rush(crowd: [OwnJar], rush: Rush, meanwhile: fn()) {
+  set_disk_fault(:slow(300ms))
+  (_, statuses) = tasks.all(
+    () => {
+      wait(100ms)
+      meanwhile()
+    },
+    () => tasks.map(crowd, jar => jar.join(rush).status()),
+  )
+
+  set_disk_fault(:ok)
+  expect statuses.all(status => status == 200)
+}
+
+const crowd_names: List<Str> = ["gus", "hal", "ida", "jo", "kit"]
+
+// Bo seals his jar at 09:30, and Cy stocks his. Returns their paths.
+fn Lab.seal_bo_and_stock_cy(self) -> (Text, Text) {
+  wait_to_seal_at("09:30")
+  (bos, cys) = (@seal("bo"), @jar("cy"))
+  expect @client("cy").patch("{cys}/stock", json.encode(balanced)).status() == 200
+  (bos, cys)
+}
+
+test "a seal and a new `due` count while another class is busy" with scenarios {
+  set_time_limit(120s)
+  with_server(() => {
+    lab = new_lab(["bo", "cy", "di"])
+    crowd = new_lab(crowd_names, teacher: "zed").seal_ten_year_jars()
+    experiment = lab.set_for("12:00")
+    (bos, cys) = lab.seal_bo_and_stock_cy()
+    wait(at("12:00") - now() - 5s)
+    during_rush(crowd, each(Rush.all), () => {
+      expect lab.client("cy").post("{cys}/seal", "").status() == 200
+      expect lab.client("bo").post("{bos}/visit", "").status() == 200
+      lab.change_due(experiment, "13:00")
+    })
+
+    wait_until("12:30")
+    expect lab.stage(bos) == "sealed" and lab.stage(cys) == "sealed"
+    wait_until("13:01")
+    lab.expect_report(bos, hours: 84)
+    lab.expect_report(cys, hours: 24)
+    expect lab.standings(experiment)
+      == ["bo opened 1 3 3 true", "cy opened 2 1 1 true", "di missed null null null null"]
+  })
+}
+
+test "a jar can be placed and sealed ahead of its own class's crowd" with scenarios {
+  set_time_limit(120s)
+  with_server(() => {
+    lab = new_lab(["cy"] + crowd_names + ["lu", "mo", "ned", "oz"])
+    experiment = lab.set_for("12:00")
+    (crowd, cys) = (lab.seal_ten_year_jars(), lab.jar("cy"))
+    expect lab.client("cy").patch("{cys}/stock", json.encode(balanced)).status() == 200
+    wait(at("12:00") - now() - 1.3s)
+    during_rush(crowd, :visit, () => {
+      expect lab.client("cy").put("{cys}/place", `{"place":"desk"}`).status() == 200
+      expect lab.client("cy").post("{cys}/seal", "").status() == 200
+    })
+
+    wait_until("12:01")
+    standings = lab.standings(experiment)
+    expect standings[0] == "cy opened 1 0 0 true"
+    expect standings.count(row => row.contains(" missed ")) == 9
+  })
+}
+
+test "a seal and a new `due` that are sent late revive no jar, busy or not" with scenarios {
+  set_time_limit(120s)
+  with_server(() => {
+    lab = new_lab(["bo", "cy", "di"])
+    crowd = new_lab(crowd_names, teacher: "zed").seal_ten_year_jars()
+    experiment = lab.set_for("12:00")
+    (bos, cys) = lab.seal_bo_and_stock_cy()
+    wait_until("12:00")
+    during_rush(crowd[..each(0, crowd.size)], :open, () => {
+      expect_error(lab.client("cy").post("{cys}/seal", ""), 409, "missed")
+      lab.change_due(experiment, "13:00")
+    })
+
+    wait_until("13:01")
+    lab.expect_report(bos, hours: 60)
+    expect lab.standings(experiment)
+      == ["bo opened 1 2 2 true", "cy missed null null null null", "di missed null null null null"]
+  })
+}
+
+test "an opening that has waited a minute is refused, and can be sent again" with scenarios {
+  set_time_limit(120s)
+  with_server(() => {
+    crowd = new_lab(crowd_names).seal_ten_year_jars()
+    wait(11s)
+    set_disk_fault(:slow(70s))
+    replies = tasks.map(crowd, jar => {
+      OwnJar { ..jar, client: jar.client.with_timeout(5m) }.join(:open)
+    })
+
+    set_disk_fault(:ok)
+    expect replies.map(reply => reply.status()).sorted() == [200, 200, 503, 503, 503]
+    for i, reply in replies {
+      if reply.status() == 200 { continue }
+      expect_error(reply, 503, "busy")
+      expect crowd[i].join(:open).status() == 200
+    }
+  })
+}
+
+test "a repeated opening gets its first answer, even once the jar is gone" with scenarios {
+  with_server(() => {
+    lab = new_lab(["bo"])
+    _ = lab.give_own_jar("bo")
+    (bo, jar) = (lab.client("bo").with_header("idempotency-key", "once"), lab.seal("bo"))
+    first = bo.post("{jar}/open", "")
+    expect first.status() == 200 and lab.ann.delete(jar).status() == 204
+    expect bo.post("{jar}/open", "").body == first.body
+  })
+}

@@ -160,6 +160,15 @@ pub fn Jar.is_missed_by(self, now: Moment) -> Bool {
 // Whether it's opened or missed, or is about to be.
 pub fn Jar.is_over(self, now: Moment) -> Bool { @is_opened or @is_missed or @is_overdue(now) }
 
+// How far its clock would move if it caught up at `now`.
+pub fn Jar.hours_behind(self, now: Moment) -> Size {
+  claim result == if @is_opened { 0 } else { @age_by(now) - (@sealed?.age else 0) }
+
+  if @is_opened { return 0 }
+  sealed = @sealed else return 0
+  max(0, @design.age_between(sealed.at, now) - sealed.age)
+}
+
 pub data Contents { age: Size, place: Place, world: World }
 
 // Returns what's inside, once the jar has been opened.

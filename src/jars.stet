@@ -11,6 +11,7 @@ import ./replies { describe, JarResponse }
 import ./report { Report }
 import ./state { database }
 import ./stock { usual_choice, Stock }
+import ./turns
 import ./window { Place }
 import ./world { Liters }
 
@@ -21,11 +22,13 @@ pub fn add_routes(edit router: http.Router<Text>) {
   router.write("DELETE /classes/:class/jars/:id", take_back)
   router.write("PATCH /classes/:class/jars/:id/stock", restock)
   router.write("POST /classes/:class/jars/:id/seal", seal)
-  router.write("PUT /classes/:class/jars/:id/place", move)
-  router.write("POST /classes/:class/jars/:id/visit", visit)
-  router.write("POST /classes/:class/jars/:id/open", open)
   router.read("GET /classes/:class/jars/:id/report", show_report)
   router.read("GET /classes/:class/jars/:id/report.svg", show_chart)
+  router.with(http.Options { time_limit: turns.time_limit }, group => {
+    group.write("PUT /classes/:class/jars/:id/place", move)
+    group.write("POST /classes/:class/jars/:id/visit", visit)
+    group.write("POST /classes/:class/jars/:id/open", open)
+  })
 }
 
 data NewJar is Json {
@@ -107,19 +110,19 @@ fn seal(caller: SignedIn<Text>, request: Request, class: Str, id: Str) -> Respon
 data NewPlace is Json { place: Place }
 
 fn move(caller: SignedIn<Text>, request: Request, class: Str, id: Str, new: NewPlace) -> Response {
-  database.write(request, caller, (state, tx) => {
+  turns.write(request, caller, class, id, (state, tx) => {
     http.json_of(200, replies.move(edit state, access.writer_for(tx), class, id, new.place, tx.now))
   })
 }
 
 fn visit(caller: SignedIn<Text>, request: Request, class: Str, id: Str) -> Response {
-  database.write(request, caller, (state, tx) => {
+  turns.write(request, caller, class, id, (state, tx) => {
     http.json_of(200, replies.visit(edit state, access.writer_for(tx), class, id, tx.now))
   })
 }
 
 fn open(caller: SignedIn<Text>, request: Request, class: Str, id: Str) -> Response {
-  database.write(request, caller, (state, tx) => {
+  turns.write(request, caller, class, id, (state, tx) => {
     http.json_of(200, replies.open(edit state, access.writer_for(tx), class, id, tx.now))
   })
 }

@@ -42,6 +42,7 @@ claim never uses access.read_jar except [
   replies.show,
   replies.show_report,
   replies.result_row,
+  replies.hours_behind,
   replies.visit,
   replies.change_due,
   replies.restock,

@@ -19,6 +19,7 @@ pub type Request =
   | show
   | show_report
   | result_row(name: Text)
+  | hours_behind
   | visit
   | change_due(Moment)
   | restock(Stock)
@@ -32,6 +33,7 @@ type Outcome =
   | described(JarResponse?)
   | reported(Report)
   | listed(Row)
+  | counted(Int)
   | seen(Sight)
   | refused(error.Error)
 
@@ -45,6 +47,7 @@ inline fn reply_to(edit state: State, asked: Asked, request: Request) -> Outcome
     :show => :described(replies.show(state, viewer, class, id, now))
     :show_report => :reported(replies.show_report(state, viewer, class, id, now))
     :result_row(name) => :listed(replies.result_row(state, viewer, class, id, name, now))
+    :hours_behind => :counted(replies.hours_behind(state, viewer, class, id, now))
     :visit => :seen(replies.visit(edit state, viewer, class, id, now))
     :change_due(due) => {
       replies.change_due(edit state, viewer, class, id, due, now)
@@ -121,6 +124,12 @@ pub fn results_hide(edit state: State, asked: Asked, twins: Twins, name: Text) -
   claim result
 
   hides_inside(edit state, asked, :result_row(name), twins)
+}
+
+pub fn hours_behind_hides(edit state: State, asked: Asked, twins: Twins) -> ProofOnly<Bool> {
+  claim result
+
+  hides_inside(edit state, asked, :hours_behind, twins)
 }
 
 // A visit may see another cloudiness or other animals, and nothing else.

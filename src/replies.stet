@@ -92,6 +92,14 @@ pub fn result_row(
   row
 }
 
+// How many hours a visit, a move or an opening at `now` may have to work out. It goes by the jar's
+// clock alone, and is 0 for a jar that the viewer can't see.
+pub fn hours_behind(state: State, viewer: Viewer, class: Str, id: Str, now: Moment) -> Size {
+  stored = state.jars.get((class, id)) else return 0
+  jar = access.read_jar(state, viewer, class, stored) else return 0
+  jar.hours_behind(now)
+}
+
 // A visit saves the hours that it shows, so that what was seen stays true even if the machine's
 // clock is set back.
 pub fn visit(edit state: State, viewer: Viewer, class: Str, id: Str, now: Moment) -> Sight {
