@@ -838,3 +838,92 @@ test "a repeated opening gets its first answer, even once the jar is gone" with 
     expect bo.post("{jar}/open", "").body == first.body
   })
 }
+
+fn Lab.seat(self, name: Str) -> Text { "{@path}/students/{@student(name).id}" }
+fn Lab.leave(self, name: Str) -> scenarios.Reply { @client(name).delete(@seat(name)) }
+
+test "a student can't wipe out a result by leaving" with scenarios {
+  with_server(() => {
+    lab = new_lab(["bo", "cy", "di"])
+    experiment = lab.set(speed: 31_536_000)
+    (_, cys) = (lab.seal("bo"), lab.seal("cy", place: :cupboard))
+    wait(1s)
+    stocking = "di stocking null null null null"
+    expect lab.standings(experiment)
+      == ["bo opened 1 100 100 true", "cy opened 2 23 100 false", stocking]
+
+    pages: List<Text> = ["{experiment}/results", "{cys}/report", "/classes"]
+    before = pages.map(page => lab.ann.get(page).body)
+    expect_error(lab.leave("cy"), 409, "in_experiment")
+    wait(1m)
+    expect pages.map(page => lab.ann.get(page).body) == before
+
+    expect lab.ann.delete(lab.seat("cy")).status() == 204
+    expect lab.client("bo").delete("/me").status() == 204
+    wait(1m)
+    expect lab.standings(experiment) == [stocking] and lab.count("jars") == 1
+  })
+}
+
+test "a student whose jar is sealed can leave once the teacher has taken it" with scenarios {
+  with_server(() => {
+    lab = new_lab(["bo"])
+    experiment = lab.set()
+    jar = lab.seal("bo")
+    _ = (lab.set(), lab.give_own_jar("bo"))
+    expect_error(lab.leave("bo"), 409, "in_experiment")
+    expect lab.stage(jar) == "sealed" and lab.count("jars") == 3
+    expect lab.ann.delete(each(jar, experiment)).status() == 204
+    expect lab.leave("bo").status() == 204
+  })
+}
+
+test "other jars don't stop a student from leaving" with scenarios {
+  with_server(() => {
+    lab = new_lab(["bo", "cy", "di"])
+    _ = lab.give_own_jar("cy")
+    _ = lab.seal("cy")
+    _ = lab.set_for("12:00")
+    _ = lab.seal("bo")
+    cy = lab.client("cy")
+    stocked = cy.get("{lab.path}/jars").text_at("jars.1.id")
+    expect cy.patch("{lab.path}/jars/{stocked}/stock", json.encode(balanced)).status() == 200
+
+    other = Lab { ..new_lab([], teacher: "zed"), students: lab.students }
+    expect enroll(cy, other.code).status() == 201
+    _ = other.set()
+    elsewhere = other.seal("cy")
+    expect lab.leave("cy").status() == 204 and other.stage(elsewhere) == "sealed"
+
+    wait_until("12:01")
+    expect lab.stage(lab.jar("di")) == "missed" and lab.leave("di").status() == 204
+  })
+}
+
+test "a student can't leave while their result is being worked out" with scenarios {
+  with_server(() => {
+    lab = new_lab(["bo"])
+    _ = lab.set(due_in: 61s, speed: 1_440)
+    jar = lab.seal("bo")
+    set_disk_fault(:full)
+    wait(2m)
+    set_disk_fault(:ok)
+    expect_error(lab.leave("bo"), 409, "in_experiment")
+    expect_error(lab.ann.get(jar), 503, "not_ready")
+  })
+}
+
+test "of a seal and a leaving that race, just one goes through" with scenarios {
+  with_server(() => {
+    lab = new_lab(["bo"])
+    _ = lab.set()
+    (bo, jar) = (lab.client("bo"), lab.jar("bo"))
+    expect bo.patch("{jar}/stock", json.encode(balanced)).status() == 200
+    statuses = simulate(only: [], () => {
+      tasks.all(() => bo.post("{jar}/seal", "").status(), () => lab.leave("bo").status())
+    })
+
+    expect statuses == (200, 409) or statuses == (404, 204)
+    expect lab.count("jars") == if statuses.0 == 200 { 1 } else { 0 }
+  })
+}
