@@ -131,6 +131,9 @@ pub fn Jar.new(design: Design) -> Jar { Jar { design } }
 
 pub fn Jar.sealed_at(self) -> Moment? { @sealed?.at }
 
+// Whether it has been sealed in an experiment, so that it has a result, or will have.
+pub fn Jar.is_entered(self) -> Bool { @design.terms is not none and @sealed is not none }
+
 // When it will open by itself, or be missed. Returns none if that has been saved already, or it
 // isn't in an experiment.
 pub fn Jar.ends_at(self) -> Moment? {

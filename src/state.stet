@@ -286,6 +286,10 @@ fn State.remove_part_of(edit self, class: Str, student: Str) {
   }
 }
 
+fn is_for_deleted_account(tx: Tx) -> Bool {
+  tx.caller_id == "" and tx.members.get(tx.user_id) is none
+}
+
 // The rules and the alarms read every student's jars. This is private, so that nothing else can.
 fn jar_in(row: Private<Jar>) -> Jar { row.read(private_rows.read_as(row.owner)) else never }
 
@@ -399,6 +403,20 @@ pub State is saved_state.Stored {
       only_own_jars,
     )
     proved require kept_only_own_jars
+
+    keeps_entries = jars.all_changes(before.jars, ((class, _), was, now) => {
+      row = was else return true
+      now is not none
+        or not jar_in(row).is_entered()
+        or before.teaches(user, class)
+        or (row.owner == user and is_for_deleted_account(tx))
+    })
+
+    kept_entries = tx.keeps_rule(
+      "only the teacher takes away a jar that was sealed in an experiment, unless its account goes",
+      keeps_entries,
+    )
+    proved require kept_entries
 
     stays_sealed = jars.all_changes(before.jars, (_, was, now) => {
       (earlier, later) = (jar_in(was else return true), jar_in(now else return true))

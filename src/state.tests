@@ -144,8 +144,15 @@ test "a class has at most 500 students" {
   expect is_allowed_in(before, "di", state => enroll(edit state, "bio", "di")) == (classmates < 500)
 }
 
+// What a deleted account's rows are removed in. It's for that member, but has no caller.
+fn tx_for_deleted(member: Str) -> Tx {
+  var tx = saved_state.fake_tx("", start)
+  saved_state.act_as(edit tx, member)
+  tx
+}
+
 fn State.remove_all_of(edit self, member: Str) {
-  var tx = saved_state.fake_tx(member, Moment.epoch())
+  var tx = tx_for_deleted(member)
   while @remove_member(edit tx, member) {}
 }
 
@@ -356,4 +363,22 @@ test "only the teacher gives a jar a new `due`, and not once its time is up" {
   seal_in_experiment(edit before, "k", "cy", sealed_at)
   expect is_allowed_in(before, user, state => put_off_jar(edit state, "k", "cy", now: start + 1h))
     == (user == "ann" and sealed_at > start)
+}
+
+test "only the teacher takes away a jar that was sealed in an experiment, unless its account goes" {
+  var before = school(), jar = Jar(light.design("e")), log = List<Reading>()
+  (is_sealed, is_ended) = (each(false, true), each(false, true))
+  jar.restock(balanced, start)
+  if is_sealed { jar.seal(start) }
+  if is_ended { jar.end(light.due, edit log) }
+  before.save_jar("bio", "k", "cy", jar, log)
+
+  user = each("ann", "bo", "cy", "")
+  expect is_allowed_in(before, user, state => state.remove_jar("bio", "k"))
+    == (user == "ann" or (user == "cy" and not is_sealed))
+
+  var after = copy before, tx = tx_for_deleted(user)
+  after.remove_jar("bio", "k")
+  saved_state.run_rules(before, after, edit tx)
+  expect (tx.broken_rule is none) == (user is "ann" | "cy")
 }
