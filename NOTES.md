@@ -29,6 +29,7 @@ The ticket for changing `due` leaves these open, so they were decided here. The 
 15. A change of `due` is made for the whole class or not at all, and it outlasts a restart.
 16. One busy class doesn't cost me a seal or a new `due` that I sent in time, and one that's sent late still
     revives no jar.
+17. Once my jar in an experiment is sealed, only my teacher can take it away, unless I delete my account.
 
 ## Other rules
 - Anyone who starts a class is its teacher, and nothing limits what all the classes store together.
@@ -54,6 +55,7 @@ The ticket for changing `due` leaves these open, so they were decided here. The 
   stays so.
 - A student who leaves a class or is removed loses their jars in it, even those in experiments, and
   rejoining brings no new ones. Removing one also changes the code.
+- A sealed jar in an experiment keeps its student from leaving even while its result is being worked out.
 - When a student or an experiment goes, the jars' readings are deleted in the background, just afterward.
 - If the teacher throws away a jar that's in an experiment, its student has none there, and can be given
   another until `due`. Giving one to someone who isn't in the class gets 404.

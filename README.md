@@ -52,7 +52,7 @@ JAR stands for `/classes/:class/jars/:id`, and EXP for `/classes/:class/experime
 | `GET /classes`, `POST /classes` | a member | Lists their classes, or starts one from `{name}` |
 | `POST /enrollments` | a member | Joins a class by its `{code}` |
 | `GET /classes/:class/students` | the teacher | Each student's `id` and `name` |
-| `DELETE /classes/:class/students/:student` | either | Removes the student, with their jars |
+| `DELETE /classes/:class/students/:student` | either | Removes the student, with their jars. Leaving may get 409 `in_experiment` |
 | `DELETE /classes/:class` | the teacher | Removes a class that has no students, with its experiments |
 | `POST /classes/:class/jars` | the teacher | Gives out a jar: `{student, liters, speed, choice}` |
 | `GET /classes/:class/jars` | either | All the jars, or a student's own. Pass `next` as `?from=` for more |
@@ -89,6 +89,10 @@ another class waits about 0.2 s at most. slow/full_class.stet checks that, and s
 The teacher can move `due` earlier or later, even once it has passed. Jars that are still running or being
 stocked then go by the new one, and so does giving out jars. A jar whose time was already up stays opened or
 missed. For 500 jars, the change takes about 5 ms.
+
+A student who has a sealed or opened jar in one of the class's experiments can't leave by themselves, and gets
+409 `in_experiment`. The teacher can still remove them. Deleting their account still erases their jars, so
+that's one way to wipe out a result, and they could then join again under the same name.
 
 Each of the results' `rows` has `student`, `name`, `jar`, `stage`, `stock` and `place`. Once the jar is opened
 it also has `rank`, `web_days`, `days_sealed`, `is_web_alive` and `extinctions`, which are null until then. A
@@ -173,8 +177,9 @@ that copy. That it gets them from its experiment is only checked on every save.
 - A jar is given out empty by the teacher. Only its student stocks, seals, moves or opens it, except that
   once its time is up, it's opened where it stands or marked as missed, and can change in no other way.
   Its stock is within the teacher's choice, and it's sealed with just that stock inside.
-- Only its teacher or its student removes a jar. That a student can't throw one away, short of leaving the
-  class, is only tested.
+- Only its teacher or its student removes a jar. Once it has been sealed in an experiment, only its teacher
+  does, unless its student's account has been deleted. That a student can't throw any other jar away, short of
+  leaving the class, and that those jars don't stop them from leaving, is only tested.
 - A sealed jar that changes in more than its `due` has lived exactly the hours on the clock, as far as its
   time allows, in the place where it stood, and those hours' readings are saved with it. Readings are never
   rewritten, and only go once their jar has.
@@ -192,7 +197,7 @@ enough, and so how soon anyone is answered, is only tested.
 - Until a sealed jar is opened, no reply or refusal about it depends on what's inside or on its readings,
   whoever asks, except for a visit's cloudiness and animals. Those are the drifting algae and bacteria as
   one percentage, and a count of each animal that's in view. This covers its row in the results too,
-  whether it refuses a new `due`, and the size of its turn.
+  whether it refuses a new `due` or its student's leaving, and the size of its turn.
 - Once a jar's time is up, its stage is never given as `stocking` or `sealed`. That's proved only until the
   jar is saved as opened or missed, and from then on it's only tested. A write that's repeated with its
   idempotency key is an exception, since it gets its first answer.

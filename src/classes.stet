@@ -7,6 +7,7 @@ import server/jobs
 import server/private_rows { Private }
 import server/verbs { Verbs }
 import ./access { Viewer }
+import ./replies
 import ./state { database, Class, ClassName, Enrollment, State }
 
 pub fn add_routes(edit router: http.Router<Text>) {
@@ -101,6 +102,7 @@ fn remove_student(caller: SignedIn<Text>, request: Request, class: Str, student:
     is_leaving = student == viewer.id
     if not is_leaving { access.require_teacher(state, viewer, class) }
     if not state.students.has((class, student)) { fail error.not_found() }
+    if is_leaving { require_free_to_leave(state, viewer, class) }
     state.remove_student(class, student)
 
     // Otherwise they could come straight back with the old code.
@@ -111,4 +113,11 @@ fn remove_student(caller: SignedIn<Text>, request: Request, class: Str, student:
 
     http.empty(204)
   })
+}
+
+// Their jars would go with them, and so would a result that they didn't like.
+fn require_free_to_leave(state: State, viewer: Viewer, class: Str) {
+  for (_, id) in state.jars.all_with_key(it => it.student, (class, viewer.id)).keys() {
+    replies.refuse_if_entered(state, viewer, class, id)
+  }
 }

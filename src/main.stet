@@ -45,6 +45,7 @@ claim never uses access.read_jar except [
   replies.hours_behind,
   replies.visit,
   replies.change_due,
+  replies.refuse_if_entered,
   replies.restock,
   replies.seal,
   replies.move,

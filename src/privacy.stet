@@ -22,6 +22,7 @@ pub type Request =
   | hours_behind
   | visit
   | change_due(Moment)
+  | refuse_if_entered
   | restock(Stock)
   | seal
   | move(Place)
@@ -51,6 +52,10 @@ inline fn reply_to(edit state: State, asked: Asked, request: Request) -> Outcome
     :visit => :seen(replies.visit(edit state, viewer, class, id, now))
     :change_due(due) => {
       replies.change_due(edit state, viewer, class, id, due, now)
+      :described(none)
+    }
+    :refuse_if_entered => {
+      replies.refuse_if_entered(state, viewer, class, id)
       :described(none)
     }
     :restock(stock) => :described(replies.restock(edit state, viewer, class, id, _ => stock, now))
@@ -162,6 +167,12 @@ pub fn change_due_hides(
   prove if are_alike { (first is :refused(_)) == (second is :refused(_)) }
 
   proof_only(if are_alike { identical(first, second) })
+}
+
+pub fn leaving_hides(edit state: State, asked: Asked, twins: Twins) -> ProofOnly<Bool> {
+  claim result
+
+  hides_inside(edit state, asked, :refuse_if_entered, twins)
 }
 
 pub fn restock_hides(

@@ -124,6 +124,13 @@ pub fn change_due(
   state.save_jar(class, id, found.student, found.jar, [])
 }
 
+// One jar's part in its student's leaving the class. All that it can tell is a refusal.
+pub fn refuse_if_entered(state: State, viewer: Viewer, class: Str, id: Str) {
+  if access.own_jar(state, viewer, class, id).is_entered() {
+    fail error.conflict("you have sealed a jar in an experiment", code: "in_experiment")
+  }
+}
+
 // `patch` is given the stock so far, and returns what the student wants.
 pub fn restock(
   edit state: State,

@@ -264,6 +264,7 @@ pub fn State.remove_member(edit self, edit tx: Tx, _member_id: Str) -> Bool {
   State { classes: _, students: _, experiments: _, jars: _, readings: _, alarms: _, discarded: _ } =
     self
 
+  if not is_for_deleted_account(tx) { panic("only a deleted account's data is removed") }
   if @classes_taken_by(tx.user_id).first() is some(class) {
     @remove_part_of(class, tx.user_id)
     return true
