@@ -447,13 +447,16 @@ fn Lab.set_for(self, clock: Str, days: Int = 100, name: Str = "Light") -> Text {
 
 fn Lab.list(self) -> scenarios.Reply { @ann.get("{@path}/experiments") }
 
-// Changes the first experiment's `due`, and expects the list to show that and nothing else.
-fn Lab.change_due(self, experiment: Str, clock: Str) {
+// Changes the first experiment's `due`, and expects the list to show that and nothing else. The
+// answer is the same, with `ended_jars`.
+fn Lab.change_due(self, experiment: Str, clock: Str, ended_jars: Int = 0) {
   (before, changed) = (@list(), @ann.patch(experiment, due_body(at(clock))))
-  expect changed.status() == 200 and changed.body == @list().json_at("experiments.0")
+  listed = @list().json_at("experiments.0")
+  expect changed.status() == 200
+  expect changed.body == listed.trim_suffix("}") + `,"ended_jars":` + "{ended_jars}}"
   expect changed.text_at("due") == "2027-03-01T{clock}:00.000Z"
   old_due = before.text_at("experiments.0.due")
-  expect changed.body == before.json_at("experiments.0").replace(old_due, changed.text_at("due"))
+  expect listed == before.json_at("experiments.0").replace(old_due, changed.text_at("due"))
 }
 
 fn Lab.stage(self, jar: Str) -> Text { @ann.get(jar).text_at("stage") }
@@ -605,7 +608,7 @@ test "a later `due` brings back no jar that has ended, saved or not" with scenar
     if not is_saved { set_disk_fault(:full) }
     wait_until("12:10")
     set_disk_fault(:ok)
-    lab.change_due(experiment, "15:00")
+    lab.change_due(experiment, "15:00", ended_jars: 3)
     expect lab.ann.get(bos).status() == if is_saved { 200 } else { 503 }
     expect_all_refused(lab.client("bo"), bos, "opened")
     expect_all_refused(lab.client("di"), dis, "missed")
@@ -623,7 +626,7 @@ test "a student who missed it can be given a new jar, once it's due later" with 
     lab = new_lab(["bo"])
     experiment = lab.set_for("12:00")
     wait_until("13:00")
-    lab.change_due(experiment, "15:00")
+    lab.change_due(experiment, "15:00", ended_jars: 1)
     expect_error(lab.give(experiment, "bo"), 409, "has_jar")
     expect lab.ann.delete(lab.jar("bo")).status() == 204
     expect lab.give(experiment, "bo").status() == 201
@@ -798,7 +801,7 @@ test "a seal and a new `due` that are sent late revive no jar, busy or not" with
     wait_until("12:00")
     during_rush(crowd[..each(0, crowd.size)], :open, () => {
       expect_error(lab.client("cy").post("{cys}/seal", ""), 409, "missed")
-      lab.change_due(experiment, "13:00")
+      lab.change_due(experiment, "13:00", ended_jars: 3)
     })
 
     wait_until("13:01")
@@ -925,5 +928,27 @@ test "of a seal and a leaving that race, just one goes through" with scenarios {
 
     expect statuses == (200, 409) or statuses == (404, 204)
     expect lab.count("jars") == if statuses.0 == 200 { 1 } else { 0 }
+  })
+}
+
+test "a change of `due` says how many jars it didn't reach" with scenarios {
+  with_server(() => {
+    lab = new_lab(["bo", "cy", "di"])
+    experiment = lab.set_for("12:00", days: 2)
+    wait_to_seal_at("09:30")
+    _ = lab.seal("bo")
+    wait_to_seal_at("10:00")
+    cys = lab.seal("cy")
+    wait_until("10:15")
+    lab.change_due(experiment, "14:00", ended_jars: 0)
+    wait_until("10:30")
+    expect lab.client("cy").post("{cys}/open", "").status() == 200
+    wait_until("11:00")
+    lab.change_due(experiment, "14:00", ended_jars: 1)
+    wait_until("11:45")
+    lab.change_due(experiment, "14:00", ended_jars: 2)
+    expect lab.ann.delete(cys).status() == 204
+    lab.change_due(experiment, "14:00", ended_jars: 1)
+    expect not lab.list().contains("ended_jars")
   })
 }
