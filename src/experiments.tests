@@ -952,3 +952,51 @@ test "a change of `due` says how many jars it didn't reach" with scenarios {
     expect not lab.list().contains("ended_jars")
   })
 }
+
+// A jar that's sealed early has lived its days just after 11:00.
+type Fate = left_empty | sealed_early | sealed_late | opened | thrown_away
+type Fates = List<Fate> where it.size <= 4
+
+// A student finds out whether the new `due` reached their jar by moving it, once the old has
+// passed.
+test "`ended_jars` is how many students find that the new `due` came too late" (
+  fates: Fates,
+  is_late: Bool,
+  is_saved: Bool,
+) with scenarios {
+  with_server(() => {
+    names = ["bo", "cy", "di", "ed"].first_items(fates.size)
+    lab = new_lab(names)
+    experiment = lab.set_for("11:15", days: 2)
+    _ = lab.set_for("10:30", name: "Dark")  // Its jars end too, and don't count.
+    jars = names.map(name => lab.jar(name))
+    for i, fate in fates {
+      if fate is :sealed_early | :opened { _ = lab.seal(names[i]) }
+      if fate is :opened {
+        expect lab.client(names[i]).post("{jars[i]}/open", "").status() == 200
+      }
+
+      if fate is :thrown_away { expect lab.ann.delete(jars[i]).status() == 204 }
+    }
+
+    move_clock(1h)
+    for i, fate in fates {
+      if fate is :sealed_late { _ = lab.seal(names[i]) }
+    }
+
+    if not is_saved { set_disk_fault(:full) }
+    move_clock(at(if is_late { "11:15" } else { "11:10" }) - now())
+    wait(2m)
+    set_disk_fault(:ok)
+    wait(1s)  // The store looks for room once a second, and by now the job tries far less often.
+    changed = lab.ann.patch(experiment, due_body(at("14:00")))
+
+    move_clock(10m)
+    moves = List.filled_by(names.size, i => {
+      lab.client(names[i]).put("{jars[i]}/place", `{"place":"cupboard"}`).status()
+    })
+
+    expect moves.all(status => status is 200 | 404 | 409)
+    expect changed.int_at("ended_jars") == moves.count(status => status == 409)
+  })
+}
