@@ -30,6 +30,7 @@ The ticket for changing `due` leaves these open, so they were decided here. The 
 16. One busy class doesn't cost me a seal or a new `due` that I sent in time, and one that's sent late still
     revives no jar.
 17. Once my jar in an experiment is sealed, only my teacher can take it away, unless I delete my account.
+18. `ended_jars` counts just the jars that the new `due` didn't reach.
 
 ## Other rules
 - Anyone who starts a class is its teacher, and nothing limits what all the classes store together.

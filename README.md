@@ -65,7 +65,7 @@ JAR stands for `/classes/:class/jars/:id`, and EXP for `/classes/:class/experime
 | `GET JAR/report`, `GET JAR/report.svg` | either | An opened jar's curves and extinctions, as data or a picture |
 | `POST /classes/:class/experiments` | the teacher | Gives every student a jar: `{name, due, days, liters, speed, choice}` |
 | `GET /classes/:class/experiments` | either | The class's `experiments`, oldest first |
-| `PATCH EXP` | the teacher | Changes its `{due}` to another time in the future |
+| `PATCH EXP` | the teacher | Changes its `{due}` to another time in the future, and counts its `ended_jars` |
 | `POST EXP/jars` | the teacher | Gives a jar to a `{student}` who has none in it, until it's due |
 | `DELETE EXP` | the teacher | Removes it, with its jars |
 | `GET EXP/results`, `GET EXP/results.csv` | the teacher | A ranked row for each student, as data or a spreadsheet |
@@ -88,7 +88,8 @@ another class waits about 0.2 s at most. slow/full_class.stet checks that, and s
 
 The teacher can move `due` earlier or later, even once it has passed. Jars that are still running or being
 stocked then go by the new one, and so does giving out jars. A jar whose time was already up stays opened or
-missed. For 500 jars, the change takes about 5 ms.
+missed. The answer is the experiment with `ended_jars`, which is how many of its jars the new `due` didn't reach,
+including those that have yet to be worked out. For 500 jars, the change takes about 5 ms.
 
 A student who has a sealed or opened jar in one of the class's experiments can't leave by themselves, and gets
 409 `in_experiment`. The teacher can still remove them. Deleting their account still erases their jars, so
@@ -165,7 +166,8 @@ that copy. That it gets them from its experiment is only checked on every save.
   That the background job does work them out, and how soon, is only tested.
 - A new `due` changes nothing else in it, and can't be before an hour that it has lived. A jar only refuses
   one in the future if it's ahead of the server's clock, as when that has been set back. Once its time is
-  up, a new `due` makes no difference to it, even if its result has yet to be worked out.
+  up, a new `due` makes no difference to it, even if its result has yet to be worked out. That `ended_jars`
+  counts just those jars is only tested.
 - A rank is one more than the number of higher scores among the rows. Which rows there are, their order,
   that they agree with the reports, the `shortages` and the spreadsheet are only tested.
 
@@ -197,7 +199,7 @@ enough, and so how soon anyone is answered, is only tested.
 - Until a sealed jar is opened, no reply or refusal about it depends on what's inside or on its readings,
   whoever asks, except for a visit's cloudiness and animals. Those are the drifting algae and bacteria as
   one percentage, and a count of each animal that's in view. This covers its row in the results too,
-  whether it refuses a new `due` or its student's leaving, and the size of its turn.
+  whether it takes a new `due` or lets its student leave, and the size of its turn.
 - Once a jar's time is up, its stage is never given as `stocking` or `sealed`. That's proved only until the
   jar is saved as opened or missed, and from then on it's only tested. A write that's repeated with its
   idempotency key is an exception, since it gets its first answer.

@@ -35,6 +35,7 @@ data ExperimentResponse is Json {
   liters: Int,
   speed: Int,
   choice: Stock,
+  ended_jars: Int? = none,  // Only a change of `due` has this.
 }
 
 fn describe(id: Str, experiment: Experiment) -> ExperimentResponse {
@@ -93,12 +94,13 @@ fn change_due(
     experiment = Experiment { ..access.own_experiment(state, viewer, class, id), due: new.due }
     if new.due <= tx.now { fail past_due }
 
-    change_due_of_jars(edit state, viewer, class, id, new.due, tx.now)
+    ended_jars = change_due_of_jars(edit state, viewer, class, id, new.due, tx.now)
     state.experiments.put((class, id), Private(viewer.id, experiment))
-    http.json_of(200, describe(id, experiment))
+    http.json_of(200, ExperimentResponse { ..describe(id, experiment), ended_jars })
   })
 }
 
+// Returns how many of them it doesn't reach.
 fn change_due_of_jars(
   edit state: State,
   viewer: Viewer,
@@ -106,7 +108,8 @@ fn change_due_of_jars(
   experiment: Str,
   due: Moment,
   now: Moment,
-) {
+) -> Int {
+  var ended = 0
   for (_, id) in state.jars.all_by(it => it.experiment).under((class, experiment)).keys() {
     invariant identical(state, State { ..old state, jars: state.jars, alarms: state.alarms })
     invariant every key: (Text, Text) {
@@ -114,8 +117,10 @@ fn change_due_of_jars(
         or (key.0 == class and has_at_most_new_due(old state, state, key, now))
     }
 
-    replies.change_due(edit state, viewer, class, id, due, now)
+    if not replies.change_due(edit state, viewer, class, id, due, now) { ended += 1 }
   }
+
+  ended
 }
 
 fn delete(caller: SignedIn<Text>, request: Request, class: Str, id: Str) -> Response {

@@ -36,6 +36,7 @@ type Outcome =
   | listed(Row)
   | counted(Int)
   | seen(Sight)
+  | reached(Bool)
   | refused(error.Error)
 
 inline fn reply_to(edit state: State, asked: Asked, request: Request) -> Outcome {
@@ -50,10 +51,7 @@ inline fn reply_to(edit state: State, asked: Asked, request: Request) -> Outcome
     :result_row(name) => :listed(replies.result_row(state, viewer, class, id, name, now))
     :hours_behind => :counted(replies.hours_behind(state, viewer, class, id, now))
     :visit => :seen(replies.visit(edit state, viewer, class, id, now))
-    :change_due(due) => {
-      replies.change_due(edit state, viewer, class, id, due, now)
-      :described(none)
-    }
+    :change_due(due) => :reached(replies.change_due(edit state, viewer, class, id, due, now))
     :refuse_if_entered => {
       replies.refuse_if_entered(state, viewer, class, id)
       :described(none)

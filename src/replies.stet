@@ -110,7 +110,7 @@ pub fn visit(edit state: State, viewer: Viewer, class: Str, id: Str, now: Moment
   sight
 }
 
-// One jar's part in a change of its experiment's `due`. All that it can tell is a refusal.
+// One jar's part in a change of its experiment's `due`. Returns whether that reached it.
 pub fn change_due(
   edit state: State,
   viewer: Viewer,
@@ -118,10 +118,12 @@ pub fn change_due(
   id: Str,
   due: Moment,
   now: Moment,
-) {
+) -> Bool {
   var found = access.jar(state, viewer, class, id)
+  is_reached = not found.jar.is_over(now)
   found.jar.change_due(due, now)
   state.save_jar(class, id, found.student, found.jar, [])
+  is_reached
 }
 
 // One jar's part in its student's leaving the class. All that it can tell is a refusal.
