@@ -64,6 +64,8 @@ The ticket for changing `due` leaves these open, so they were decided here. The 
 - Until a jar whose time is up has been worked out, reading it, its report, a page of jars that reaches it
   or its experiment's results gets 503 `not_ready`. Changing or visiting it already gets 409 `opened`.
 - A write that's repeated with its idempotency key gets its first answer, even if the jar's time is now up.
+  The exceptions: starting a class again gets 409 `already_done`, signing up again gets 409 `taken`, logging
+  in again gets a new token, and logging out or deleting an account again gets 401.
 - A seal or a change of `due` counts if the store gets to it before `due`, though a jar may read as `missed` or
   `not_ready` until that's saved. For rule 16, "in time" is a second or more before `due`.
 - A visit, a move or an opening counts from when its turn comes, and not from when it was sent.

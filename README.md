@@ -41,7 +41,8 @@ api $bo GET $jar/report.svg > /tmp/jar.svg
 ```
 
 ## Routes
-Bodies are JSON. A write may have an `idempotency-key` header, which makes it safe to send again.
+Bodies are JSON. A write may have an `idempotency-key` header, which makes it safe to send again. NOTES.md
+says what the repeat gets.
 JAR stands for `/classes/:class/jars/:id`, and EXP for `/classes/:class/experiments/:id`.
 
 | Route | Who | What |
