@@ -572,6 +572,23 @@ test "only the teacher changes `due`, to the future, and nothing with it" with s
   })
 }
 
+test "a `due` in the past is refused even if no jar is running" with scenarios {
+  with_server(() => {
+    has_students = each(false, true)
+    lab = new_lab(["bo", "cy"].first_items(if has_students { 2 } else { 0 }))
+    experiment = lab.set_for("12:00")
+    if has_students {
+      _ = lab.seal("bo")
+      wait_until("12:10")
+      expect lab.stage(lab.jar("bo")) == "opened" and lab.stage(lab.jar("cy")) == "missed"
+    }
+
+    before = lab.list().body
+    expect_error(lab.ann.patch(experiment, due_body(now() - 1m)), 400, "past_due")
+    expect lab.list().body == before
+  })
+}
+
 test "a new `due` leaves other experiments and other jars alone" with scenarios {
   with_server(() => {
     lab = new_lab(["bo", "cy", "di"])
