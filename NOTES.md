@@ -1,12 +1,7 @@
 # Notes
 
 ## Open questions
-The ticket for changing `due` leaves these open, so they were decided here. The owner may want otherwise.
-- **Does a later `due` bring back a jar whose time was already up?** No, by rule 11: an opened jar keeps its
-  result, even if that had yet to be worked out, and a missed jar stays missed. To give its student another
-  go, the teacher throws it away and gives a new one, which has to be stocked again.
-- **What if the server's clock has been set back, and a running jar is already past the new `due`?** The change
-  gets 400 `past_due`, since the jar would break rule 11.
+None.
 
 ## Rules that must always hold
 1. The carbon and the nitrogen in my sealed jar never change by a single unit.
@@ -35,6 +30,7 @@ The ticket for changing `due` leaves these open, so they were decided here. The 
 ## Other rules
 - Anyone who starts a class is its teacher, and nothing limits what all the classes store together.
 - The teacher can't look inside a sealed jar. They see what the student sees.
+- Anyone may try a stock out in a class of their own.
 - A visit may take longer for a living jar than for a dead one.
 - An opened jar can't be sealed again, but the teacher can give the student another.
 - A jar starts on the desk, and can be moved before it's sealed. It needs something alive to be sealed.
@@ -55,11 +51,13 @@ The ticket for changing `due` leaves these open, so they were decided here. The 
 - If the server's clock is set back, a jar waits for it. One that has been saved as opened or missed
   stays so.
 - A student who leaves a class or is removed loses their jars in it, even those in experiments, and
-  rejoining brings no new ones. Removing one also changes the code.
+  rejoining brings no new ones. The class's code changes only when the teacher removes a student.
 - A sealed jar in an experiment keeps its student from leaving even while its result is being worked out.
 - When a student or an experiment goes, the jars' readings are deleted in the background, just afterward.
 - If the teacher throws away a jar that's in an experiment, its student has none there, and can be given
   another until `due`. Giving one to someone who isn't in the class gets 404.
+- A later `due` brings back no opened or missed jar, even one that has yet to be worked out.
+- A `due` that a running jar is already past, as when the clock has been set back, gets 400 `past_due`.
 - A jar's time is up at `due` itself, and it lives only the whole hours before then.
 - Until a jar whose time is up has been worked out, reading it, its report, a page of jars that reaches it
   or its experiment's results gets 503 `not_ready`. Changing or visiting it already gets 409 `opened`.

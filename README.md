@@ -14,6 +14,10 @@ set one experiment for the whole class, and compare the results.
 
 It listens on 127.0.0.1:8080 and keeps its data in data/. `HOST`, `PORT` and `DATA` change those.
 
+**Anyone who can reach the server may sign up and teach,** and nothing limits what they store together. So
+strangers can fill it, and sealing a jar then gets 507, in every class. Keep it where only your school can
+reach it.
+
 In another shell, this plays a jar in which a day takes a tenth of a second:
 
 ```sh
