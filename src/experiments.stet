@@ -111,6 +111,7 @@ fn change_due_of_jars(
 ) -> Int {
   var ended = 0
   for (_, id) in state.jars.all_by(it => it.experiment).under((class, experiment)).keys() {
+    // Nothing else changes. The proofs get by without this, but only by a much longer search.
     invariant identical(state, State { ..old state, jars: state.jars, alarms: state.alarms })
     invariant every key: (Text, Text) {
       identical(state.jars.row(key), (old state).jars.row(key))

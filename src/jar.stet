@@ -132,7 +132,12 @@ pub fn Jar.new(design: Design) -> Jar { Jar { design } }
 pub fn Jar.sealed_at(self) -> Moment? { @sealed?.at }
 
 // Whether it has been sealed in an experiment, so that it has a result, or will have.
-pub fn Jar.is_entered(self) -> Bool { @design.terms is not none and @sealed is not none }
+pub fn Jar.is_entered(self) -> Bool {
+  // It stays so, even once it's opened or its time is up.
+  claim if @design.terms is not none and @sealed_at() is not none { result }
+
+  @design.terms is not none and @sealed is not none
+}
 
 // When it will open by itself, or be missed. Returns none if that has been saved already, or it
 // isn't in an experiment.
