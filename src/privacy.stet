@@ -141,6 +141,10 @@ pub fn visit_hides(edit state: State, asked: Asked, twins: Twins) -> ProofOnly<B
 
   (first, second) = outcomes(edit state, asked, :visit, twins)
   spec are_alike = twins.one.differs_only_inside(twins.two)
+
+  // Without these two, the next step takes a much longer search.
+  prove first is :seen(_) | :refused(_) and second is :seen(_) | :refused(_)
+  prove if are_alike { (first is :refused(_)) == (second is :refused(_)) }
   prove if are_alike { (first is :seen(_)) == (second is :seen(_)) }
   prove if are_alike and first is not :seen(_) { identical(first, second) }
   prove if first is :seen(a) { a.is_at(twins.one.age_by(asked.now)) }
