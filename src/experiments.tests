@@ -3,7 +3,8 @@ import json
 import tasks
 import time
 import server/scenarios { TestClient, checkpoint, kill, move_clock, set_disk_fault, start, wait }
-import ./main { enroll, sign_up, with_server }
+import ./main { with_server }
+import ./scenes/classroom { enroll, sign_up }
 import ./samples { balanced, report_after }
 import ./stock { usual_choice, Stock }
 import ./window { Place }

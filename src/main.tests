@@ -8,28 +8,11 @@ import server/scenarios {
 }
 import server/two_worlds
 import ./samples { balanced, report_after, report_with_moves }
+import ./scenes/classroom { enroll, log_in, sign_up }
 import ./stock { Stock }
 import ./window { Place }
 
 pub fn with_server(scenario: fn()) { scenarios.run(main, scenario) }
-
-pub fn sign_up(name: Str) -> TestClient {
-  as_user(name).with_login(anonymous().post("/join", "name={name}&password={name}+password", :form))
-}
-
-fn log_in(name: Str) -> TestClient {
-  as_user(name)
-    .with_login(anonymous().post("/login", "name={name}&password={name}+password", :form))
-}
-
-test "anyone who is signed in can start a class" with scenarios {
-  with_server(() => {
-    ann = sign_up("ann")
-    expect ann.post("/classes", `{"name":"Biology"}`).text_at("code").size == 16
-    expect ann.post("/classes", `{"name":" "}`).status() == 400
-    expect anonymous().post("/classes", `{"name":"Biology"}`).status() == 401
-  })
-}
 
 // A teacher and a student in one class. `path` is the class's.
 data Classroom {
@@ -40,10 +23,6 @@ data Classroom {
   code: Text,
 }
 
-pub fn enroll(student: TestClient, code: Str) -> Reply {
-  student.post("/enrollments", json.object().put("code", code).finish())
-}
-
 fn new_classroom(teacher_name: Str = "ann", student_name: Str = "bo") -> Classroom {
   (teacher, student) = (sign_up(teacher_name), sign_up(student_name))
   class = teacher.post("/classes", json.object().put("name", "{teacher_name}'s class").finish())
@@ -51,34 +30,6 @@ fn new_classroom(teacher_name: Str = "ann", student_name: Str = "bo") -> Classro
   expect enroll(student, code).status() == 201
   student_id = teacher.get("{path}/students").text_at("students.0.id")
   Classroom { teacher, student, student_id, path, code }
-}
-
-test "a student joins with the code, which only the teacher is shown" with scenarios {
-  with_server(() => {
-    room = new_classroom()
-    expect room.teacher.get("{room.path}/students").text_at("students.0.name") == "bo"
-    expect room.teacher.get("/classes").text_at("classes.0.code") == room.code
-    expect room.student.get("/classes").text_at("classes.0.role") == "student"
-    expect not room.student.get("/classes").contains(room.code)
-    expect room.student.get("{room.path}/students").status() == 403
-    expect enroll(room.teacher, room.code).status() == 409
-    expect enroll(sign_up("cy"), each("", "wrong", "x".repeat(50_000))).status() == 404
-  })
-}
-
-test "a student who leaves can come back, and one who's sent away can't" with scenarios {
-  with_server(() => {
-    room = new_classroom()
-    seat = "{room.path}/students/{room.student_id}"
-    expect room.student.delete(seat).status() == 204
-    expect enroll(room.student, room.code).status() == 201
-
-    expect room.teacher.delete(room.path).status() == 409
-    expect room.teacher.delete(seat).status() == 204
-    expect enroll(room.student, room.code).status() == 404
-    expect room.student.get("/classes").int_at("classes.size") == 0
-    expect room.teacher.delete(room.path).status() == 204
-  })
 }
 
 // Gives the student a jar, and returns its path. By default, a day in it takes an hour.
@@ -493,44 +444,6 @@ test "a move that was acknowledged outlasts a power failure" with scenarios {
   })
 }
 
-test "when either account is deleted, the jar goes too" with scenarios {
-  with_server(() => {
-    room = new_classroom()
-    jar = room.sealed_jar()
-    wait(5m)
-    expect visit(room.student, jar).status() == 200
-
-    (leaver, other) = each((room.teacher, room.student), (room.student, room.teacher))
-    expect leaver.delete("/me").status() == 204
-    wait(1m)
-    expect other.get(jar).status() == 404
-  })
-}
-
-test "a student who leaves or is sent away loses their jars, even if the power fails"
-    with scenarios {
-  with_server(() => {
-    room = new_classroom()
-    jars = [room.sealed_jar(), room.sealed_jar()]
-    wait(1h)
-    for jar in jars { expect visit(room.student, jar).status() == 200 }
-
-    remover = each(room.student, room.teacher)
-    expect remover.delete("{room.path}/students/{room.student_id}").status() == 204
-    if each(false, true) {
-      power_loss()
-      start([])
-    }
-
-    for jar in jars {
-      expect room.student.get(jar).status() == 404 and room.teacher.get(jar).status() == 404
-    }
-
-    wait(1m)
-    expect room.teacher.get("{room.path}/jars").int_at("jars.size") == 0
-  })
-}
-
 test "anyone can read the catalog" with scenarios {
   with_server(() => {
     catalog = anonymous().get("/catalog")
@@ -538,15 +451,6 @@ test "anyone can read the catalog" with scenarios {
     expect catalog.text_at("species.2.name") == "water_fleas"
     expect catalog.text_at("species.2.eats") == "green_algae"
     expect catalog.text_at("places.3.name") == "windowsill"
-  })
-}
-
-test "an old session needs the password to delete the account" with scenarios {
-  with_server(() => {
-    ann = sign_up("ann")
-    wait(day)
-    expect ann.delete("/me").status() == 403
-    expect ann.call("DELETE", "/me", `{"password":"ann password"}`).status() == 204
   })
 }
 

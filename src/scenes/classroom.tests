@@ -1,0 +1,109 @@
+// What the scenes share. A scene runs the real server on a simulated network, disk and clock.
+import json { Json }
+import server/scenarios { Reply, TestClient, anonymous, as_user }
+import ../samples { balanced }
+import ../stock { Stock }
+import ../window { Place }
+
+pub fn expect_error(reply: Reply, status: Int, code: Str) {
+  expect reply.status() == status and reply.text_at("error") == code
+}
+
+pub data Member { client: TestClient, id: Text }
+
+fn join(name: Str) -> Member {
+  login = json.object().put("name", name).put("password", "{name} password").finish()
+  joined = anonymous().post("/join", login)
+  Member { client: as_user(name).with_login(joined), id: joined.text_at("id") }
+}
+
+pub fn sign_up(name: Str) -> TestClient { join(name).client }
+
+pub fn log_in(name: Str) -> TestClient {
+  as_user(name)
+    .with_login(anonymous().post("/login", "name={name}&password={name}+password", :form))
+}
+
+pub fn enroll(student: TestClient, code: Str) -> Reply {
+  student.post("/enrollments", json.object().put("code", code).finish())
+}
+
+// A class and the people in it. `path` is the class's, and `students` is by name.
+pub data Classroom {
+  teacher: TestClient,
+  path: Text,
+  code: Text,
+  students: Map<Text, Member> = Map(),
+}
+
+pub fn new_classroom(students: [Str] = ["bo"], teacher: Str = "ann") -> Classroom {
+  client = sign_up(teacher)
+  class = client.post("/classes", json.object().put("name", "{teacher}'s class").finish())
+  (path, code) = ("/classes/{class.text_at("id")}", class.text_at("code"))
+  var room = Classroom { teacher: client, path, code }
+  for name in students { room.admit(name) }
+  room
+}
+
+// Signs a new student up, and enrolls them.
+pub fn Classroom.admit(edit self, name: Str) {
+  student = join(name)
+  expect enroll(student.client, @code).status() == 201
+  @students[name] = student
+}
+
+fn Classroom.member(self, name: Str) -> Member {
+  @students.get(name) else panic("there's no {name}")
+}
+
+pub fn Classroom.student(self, name: Str) -> TestClient { @member(name).client }
+pub fn Classroom.id_of(self, name: Str) -> Text { @member(name).id }
+
+// The path that's deleted to take a student out of the class.
+pub fn Classroom.seat(self, name: Str) -> Text { "{@path}/students/{@id_of(name)}" }
+pub fn Classroom.leave(self, name: Str) -> Reply { @student(name).delete(@seat(name)) }
+
+// How many "jars" or "experiments" the teacher sees.
+pub fn Classroom.count(self, what: Str) -> Int {
+  @teacher.get("{@path}/{what}?limit=200").int_at("{what}.size")
+}
+
+// A jar, and who makes the requests about it. That's its student, unless `by` says otherwise.
+pub data TestJar { client: TestClient, path: Text }
+
+data NewJar is Json { student: Text, speed: Int?, choice: Stock? }
+
+// Gives a student a jar that isn't in any experiment. By default, a day in it takes an hour.
+pub fn Classroom.give_jar(self, name: Str, speed: Int? = none, choice: Stock? = none) -> TestJar {
+  body = json.encode(NewJar { student: @id_of(name), speed, choice })
+  id = @teacher.post("{@path}/jars", body).text_at("id")
+  TestJar { client: @student(name), path: "{@path}/jars/{id}" }
+}
+
+pub fn TestJar.by(self, client: TestClient) -> TestJar { TestJar { ..self, client } }
+
+pub fn TestJar.show(self) -> Reply { @client.get(@path) }
+pub fn TestJar.report(self) -> Reply { @client.get("{@path}/report") }
+pub fn TestJar.restock(self, amounts: Str) -> Reply { @client.patch("{@path}/stock", amounts) }
+pub fn TestJar.seal(self) -> Reply { @client.post("{@path}/seal", "") }
+pub fn TestJar.visit(self) -> Reply { @client.post("{@path}/visit", "") }
+pub fn TestJar.open(self) -> Reply { @client.post("{@path}/open", "") }
+
+pub fn TestJar.move(self, place: Place) -> Reply {
+  @client.put("{@path}/place", json.object().put("place", place.name).finish())
+}
+
+// Stocks the jar, and expects that to work.
+pub fn TestJar.stocked(self, stock: Stock = balanced) -> TestJar {
+  expect @restock(json.encode(stock)).status() == 200
+  self
+}
+
+// Stocks the jar, moves it if there's a `place` and seals it, and expects all that to work.
+pub fn TestJar.sealed(self, stock: Stock = balanced, place: Place? = none) -> TestJar {
+  _ = @stocked(stock)
+  if place is some(destination) { expect @move(destination).status() == 200 }
+  reply = @seal()
+  expect reply.status() == 200 and reply.text_at("stage") == "sealed"
+  self
+}
