@@ -38,25 +38,6 @@ fn Classroom.give_jar(self, speed: Int = 24) -> Text {
   "{@path}/jars/{@teacher.post("{@path}/jars", body).text_at("id")}"
 }
 
-test "a student stocks a jar, a little at a time, from the teacher's choice" with scenarios {
-  with_server(() => {
-    room = new_classroom()
-    choice = json.object().put("green_algae", 2).put("nitrate", 5)
-    body = json.object().put("student", room.student_id).object("choice", choice).finish()
-    jar = "{room.path}/jars/{room.teacher.post("{room.path}/jars", body).text_at("id")}"
-
-    expect room.student.patch("{jar}/stock", `{"green_algae":2}`).status() == 200
-    expect room.student.patch("{jar}/stock", `{"nitrate":4}`).status() == 200
-    for bad in [`{"nitrate":6}`, `{"copepods":1}`, `{"nitrate":-1}`, `{"sharks":1}`] {
-      expect room.student.patch("{jar}/stock", bad).status() == 400
-    }
-
-    shown = room.student.get(jar)
-    expect shown.int_at("stock.green_algae") == 2 and shown.int_at("stock.nitrate") == 4
-    expect shown.text_at("stage") == "stocking"
-  })
-}
-
 test "a jar is seen only by its student and their teacher" with scenarios {
   with_server(() => {
     (room, classmate) = (new_classroom(), sign_up("cy"))
@@ -91,107 +72,6 @@ fn Classroom.last_jar(self) -> Text {
 }
 
 fn visit(client: TestClient, jar: Str) -> Reply { client.post("{jar}/visit", "") }
-
-test "a visit shows cloudiness and animals, and nothing else of what's inside" with scenarios {
-  with_server(() => {
-    room = new_classroom()
-    jar = room.sealed_jar()
-    expect visit(each(room.student, room.teacher), jar).body
-      == `{"day":1,"time":"06:00","is_daytime":true,"cloudiness":23,"water":"hazy","animals":`
-        + `[{"species":"water_fleas","count":7},{"species":"ramshorn_snails","count":2}]}`
-
-    label = room.student.get(jar).body
-    wait(day)
-    expect visit(room.student, jar).int_at("day") == 25
-    expect room.student.get(jar).body == label
-  })
-}
-
-test "a sealed jar can be moved, but not restocked" with scenarios {
-  with_server(() => {
-    room = new_classroom()
-    jar = room.sealed_jar()
-    expect room.student.patch("{jar}/stock", `{"nitrate":11}`).status() == 409
-    expect room.student.post("{jar}/seal", "").status() == 409
-    expect room.student.put("{jar}/place", `{"place":"roof"}`).status() == 400
-    expect room.teacher.put("{jar}/place", `{"place":"cupboard"}`).status() == 403
-    expect room.student.put("{jar}/place", `{"place":"cupboard"}`).text_at("place") == "cupboard"
-    wait(2 * day)
-    expect visit(room.student, jar).int_at("animals.size") == 0
-  })
-}
-
-test "a jar lives on while the server is down" with scenarios {
-  with_server(() => {
-    room = new_classroom()
-    jar = room.sealed_jar()
-    kill()
-    wait(10h)
-    start([])
-    expect visit(room.student, jar).int_at("day") == 11
-  })
-}
-
-test "dead animals stay dead when the server's clock is set back" with scenarios {
-  with_server(() => {
-    room = new_classroom()
-    jar = room.sealed_jar(Stock { water_fleas: 5 })
-    wait(day)
-    seen = visit(room.student, jar)
-    expect seen.int_at("animals.size") == 0
-    move_clock(0s - 23h)
-    expect visit(room.student, jar).body == seen.body
-  })
-}
-
-test "stock that races with the seal is either in the jar or refused" with scenarios {
-  with_server(() => {
-    room = new_classroom()
-    jar = room.give_jar()
-    _ = room.student.patch("{jar}/stock", `{"ramshorn_snails":1}`)
-    statuses = simulate(only: [], () => tasks.map_index(3, i => {
-      if i == 0 {
-        return room.student.patch("{jar}/stock", `{"ramshorn_snails":5}`).status()
-      }
-
-      room.student.post("{jar}/seal", "").status()
-    }))
-
-    expect statuses[1..].sorted() == [200, 409]
-    snails = if statuses[0] == 200 { 5 } else { 1 }
-    expect visit(room.student, jar).int_at("animals.0.count") == snails
-    expect room.student.get(jar).int_at("stock.ramshorn_snails") == snails
-  })
-}
-
-test "opening a jar reveals its curves and its extinctions, and ends it" with scenarios {
-  with_server(() => {
-    room = new_classroom()
-    jar = room.sealed_jar(Stock { ..balanced, bacteria: 0 })
-    wait(100h)
-    expect each(room.student, room.teacher).get("{jar}/{each("report", "report.svg")}").status()
-      == 409
-    expect room.teacher.post("{jar}/open", "").status() == 403
-    expect room.student.post("{jar}/open", "").text_at("stage") == "opened"
-
-    report = room.teacher.get("{jar}/report")
-    expect report.int_at("days_sealed") == 100 and report.int_at("hours.size") == 201
-    expect report.text_at("populations.2.species") == "water_fleas"
-    expect report.text_at("populations.2.extinction.shortage") == "food"
-    expect report.json_at("populations.0.extinction") == "null"
-    expect room.teacher.get("{room.path}/jars").int_at("jars.0.web_days")
-      == report.int_at("web_days")
-
-    picture = room.student.get("{jar}/report.svg")
-    expect picture.header("content-type") == "image/svg+xml; charset=utf-8"
-    expect picture.contains("water fleas: short of food")
-
-    wait(10h)
-    expect visit(room.student, jar).status() == 409
-    expect room.student.put("{jar}/place", `{"place":"cupboard"}`).status() == 409
-    expect room.student.get("{jar}/report").body == report.body
-  })
-}
 
 test "no route lets a classmate near a jar, at any stage" with scenarios {
   with_server(() => {
@@ -337,122 +217,8 @@ test "a classmate can't tell that a student has a jar" with scenarios {
   })
 }
 
-test "the order that species are added in makes no difference" with scenarios {
-  with_server(() => {
-    room = new_classroom()
-    additions = [`{"green_algae":1}`, `{"water_fleas":40}`, `{"copepods":40}`, `{"bacteria":2}`]
-    jars = [additions.map(one => one), additions.reversed()].map(order => {
-      jar = room.give_jar(speed: 31_536_000)
-      for addition in order { _ = room.student.patch("{jar}/stock", addition) }
-      _ = room.student.post("{jar}/seal", "")
-      jar
-    })
-
-    wait(1m)
-    for jar in jars { _ = room.student.post("{jar}/open", "") }
-    reports = jars.map(jar => room.student.get("{jar}/report"))
-    expect reports[0].int_at("populations.size") == 4 and reports[0].body == reports[1].body
-  })
-}
-
 // At this speed, a day in the jar takes a minute.
 const day_a_minute = 1_440
-
-fn Classroom.visit_at_once(self, jar: Str) -> List<Reply> {
-  tasks.map_index(3, i => visit(if i == 0 { @teacher } else { @student }, jar))
-}
-
-// Opens a balanced jar, expects the report of one that was never visited, and returns its age.
-fn Classroom.open_and_compare(self, jar: Str) -> Int {
-  expect @student.post("{jar}/open", "").status() == 200
-  report = @student.get("{jar}/report")
-  age = report.int_at("hours.{report.int_at("hours.size") - 1}")
-  expect report.body == json.encode(report_after(balanced, age * 1h))
-  age
-}
-
-// A clock that jumps before the first visit looks like another time having passed, so that fault
-// has the next test to itself.
-test "whatever fails during visits, a jar ends up like one that was left alone" with scenarios {
-  with_server(() => {
-    room = new_classroom()
-    jar = room.sealed_jar(speed: day_a_minute)
-    wait(2m)
-    _ = simulate(except: [:clock_jump], () => room.visit_at_once(jar))
-    expect room.open_and_compare(jar) >= 48
-  })
-}
-
-test "if the clock jumps during visits, a jar keeps the hours that were seen" with scenarios {
-  with_server(() => {
-    room = new_classroom()
-    jar = room.sealed_jar(speed: day_a_minute)
-    wait(2m)
-    expect visit(room.student, jar).int_at("day") == 3
-    _ = simulate(only: [:clock_jump], () => room.visit_at_once(jar))
-    expect room.open_and_compare(jar) >= 48
-  })
-}
-
-type Event = student_visits | teacher_visits | moved(Place) | crash
-type Events = List<Event> where it.size <= 10
-
-test "whoever visits between the moves, the report is the same" (events: Events) with scenarios {
-  with_server(() => {
-    room = new_classroom()
-    jar = room.sealed_jar(speed: 1)
-    var moves = List<(Duration, Place)>(), elapsed = 20m
-    wait(elapsed)
-    for event in events {
-      // Events fall before, on and after a reading, and well inside an hour.
-      wait(4h)
-      elapsed += 4h
-      match event {
-        :student_visits => expect visit(room.student, jar).status() == 200
-        :teacher_visits => expect visit(room.teacher, jar).status() == 200
-        :moved(place) => {
-          expect room.student.put("{jar}/place", json.object().put("place", place.name).finish())
-              .status()
-            == 200
-          moves.push((elapsed, place))
-        }
-        :crash => {
-          kill()
-          start([])
-        }
-      }
-    }
-
-    expect room.student.post("{jar}/open", "").status() == 200
-    expect room.student.get("{jar}/report").body
-      == json.encode(report_with_moves(balanced, moves, elapsed))
-  })
-}
-
-test "a move that was acknowledged outlasts a power failure" with scenarios {
-  with_server(() => {
-    room = new_classroom()
-    jar = room.sealed_jar(speed: day_a_minute)
-    wait(1m)
-    expect room.student.put("{jar}/place", `{"place":"windowsill"}`).status() == 200
-    power_loss()
-    start([])
-    wait(1m)
-    _ = room.student.post("{jar}/open", "")
-    report = room.student.get("{jar}/report")
-    expect report.text_at("places.1") == "desk" and report.text_at("places.2") == "windowsill"
-  })
-}
-
-test "anyone can read the catalog" with scenarios {
-  with_server(() => {
-    catalog = anonymous().get("/catalog")
-    expect catalog.int_at("species.size") == 8
-    expect catalog.text_at("species.2.name") == "water_fleas"
-    expect catalog.text_at("species.2.eats") == "green_algae"
-    expect catalog.text_at("places.3.name") == "windowsill"
-  })
-}
 
 // A customer is a class. The next two tests find each route by themselves.
 fn set_up_customer(name: Str) -> Customer {

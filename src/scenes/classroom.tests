@@ -5,6 +5,12 @@ import ../samples { balanced }
 import ../stock { Stock }
 import ../window { Place }
 
+// At this speed, a day in the jar takes a minute.
+pub const day_a_minute = 1_440
+
+// The fastest, at which ten years take ten seconds.
+pub const top_speed = 31_536_000
+
 pub fn expect_error(reply: Reply, status: Int, code: Str) {
   expect reply.status() == status and reply.text_at("error") == code
 }
@@ -78,6 +84,20 @@ pub fn Classroom.give_jar(self, name: Str, speed: Int? = none, choice: Stock? = 
   body = json.encode(NewJar { student: @id_of(name), speed, choice })
   id = @teacher.post("{@path}/jars", body).text_at("id")
   TestJar { client: @student(name), path: "{@path}/jars/{id}" }
+}
+
+// A student's jars, oldest first.
+pub fn Classroom.jars(self, name: Str) -> List<TestJar> {
+  client = @student(name)
+  page = client.get("{@path}/jars")
+  List.filled_by(page.int_at("jars.size"), i => {
+    TestJar { client, path: "{@path}/jars/{page.text_at("jars.{i}.id")}" }
+  })
+}
+
+// A student's newest jar.
+pub fn Classroom.jar(self, name: Str) -> TestJar {
+  @jars(name).last() else panic("{name} has no jar")
 }
 
 pub fn TestJar.by(self, client: TestClient) -> TestJar { TestJar { ..self, client } }
