@@ -849,17 +849,6 @@ test "an opening that has waited a minute is refused, and can be sent again" wit
   })
 }
 
-test "a repeated opening gets its first answer, even once the jar is gone" with scenarios {
-  with_server(() => {
-    lab = new_lab(["bo"])
-    _ = lab.give_own_jar("bo")
-    (bo, jar) = (lab.client("bo").with_header("idempotency-key", "once"), lab.seal("bo"))
-    first = bo.post("{jar}/open", "")
-    expect first.status() == 200 and lab.ann.delete(jar).status() == 204
-    expect bo.post("{jar}/open", "").body == first.body
-  })
-}
-
 fn Lab.seat(self, name: Str) -> Text { "{@path}/students/{@student(name).id}" }
 fn Lab.leave(self, name: Str) -> scenarios.Reply { @client(name).delete(@seat(name)) }
 

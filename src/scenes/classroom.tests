@@ -1,6 +1,6 @@
 // What the scenes share. A scene runs the real server on a simulated network, disk and clock.
 import json { Json }
-import server/scenarios { Reply, TestClient, anonymous, as_user }
+import server/scenarios { Reply, TestClient, anonymous, as_user, checkpoint }
 import ../samples { balanced }
 import ../stock { Stock }
 import ../window { Place }
@@ -10,6 +10,8 @@ pub const day_a_minute = 1_440
 
 // The fastest, at which ten years take ten seconds.
 pub const top_speed = 31_536_000
+
+pub fn now() -> Moment { Moment.from_ms(checkpoint().at) }
 
 pub fn expect_error(reply: Reply, status: Int, code: Str) {
   expect reply.status() == status and reply.text_at("error") == code
@@ -127,3 +129,26 @@ pub fn TestJar.sealed(self, stock: Stock = balanced, place: Place? = none) -> Te
   expect reply.status() == 200 and reply.text_at("stage") == "sealed"
   self
 }
+
+data NewExperiment is Json { name: Text, due: Moment, days: Int, speed: Int? }
+
+// Sets an experiment, and returns its path.
+pub fn Classroom.set_experiment(
+  self,
+  due: Moment,
+  days: Int = 100,
+  speed: Int? = none,
+  name: Str = "Light",
+) -> Text {
+  body = json.encode(NewExperiment { name, due, days, speed })
+  made = @teacher.post("{@path}/experiments", body)
+  expect made.status() == 201
+  "{@path}/experiments/{made.text_at("id")}"
+}
+
+// Asks to give a student a jar in an experiment.
+pub fn Classroom.give_in(self, experiment: Str, name: Str) -> Reply {
+  @teacher.post("{experiment}/jars", json.object().put("student", @id_of(name)).finish())
+}
+
+pub fn due_body(due: Moment) -> Text { json.object().put("due", due).finish() }
