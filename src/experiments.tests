@@ -6,7 +6,7 @@ import server/scenarios { TestClient, checkpoint, kill, move_clock, set_disk_fau
 import ./main { with_server }
 import ./scenes/classroom { enroll, sign_up }
 import ./samples { balanced, report_after }
-import ./stock { usual_choice, Stock }
+import ./stock { Stock }
 import ./window { Place }
 
 data Student { client: TestClient, id: Text }
@@ -58,83 +58,6 @@ fn Lab.give_own_jar(self, name: Str) -> Text {
   "{@path}/jars/{@ann.post("{@path}/jars", body).text_at("id")}"
 }
 
-test "setting an experiment gives every student one empty jar" with scenarios {
-  with_server(() => {
-    lab = new_lab()
-    made = lab.try_to_set(days: 100, speed: 8_640_000)
-    expect made.status() == 201 and lab.count("jars") == 5
-    for _, student in lab.students {
-      jars = student.client.get("{lab.path}/jars")
-      expect jars.int_at("jars.size") == 1 and jars.text_at("jars.0.stage") == "stocking"
-      expect jars.text_at("jars.0.experiment") == made.text_at("id")
-      expect jars.int_at("jars.0.speed") == 8_640_000
-      expect jars.json_at("jars.0.stock") == json.encode(Stock {})
-    }
-
-    expect not lab.ann.get(lab.give_own_jar("bo")).contains("experiment")
-  })
-}
-
-test "anyone in the class can list its experiments, oldest first" with scenarios {
-  with_server(() => {
-    lab = new_lab(["bo"])
-    list = "{lab.path}/experiments"
-    first = lab.ann.post(list, `{"name":"Z","due":"2031-01-01T13:00:00+01:00"}`)
-    expect first.body
-      == `{"id":"`
-        + first.text_at("id")
-        + `","name":"Z","due":"2031-01-01T12:00:00.000Z",`
-        + `"days":3650,"liters":2,"speed":24,"choice":`
-        + json.encode(usual_choice)
-        + "}"
-
-    body = json.object().put("name", "A").put("due", now() + 1h).put("liters", 7)
-    second = lab.ann.post(list, body.put("choice", balanced).finish())
-    expect each(lab.ann, lab.client("bo")).get(list).body
-      == "\{\"experiments\":[{first.body},{second.body}]}"
-
-    jars = lab.client("bo").get("{lab.path}/jars")
-    expect jars.int_at("jars.1.liters") == 7
-    expect jars.json_at("jars.1.choice") == json.encode(balanced)
-
-    (outsider, valid) = (sign_up("zed"), `{"name":"B","due":"2031-01-01T12:00:00Z"}`)
-    expect lab.client("bo").post(list, valid).status() == 403
-    expect outsider.post(list, valid).status() == 404 and outsider.get(list).status() == 404
-  })
-}
-
-test "if one student has no room for a jar, nothing is made" with scenarios {
-  with_server(() => {
-    lab = new_lab()
-    for _ in 0..20 { _ = lab.give_own_jar("flo") }
-    expect lab.try_to_set().status() == 409
-    expect lab.count("experiments") == 0 and lab.count("jars") == 20
-
-    for bad in [
-      `{"name":"Light","due":"2027-03-01T08:59:00.000Z"}`,
-      `{"name":"Light","due":"2031-01-01T12:00:00.000Z","days":0}`,
-      `{"name":"Light","due":"2031-01-01T12:00:00.000Z","days":3651}`,
-      `{"name":" ","due":"2031-01-01T12:00:00.000Z"}`,
-      `{"name":"Light","due":"2031-01-01T12:00:00.000Z","choice":{"nitrate":1}}`,
-      `{"name":"Light"}`,
-    ] {
-      expect lab.ann.post("{lab.path}/experiments", bad).status() == 400
-    }
-  })
-}
-
-test "a class has at most 50 experiments, which go with it" with scenarios {
-  with_server(() => {
-    lab = new_lab([])
-    for _ in 0..50 { expect lab.try_to_set().status() == 201 }
-    expect lab.try_to_set().status() == 409 and lab.count("experiments") == 50
-
-    // The rules would refuse this if it left any behind.
-    expect lab.ann.delete(lab.path).status() == 204
-    expect lab.ann.get("{lab.path}/experiments").status() == 404
-  })
-}
-
 // The path of the student's first jar.
 fn Lab.jar(self, name: Str) -> Text {
   "{@path}/jars/{@client(name).get("{@path}/jars").text_at("jars.0.id")}"
@@ -166,158 +89,8 @@ fn Lab.expect_report(self, jar: Str, hours: Int) {
   expect @ann.get("{jar}/report").body == json.encode(report_after(balanced, hours * 1h))
 }
 
-test "a jar opens by itself when it has lived its days" with scenarios {
-  with_server(() => {
-    lab = new_lab(["bo", "cy"])
-    _ = lab.set(due_in: 1h, days: 100, speed: 8_640_000)
-    jar = lab.seal("bo")
-    wait(5s)
-    expect lab.ann.get(jar).text_at("stage") == "opened"
-    lab.expect_report(jar, hours: 2_400)
-    expect_all_refused(lab.client("bo"), jar, "opened")
-
-    // Cy's is sealed after the class's alarm has been put off until `due`.
-    expect lab.ann.get(lab.jar("cy")).text_at("stage") == "stocking"
-    later = lab.seal("cy")
-    wait(5s)
-    lab.expect_report(later, hours: 2_400)
-  })
-}
-
-test "jars end at `due`, even if the server is down" with scenarios {
-  with_server(() => {
-    lab = new_lab(["bo", "cy", "di"])
-    experiment = lab.set(due_in: 3h, days: 100, speed: 24)
-    wait(29m)
-    (bos, cys, dis) = (lab.seal("bo"), lab.seal("cy"), lab.jar("di"))
-    expect lab.client("di").patch("{dis}/stock", json.encode(balanced)).status() == 200
-    wait(1h)
-    expect lab.client("cy").post("{cys}/open", "").int_at("web_days") == 1
-    wait(30m)
-    kill()
-    wait(4h)
-    start([])
-    wait(1s)
-
-    // Setting the clock back to before `due` changes none of this.
-    move_clock(each(0h, -5h))
-    lab.expect_report(bos, hours: 60)
-    lab.expect_report(cys, hours: 24)
-    expect lab.ann.get(bos).int_at("web_days") == 2
-    expect lab.ann.get(dis).text_at("stage") == "missed"
-    expect lab.standings(experiment)
-      == ["bo opened 1 2 2 true", "cy opened 2 1 1 true", "di missed null null null null"]
-    expect_all_refused(lab.client("di"), dis, "missed")
-    expect_error(lab.ann.get("{dis}/report"), 409, "not_opened")
-  })
-}
-
-test "a jar isn't shown as running while its outcome can't be saved" with scenarios {
-  with_server(() => {
-    lab = new_lab(["bo", "cy"])
-    experiment = lab.set(due_in: 61s, speed: 1_440)
-    (bos, cys) = (lab.seal("bo"), lab.jar("cy"))
-    set_disk_fault(:full)
-    wait(2m)
-    for page in [bos[..], "{bos}/report", "{bos}/report.svg", "{lab.path}/jars"] {
-      expect_error(each(lab.ann, lab.client("bo")).get(page), 503, "not_ready")
-    }
-
-    expect_error(lab.ann.get("{experiment}/{each("results", "results.csv")}"), 503, "not_ready")
-
-    // A classmate can't tell, and needn't wait.
-    expect lab.client("cy").get(bos).status() == 404
-    expect lab.client("cy").get("{lab.path}/jars").text_at("jars.0.stage") == "missed"
-    expect_error(lab.ann.get("{cys}/report"), 409, "not_opened")
-
-    set_disk_fault(:ok)
-    wait(2m)
-    lab.expect_report(bos, hours: 24)
-  })
-}
-
-test "whatever fails or races as its time runs out, a jar's result is the same" with scenarios {
-  with_server(() => {
-    lab = new_lab(["bo"])
-    _ = lab.set(due_in: 1h, days: 2, speed: 17_280)  // Its days take ten seconds.
-    jar = lab.seal("bo")
-    wait(9_990ms)
-    _ = simulate(() => tasks.map_index(3, i => {
-      wait(i * 10ms)
-      (if i == 1 { lab.ann } else { lab.client("bo") }).post("{jar}/visit", "")
-    }))
-
-    expect scenarios.becomes_true(2h, () => lab.ann.get("{jar}/report").status() == 200)
-    lab.expect_report(jar, hours: 48)
-  })
-}
-
 fn Lab.give(self, experiment: Str, name: Str) -> scenarios.Reply {
   @ann.post("{experiment}/jars", json.object().put("student", @student(name).id).finish())
-}
-
-test "someone who joins late can be given one jar, until it's due" with scenarios {
-  with_server(() => {
-    var lab = new_lab(["bo"])
-    experiment = lab.set(due_in: 1h, speed: 48)
-    lab.admit("gus")
-    gus = lab.student("gus")
-    without_jar = `{"student":"`
-      + gus.id
-      + `","name":"gus","jar":null,"stage":"no_jar",`
-      + `"stock":null,"place":null,"rank":null,"web_days":null,"days_sealed":null,`
-      + `"is_web_alive":null,"extinctions":null}`
-    expect lab.ann.get("{experiment}/results").json_at("rows.1") == without_jar
-
-    given = lab.give(experiment, "gus")
-    expect given.status() == 201 and given.body == gus.client.get(lab.jar("gus")).body
-    expect experiment.ends_with(given.text_at("experiment")) and given.int_at("speed") == 48
-    expect_error(lab.give(experiment, each("bo", "gus")), 409, "has_jar")
-
-    expect gus.client.delete("{lab.path}/students/{gus.id}").status() == 204
-    expect lab.give(experiment, "gus").status() == 404
-    expect lab.standings(experiment) == ["bo stocking null null null null"]
-    expect enroll(gus.client, lab.code).status() == 201
-    expect gus.client.get("{lab.path}/jars").int_at("jars.size") == 0
-    expect lab.ann.get("{experiment}/results").json_at("rows.1") == without_jar
-
-    move_clock(1h)
-    expect_error(lab.give(experiment, "gus"), 409, "past_due")
-  })
-}
-
-test "requests that race give a student one jar" with scenarios {
-  with_server(() => {
-    lab = new_lab(["bo"])
-    experiment = lab.set()
-    expect lab.ann.delete(lab.jar("bo")).status() == 204
-    statuses =
-      simulate(only: [], () => { tasks.map_index(3, _ => lab.give(experiment, "bo").status()) })
-
-    expect statuses.sorted() == [201, 409, 409] and lab.count("jars") == 1
-  })
-}
-
-test "deleting an experiment takes its jars, and no others" with scenarios {
-  with_server(() => {
-    lab = new_lab(["bo", "cy"])
-    own = lab.give_own_jar("bo")
-    expect lab.seal("bo") == own
-    experiment = lab.set()
-    (bos, cys) = (lab.client("bo").get("{lab.path}/jars").text_at("jars.1.id"), lab.seal("cy"))
-    _ = lab.set()
-    expect lab.client("bo").delete(experiment).status() == 403
-    expect new_lab([], teacher: "zed").ann.delete(experiment).status() == 404
-
-    expect lab.ann.delete(experiment).status() == 204
-    expect lab.ann.delete(experiment).status() == 404
-    expect lab.give(experiment, "bo").status() == 404
-    expect lab.ann.get("{experiment}/results").status() == 404
-    expect lab.ann.get(each("{lab.path}/jars/{bos}", cys)).status() == 404
-    expect lab.count("experiments") == 1 and lab.count("jars") == 3
-    wait(2h)
-    expect lab.client("bo").post("{own}/visit", "").int_at("day") == 3
-  })
 }
 
 // Each row's name, stage, rank, web_days, days_sealed and is_web_alive.
@@ -327,105 +100,6 @@ fn Lab.standings(self, experiment: Str) -> List<Text> {
     ["name", "stage", "rank", "web_days", "days_sealed", "is_web_alive"]
       .map(field => results.json_at("rows.{at}.{field}").replace(`"`, ""))
       .join(" ")
-  })
-}
-
-// Plays the ticket's first case, and returns the experiment's path.
-fn Lab.compare_light(self) -> Text {
-  experiment = @set(due_in: 1h, days: 100, speed: 8_640_000)
-  _ = @seal("di", place: :windowsill)
-  _ = @seal("bo")
-  _ = @seal("cy", place: :cupboard)
-  _ = @seal("ed", Stock { water_fleas: 1 })
-  wait(5s)
-  experiment
-}
-
-test "the results rank the class, though nobody opened a jar" with scenarios {
-  with_server(() => {
-    lab = new_lab(["flo", "ed", "di", "cy", "bo"])
-    experiment = lab.compare_light()
-    expect lab.standings(experiment) == [
-      "bo opened 1 100 100 true",
-      "di opened 1 100 100 true",
-      "cy opened 3 23 100 false",
-      "ed opened 4 0 100 false",
-      "flo stocking null null null null",
-    ]
-
-    results = lab.ann.get("{experiment}/results")
-    expect results.text_at("rows.1.student") == lab.student("di").id
-    expect lab.jar("di").ends_with(results.text_at("rows.1.jar"))
-    expect results.text_at("rows.1.place") == "windowsill"
-    expect results.json_at("rows.1.stock") == json.encode(balanced)
-    expect results.json_at("rows.1.extinctions") == "[]"
-    expect results.json_at("rows.2.extinctions")
-      == `[{"species":"water_fleas","day":22,"shortage":"oxygen"},`
-        + `{"species":"green_algae","day":24,"shortage":"oxygen"},`
-        + `{"species":"ramshorn_snails","day":24,"shortage":"oxygen"},`
-        + `{"species":"film_algae","day":25,"shortage":"oxygen"},`
-        + `{"species":"bacteria","day":25,"shortage":"oxygen"}]`
-    expect results.json_at("rows.3.extinctions")
-      == `[{"species":"water_fleas","day":5,"shortage":"food"}]`
-    expect results.json_at("rows.4.extinctions") == "null"
-    expect results.json_at("shortages") == `{"food":1,"oxygen":5,"light":0,"carbon":0,"nitrogen":0}`
-  })
-}
-
-test "the spreadsheet has the same rows" with scenarios {
-  with_server(() => {
-    var lab = new_lab()
-    experiment = lab.compare_light()
-    sheet = lab.ann.get("{experiment}/results.csv")
-    expect sheet.header("content-type") == "text/csv; charset=utf-8"
-    expect sheet.body
-      == "name,stage,rank,web_days,days_sealed,place,green_algae,film_algae,water_fleas,copepods,"
-        + "ramshorn_snails,trumpet_snails,bacteria,water_mold,carbonate,nitrate,"
-        + "green_algae_shortage,film_algae_shortage,water_fleas_shortage,copepods_shortage,"
-        + "ramshorn_snails_shortage,trumpet_snails_shortage,bacteria_shortage,water_mold_shortage\r\n"
-        + "bo,opened,1,100,100,desk,3,3,10,0,2,0,3,0,12,10,,,,,,,,\r\n"
-        + "di,opened,1,100,100,windowsill,3,3,10,0,2,0,3,0,12,10,,,,,,,,\r\n"
-        + "cy,opened,3,23,100,cupboard,3,3,10,0,2,0,3,0,12,10,oxygen,oxygen,oxygen,,oxygen,,oxygen,\r\n"
-        + "ed,opened,4,0,100,desk,0,0,1,0,0,0,0,0,0,0,,,food,,,,,\r\n"
-        + "flo,stocking,,,,desk,0,0,0,0,0,0,0,0,0,0,,,,,,,,\r\n"
-
-    for name in ["a,b", "=a+b"] { lab.admit(name) }
-    lines = lab.ann.get("{experiment}/results.csv").body.lines().map<Text>(line => line)
-    expect lines[5].starts_with("'=a+b,no_jar,") and lines[6].starts_with(`"a,b",no_jar,`)
-  })
-}
-
-test "a name with a semicolon is quoted in the spreadsheet" with scenarios {
-  with_server(() => {
-    lab = new_lab(["bo", "a;=b", "=a;b"])
-    lines = lab.ann.get("{lab.set()}/results.csv").body.lines().map<Text>(line => line.cut(',').0)
-    expect lines == ["name", `"'=a;b"`, `"a;=b"`, "bo"]
-  })
-}
-
-test "the results are the teacher's, and don't show that a sealed jar is dead" with scenarios {
-  with_server(() => {
-    lab = new_lab(["bo", "ed"])
-    experiment = lab.set(due_in: 24h * 7, days: 100, speed: 24)
-    jars = [lab.seal("bo"), lab.seal("ed", Stock { water_fleas: 1 })]
-    wait(10h)
-    expect lab.ann.post("{jars[1]}/visit", "").int_at("animals.size") == 0
-    expect lab.standings(experiment)
-      == ["bo sealed null null null null", "ed sealed null null null null"]
-
-    results = lab.ann.get("{experiment}/results")
-    expect results.json_at("rows.1.extinctions") == "null"
-    expect results.json_at("shortages") == `{"food":0,"oxygen":0,"light":0,"carbon":0,"nitrogen":0}`
-    for jar in jars {
-      expect lab.ann.post("{jar}/open", "").status() == 403
-      expect_error(lab.ann.get("{jar}/report"), 409, "not_opened")
-    }
-
-    other_teacher = new_lab([], teacher: "zed").ann
-    for page in ["results", "results.csv"] {
-      expect lab.client("bo").get("{experiment}/{page}").status() == 403
-      expect other_teacher.get("{experiment}/{page}").status() == 404
-    }
   })
 }
 

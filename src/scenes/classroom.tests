@@ -1,7 +1,7 @@
 // What the scenes share. A scene runs the real server on a simulated network, disk and clock.
 import json { Json }
 import server/scenarios { Reply, TestClient, anonymous, as_user, checkpoint }
-import ../samples { balanced }
+import ../samples { balanced, report_after }
 import ../stock { Stock }
 import ../window { Place }
 
@@ -130,6 +130,22 @@ pub fn TestJar.sealed(self, stock: Stock = balanced, place: Place? = none) -> Te
   self
 }
 
+// Expects every request that could change the jar to get 409 with this code.
+pub fn TestJar.expect_all_refused(self, code: Str) {
+  for reply in [@restock(`{"nitrate":1}`), @move(:cupboard), @seal(), @visit(), @open()] {
+    expect_error(reply, 409, code)
+  }
+}
+
+// The jar's stage, as the teacher sees it.
+pub fn Classroom.stage(self, jar: TestJar) -> Text { @teacher.get(jar.path).text_at("stage") }
+
+// Expects the teacher to get the report of a balanced jar that was opened after `hours` on the
+// desk.
+pub fn Classroom.expect_report(self, jar: TestJar, hours: Int) {
+  expect jar.by(@teacher).report().body == json.encode(report_after(balanced, hours * 1h))
+}
+
 data NewExperiment is Json { name: Text, due: Moment, days: Int, speed: Int? }
 
 // Sets an experiment, and returns its path.
@@ -152,3 +168,13 @@ pub fn Classroom.give_in(self, experiment: Str, name: Str) -> Reply {
 }
 
 pub fn due_body(due: Moment) -> Text { json.object().put("due", due).finish() }
+
+// Each row of the results, as its name, stage, rank, web_days, days_sealed and is_web_alive.
+pub fn Classroom.standings(self, experiment: Str) -> List<Text> {
+  results = @teacher.get("{experiment}/results")
+  List.filled_by(results.int_at("rows.size"), at => {
+    ["name", "stage", "rank", "web_days", "days_sealed", "is_web_alive"]
+      .map(field => results.json_at("rows.{at}.{field}").replace(`"`, ""))
+      .join(" ")
+  })
+}
