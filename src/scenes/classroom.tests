@@ -1,6 +1,7 @@
 // What the scenes share. A scene runs the real server on a simulated network, disk and clock.
 import json { Json }
-import server/scenarios { Reply, TestClient, anonymous, as_user, checkpoint }
+import time
+import server/scenarios { Reply, TestClient, anonymous, as_user, checkpoint, wait }
 import ../samples { balanced, report_after }
 import ../stock { Stock }
 import ../window { Place }
@@ -12,6 +13,16 @@ pub const day_a_minute = 1_440
 pub const top_speed = 31_536_000
 
 pub fn now() -> Moment { Moment.from_ms(checkpoint().at) }
+
+// A time on the day that a scene starts, which is just after 09:00.
+pub fn at(clock: Str) -> Moment {
+  time.parse("2027-03-01T{clock}:00Z") else panic("it isn't a time")
+}
+
+pub fn wait_until(clock: Str) { wait(at(clock) - now()) }
+
+// Requests take a few ms, and a jar that's sealed that late would live one whole hour less.
+pub fn wait_to_seal_at(clock: Str) { wait(at(clock) - now() - 1s) }
 
 pub fn expect_error(reply: Reply, status: Int, code: Str) {
   expect reply.status() == status and reply.text_at("error") == code
@@ -169,12 +180,26 @@ pub fn Classroom.give_in(self, experiment: Str, name: Str) -> Reply {
 
 pub fn due_body(due: Moment) -> Text { json.object().put("due", due).finish() }
 
+pub fn Classroom.experiments(self) -> Reply { @teacher.get("{@path}/experiments") }
+
+// Changes the first experiment's `due`, and expects the list to show that and nothing else. The
+// answer is the same, with `ended_jars`.
+pub fn Classroom.change_due(self, experiment: Str, clock: Str, ended_jars: Int = 0) {
+  (before, changed) = (@experiments(), @teacher.patch(experiment, due_body(at(clock))))
+  listed = @experiments().json_at("experiments.0")
+  expect changed.status() == 200
+  expect changed.body == listed.trim_suffix("}") + `,"ended_jars":` + "{ended_jars}}"
+  expect changed.text_at("due") == "2027-03-01T{clock}:00.000Z"
+  old_due = before.text_at("experiments.0.due")
+  expect listed == before.json_at("experiments.0").replace(old_due, changed.text_at("due"))
+}
+
 // Each row of the results, as its name, stage, rank, web_days, days_sealed and is_web_alive.
 pub fn Classroom.standings(self, experiment: Str) -> List<Text> {
   results = @teacher.get("{experiment}/results")
-  List.filled_by(results.int_at("rows.size"), at => {
+  List.filled_by(results.int_at("rows.size"), i => {
     ["name", "stage", "rank", "web_days", "days_sealed", "is_web_alive"]
-      .map(field => results.json_at("rows.{at}.{field}").replace(`"`, ""))
+      .map(field => results.json_at("rows.{i}.{field}").replace(`"`, ""))
       .join(" ")
   })
 }
