@@ -30,7 +30,7 @@ pub fn expect_error(reply: Reply, status: Int, code: Str) {
 
 pub data Member { client: TestClient, id: Text }
 
-fn join(name: Str) -> Member {
+pub fn join(name: Str) -> Member {
   login = json.object().put("name", name).put("password", "{name} password").finish()
   joined = anonymous().post("/join", login)
   Member { client: as_user(name).with_login(joined), id: joined.text_at("id") }

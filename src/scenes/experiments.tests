@@ -5,7 +5,7 @@ import server/scenarios { becomes_true, kill, move_clock, set_disk_fault, start,
 import ../main { with_server }
 import ../samples { balanced }
 import ../stock { usual_choice, Stock }
-import ./classroom { enroll, expect_error, new_classroom, now, sign_up }
+import ./classroom { enroll, expect_error, join, new_classroom, now, sign_up }
 
 with scenarios
 
@@ -116,6 +116,26 @@ test "someone who joins late can be given one jar, until it's due" {
 
     move_clock(1h)
     expect_error(room.give_in(experiment, "gus"), 409, "past_due")
+  })
+}
+
+test "when two things are wrong with a jar or an experiment, the refusal is always the same one" {
+  with_server(() => {
+    room = new_classroom(["bo", "cy"])
+    to_zed = json.object().put("student", join("zed").id)
+    lifeless = Stock { nitrate: 1 }
+    lifeless_jar = to_zed.put("choice", lifeless).finish()
+    expect_error(room.teacher.post("{room.path}/jars", lifeless_jar), 404, "not_found")
+
+    late =
+      json.object().put("name", "Light").put("due", now() - 1m).put("choice", lifeless).finish()
+    expect_error(room.teacher.post("{room.path}/experiments", late), 400, "past_due")
+    expect_error(room.student("bo").post("{room.path}/experiments", late), 403, "not_teacher")
+
+    experiment = room.set_experiment(now() + 1h)
+    wait(2h)
+    expect_error(room.teacher.post("{experiment}/jars", to_zed.finish()), 404, "not_found")
+    expect_error(room.give_in(experiment, "bo"), 409, "past_due")
   })
 }
 

@@ -1,12 +1,14 @@
 // A jar outside any experiment, from stocking it to its report.
 import json
 import tasks
-import server/scenarios { Reply, anonymous, day, kill, move_clock, power_loss, start, wait }
+import server/scenarios {
+  Reply, TestClient, anonymous, day, kill, move_clock, power_loss, start, wait,
+}
 import ../main { with_server }
 import ../samples { balanced, report_after, report_with_moves }
-import ../stock { Stock }
+import ../stock { usual_choice, Stock }
 import ../window { Place }
-import ./classroom { day_a_minute, new_classroom, top_speed, Classroom, TestJar }
+import ./classroom { day_a_minute, expect_error, new_classroom, top_speed, Classroom, TestJar }
 
 with scenarios
 
@@ -23,6 +25,21 @@ fn open_and_compare(jar: TestJar) -> Int {
   age
 }
 
+// Follows `next` until it's null. Each jar on a page is given as its place in `jars`, from 1.
+fn pages_of_two(room: Classroom, client: TestClient, jars: [TestJar]) -> List<List<Int>> {
+  var pages = List<List<Int>>(), query = "limit=2"
+  loop {
+    page = client.get("{room.path}/jars?{query}")
+    pages.push(List.filled_by(page.int_at("jars.size"), i => {
+      id = page.text_at("jars.{i}.id")
+      1 + (jars.find_where(jar => jar.path.ends_with(id)) else panic("it wasn't given"))
+    }))
+
+    if page.json_at("next") == "null" { return pages }
+    query = "limit=2&from={page.text_at("next")}"
+  }
+}
+
 test "anyone can read the catalog" {
   with_server(() => {
     catalog = anonymous().get("/catalog")
@@ -30,6 +47,45 @@ test "anyone can read the catalog" {
     expect catalog.text_at("species.2.name") == "water_fleas"
     expect catalog.text_at("species.2.eats") == "green_algae"
     expect catalog.text_at("places.3.name") == "windowsill"
+  })
+}
+
+test "a jar needs only a student, and a design that's out of range makes none" {
+  with_server(() => {
+    room = new_classroom()
+    give = json.object().put("student", room.id_of("bo"))
+    for (body, field) in [
+      (give.put("liters", 0), "liters"),
+      (give.put("liters", 11), "liters"),
+      (give.put("speed", 0), "speed"),
+      (give.put("speed", 31_536_001), "speed"),
+      (give.object("choice", json.object().put("bacteria", 101)), "choice.bacteria"),
+    ] {
+      refused = room.teacher.post("{room.path}/jars", body.finish())
+      expect_error(refused, 400, "bad_request")
+      expect refused.text_at("field") == field
+    }
+
+    lifeless = give.put("choice", Stock { nitrate: 1 }).finish()
+    expect_error(room.teacher.post("{room.path}/jars", lifeless), 400, "no_life")
+    expect room.count("jars") == 0
+
+    given = room.teacher.post("{room.path}/jars", give.finish())
+    expect given.status() == 201 and given.body == room.jar("bo").show().body
+    expect given.int_at("liters") == 2 and given.int_at("speed") == 24
+    expect given.json_at("choice") == json.encode(usual_choice) and given.text_at("place") == "desk"
+  })
+}
+
+test "jars are listed a page at a time" {
+  with_server(() => {
+    room = new_classroom(["bo", "cy"])
+    jars = ["bo", "cy", "bo", "cy", "bo"].map(name => room.give_jar(name))
+    expect pages_of_two(room, room.teacher, jars) == [[1, 2], [3, 4], [5]]
+    expect pages_of_two(room, room.student("bo"), jars) == [[1, 3], [5]]
+    for (limit, status) in [(200, 200), (0, 400), (201, 400)] {
+      expect room.teacher.get("{room.path}/jars?limit={limit}").status() == status
+    }
   })
 }
 
@@ -142,6 +198,23 @@ test "opening a jar reveals its curves and its extinctions, and ends it" {
     expect jar.visit().status() == 409
     expect jar.move(:cupboard).status() == 409
     expect jar.report().body == report.body
+  })
+}
+
+test "a jar's clock stops after ten years, and it stays sealed until it's opened" {
+  with_server(() => {
+    jar = new_classroom().give_jar("bo", top_speed).sealed(Stock { water_fleas: 1 })
+    for pause in [11s, 1s] {
+      wait(pause)
+      seen = jar.visit()
+      expect seen.int_at("day") == 3_651 and seen.text_at("time") == "06:00"
+      expect jar.show().text_at("stage") == "sealed"
+    }
+
+    expect jar.move(:bookshelf).status() == 200 and jar.open().status() == 200
+    report = jar.report()
+    expect report.int_at("days_sealed") == 3_650 and report.int_at("web_days") == 0
+    expect report.json_at("hours").ends_with(",108,110]")
   })
 }
 

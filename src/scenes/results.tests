@@ -4,7 +4,7 @@ import server/scenarios { wait }
 import ../main { with_server }
 import ../samples { balanced }
 import ../stock { Stock }
-import ./classroom { expect_error, new_classroom, now, Classroom }
+import ./classroom { enroll, expect_error, new_classroom, now, top_speed, Classroom }
 
 with scenarios
 
@@ -74,6 +74,87 @@ test "the results are the teacher's, and don't show that a sealed jar is dead" {
       expect room.student("bo").get("{experiment}/{page}").status() == 403
       expect other_teacher.get("{experiment}/{page}").status() == 404
     }
+  })
+}
+
+test "a row's place is only where its jar stood last" {
+  with_server(() => {
+    room = new_classroom(["bo", "cy"])
+    experiment = room.set_experiment(now() + 200h, days: 100)
+    jar = room.jar("bo").sealed()
+    wait(99h + 30m)
+    expect jar.move(:cupboard).status() == 200
+    wait(1h)
+
+    results = room.teacher.get("{experiment}/results")
+    expect results.text_at("rows.0.place") == "cupboard"
+    expect room.standings(experiment)[0] == "bo opened 1 100 100 true"
+    report = jar.report()
+    expect report.int_at("places.size") == 201
+    expect report.text_at("places.0") == "desk" and report.text_at("places.200") == "cupboard"
+  })
+}
+
+test "a jar that opened by itself has a picture, and the spreadsheet is a download" {
+  with_server(() => {
+    room = new_classroom(["bo", "cy"])
+    experiment = room.set_experiment(now() + 200h, days: 100)
+    jar = room.jar("cy").sealed(place: :cupboard)
+    wait(101h)
+
+    picture = jar.client.get("{jar.path}/report.svg").body
+    expect picture.contains("The food web lasted 23 days")
+    expect picture.contains(
+      "Opened after 100 days, with 21,360,000 units of carbon and 3,000,000 of nitrogen."
+    )
+    expect picture.count(": short of ") == 5 and picture.count(">×</text>") == 5
+    expect room.teacher.get("{experiment}/results.csv").header("content-disposition")
+      == `attachment; filename="results.csv"; filename*=UTF-8''results.csv`
+  })
+}
+
+test "a student who deletes their account and joins again has a new row, with no jar" {
+  with_server(() => {
+    var room = new_classroom(["bo", "cy"])
+    experiment = room.set_experiment(now() + 1h, speed: top_speed)
+    (jar, old_id) = (room.jar("cy").sealed(), room.id_of("cy"))
+    wait(1s)
+    expect room.stage(jar) == "opened"
+    expect room.student("cy").delete("/me").status() == 204
+    room.admit("cy")
+
+    expect room.standings(experiment)
+      == ["bo stocking null null null null", "cy no_jar null null null null"]
+    new_id = room.teacher.get("{experiment}/results").text_at("rows.1.student")
+    expect new_id == room.id_of("cy") and new_id != old_id
+    for client in [room.student("cy"), room.teacher] {
+      expect jar.by(client).show().status() == 404
+    }
+  })
+}
+
+test "enrolling again changes nothing, and latecomers' rows go by name" {
+  with_server(() => {
+    var room = new_classroom()
+    experiment = room.set_experiment(now() + 1h, speed: top_speed)
+    room.admit("cy")
+    jar = room.jar("bo").sealed()
+    wait(1s)
+    expect room.stage(jar) == "opened"
+
+    pages = [
+      (room.teacher, "{room.path}/students"),
+      (jar.client, "{room.path}/jars"),
+      (room.teacher, "{experiment}/results"),
+    ]
+
+    before = pages.map(((client, page)) => client.get(page).body)
+    expect enroll(jar.client, room.code).status() == 201
+    expect pages.map(((client, page)) => client.get(page).body) == before
+
+    for name in ["Émile", "Zoe", "amy"] { room.admit(name) }
+    expect room.standings(experiment).map<Text>(row => row.cut(' ').0)
+      == ["bo", "amy", "cy", "Zoe", "Émile"]
   })
 }
 
