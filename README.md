@@ -89,7 +89,7 @@ sealed before `due` is `missed`, and can't be used any more.
 
 Those jars are worked out in the background, one at a time, and classes take turns. Until then, a
 request that needs the outcome gets 503 `not_ready`. For 500 ten-year jars that lasts about 20 s, and
-another class waits about 0.2 s at most. slow/full_class.stet checks that, and says how to run it.
+another class waits about 0.2 s at most. slow/full_backlog.stet checks that, and says how to run it.
 
 The teacher can move `due` earlier or later, even once it has passed. Jars that are still running or being
 stocked then go by the new one, and so does giving out jars. A jar whose time was already up stays opened or
