@@ -1,4 +1,6 @@
 // The stored data, and the rules that every change to it has to follow.
+part state/rules, state/jar_rules, state/quotas
+
 import server/private_rows { Private }
 import server/saved_state { Tx }
 import server/store
@@ -6,11 +8,6 @@ import ./jar { Days, Design, Jar, Speed, Terms }
 import ./reading { Reading }
 import ./stock { Stock }
 import ./world { Liters }
-
-const max_classes_per_member = 50  // taught, and as many again taken
-const max_students_per_class = 500
-const max_jars_per_student = 20  // in one class
-const max_experiments_per_class = 50
 
 pub type ClassName = Text
   where not it.is_blank() and it.size <= 200, "must have 1 to 200 bytes, and not be blank"
@@ -296,246 +293,5 @@ fn jar_in(row: Private<Jar>) -> Jar { row.read(private_rows.read_as(row.owner)) 
 
 fn experiment_in(row: Private<Experiment>) -> Experiment { inside(row) else never }
 
-// If a sealed jar has changed in more than its `due`, it has lived out its hours up to `now` in the
-// place where it stood, and the readings from those hours have been saved with it.
-spec fn has_lived_on(before: State, after: State, class: Text, id: Text, now: Moment) -> Bool {
-  old_row = before.jars.row((class, id)) else return true
-  new_row = after.jars.row((class, id)) else return true
-  if identical(new_row, old_row) { return true }
-  earlier = inside(old_row) else return true
-  later = inside(new_row) else return true
-  if earlier.sealed_at() is none or later == earlier { return true }
-  if earlier.may_change_due_to(later, now) { return true }
-
-  (expected, due) = earlier.as_of(now) else return true
-  later.holds_the_same_as(expected)
-    and if due.size > 0 {
-      after.readings.row((class, id, due[0].hour)) is some(row)
-        and if inside(row) is some(saved) { identical(saved, due) }
-    }
-}
-
-// The jar is still there and its student's, and all that may have happened to it is a new `due`.
-pub spec fn has_at_most_new_due(
-  before: State,
-  after: State,
-  key: (Text, Text),
-  now: Moment,
-) -> Bool {
-  old_row = before.jars.row(key) else return false
-  new_row = after.jars.row(key) else return false
-  if new_row.owner != old_row.owner { return false }
-  earlier = inside(old_row) else return true
-  later = inside(new_row) else return true
-  later == earlier or earlier.may_change_due_to(later, now)
-}
-
-spec fn loses_readings(before: State, after: State, jar: (Text, Text)) -> Bool {
-  any hour: Int {
-    before.readings.row((jar.0, jar.1, hour)) is not none
-      and after.readings.row((jar.0, jar.1, hour)) is none
-  }
-}
-
 // To a proof, this is none only if memory runs out.
 fn inside<T>(row: Private<T>) -> read T? { row.read(private_rows.read_as(row.owner)) }
-
-pub State is saved_state.Stored {
-  keeps_members = true
-
-  // This runs after every change, whichever route made it. If a rule is broken, nothing is saved.
-  fn rules(before: State, after: State, edit tx: Tx) {
-    // A new table won't compile until it's listed here.
-    State { classes, students, experiments, jars, readings, alarms, discarded: _ } = after
-    user = tx.user_id
-
-    only_own_classes = classes.all_old_rows(before.classes, class => class.owner == user)
-      and classes.all_new_values(before.classes, class => class.owner, owner => owner == user)
-    kept_only_own_classes = tx.keeps_rule("only its teacher can change a class", only_own_classes)
-    proved require kept_only_own_classes
-
-    only_own_enrollment = students.all_changes(before.students, ((class, student), _, new) => {
-      student == user or (new is none and before.teaches(user, class))
-    })
-
-    kept_only_own_enrollment = tx.keeps_rule(
-      "students enroll themselves, and only they or their teacher can undo it",
-      only_own_enrollment,
-    )
-    proved require kept_only_own_enrollment
-
-    only_own_experiments = experiments.all_changes(before.experiments, ((class, _), was, now) => {
-      if not before.teaches(user, class) { return false }
-      earlier = experiment_in(was else return true)
-      later = experiment_in(now else return true)
-      later == Experiment { ..earlier, due: later.due }
-    })
-
-    kept_only_own_experiments = tx.keeps_rule(
-      "only the teacher sets, changes or removes an experiment, and only its `due` changes",
-      only_own_experiments,
-    )
-    proved require kept_only_own_experiments
-
-    only_own_jars = jars.all_changes(before.jars, ((class, _), was, now) => {
-      is_teacher = before.teaches(user, class)
-      match (was, now) {
-        (none, some(jar)) => {
-          is_empty = jar_in(jar) == Jar(jar_in(jar).design)
-          is_teacher and students.has((class, jar.owner)) and is_empty
-        }
-        (some(jar), none) => is_teacher or jar.owner == user
-        (some(earlier), some(later)) => {
-          // The teacher's visits move its clock on, and a new `due` is all else that they give it.
-          is_visit = jar_in(earlier).is_arranged_like(jar_in(later))
-
-          // Once its time is up, the next rule only lets it be ended, so it doesn't matter who by.
-          is_ending = jar_in(earlier).is_overdue(tx.now)
-          earlier.owner == later.owner
-            and (is_teacher or jar_in(earlier).design == jar_in(later).design)
-            and (later.owner == user or (is_teacher and is_visit) or is_ending)
-        }
-        (none, none) => true
-      }
-    })
-
-    kept_only_own_jars = tx.keeps_rule(
-      "a jar is given empty by the teacher, and looked after by its student",
-      only_own_jars,
-    )
-    proved require kept_only_own_jars
-
-    keeps_entries = jars.all_changes(before.jars, ((class, _), was, now) => {
-      row = was else return true
-      now is not none
-        or not jar_in(row).is_entered()
-        or before.teaches(user, class)
-        or (row.owner == user and is_for_deleted_account(tx))
-    })
-
-    kept_entries = tx.keeps_rule(
-      "only the teacher takes away a jar that was sealed in an experiment, unless its account goes",
-      keeps_entries,
-    )
-    proved require kept_entries
-
-    stays_sealed = jars.all_changes(before.jars, (_, was, now) => {
-      (earlier, later) = (jar_in(was else return true), jar_in(now else return true))
-      earlier.may_become(later, tx.now) or earlier.may_change_due_to(later, tx.now)
-    })
-
-    kept_stays_sealed = tx.keeps_rule(
-      "a sealed jar only moves on with the clock, and keeps all that's in it",
-      stays_sealed,
-    )
-    proved require kept_stays_sealed
-
-    follows_jar = readings.all_changes(before.readings, ((class, id, _), was, now) => {
-      jar = jars.get((class, id))
-      match now {
-        some(row) => was is none and jar?.owner == row.owner and jar != before.jars.get((class, id))
-        none => jar is none
-      }
-    })
-
-    kept_follows_jar = tx.keeps_rule(
-      "readings are added as their jar lives, and kept until it's removed",
-      follows_jar,
-    )
-    proved require kept_follows_jar
-
-    // Checking this would mean living every hour twice, so it's only proved.
-    if not tx.skips_proof {
-      proved require every class: Text {
-        every id: Text { has_lived_on(before, after, class, id, tx.now) }
-      }
-    }
-
-    // A jar may have 7,301 rows of readings, so more than one jar's are too many for a change.
-    if not tx.skips_proof {
-      proved require every one: (Text, Text) {
-        every other: (Text, Text) {
-          if loses_readings(before, after, one) and loses_readings(before, after, other) {
-            one == other
-          }
-        }
-      }
-    }
-
-    tx.guard_rule(
-      "a jar gets its design from its experiment, before that's due",
-      jars.all_changes(before.jars, ((class, _), was, now) => {
-        design = jar_in(now else return true).design
-        if was is some(earlier) and jar_in(earlier).design == design { return true }
-        terms = design.terms else return true
-        row = experiments.get((class, terms.experiment)) else return false
-        tx.now < terms.due and inside(row)?.design(terms.experiment) == design
-      }),
-    )
-
-    tx.guard_rule(
-      "a new `due` goes to every jar in the experiment whose time isn't up",
-      experiments.all_changes(before.experiments, (key, _, now) => {
-        due = experiment_in(now else return true).due
-        jars.all_by(it => it.experiment).under(key).values().all(row => {
-          jar = jar_in(row)
-          jar.is_over(tx.now) or jar.design.terms?.due == due
-        })
-      }),
-    )
-
-    tx.guard_rule(
-      "a jar that has yet to end is saved with an alarm that's no later",
-      jars.all_changes(before.jars, ((class, _), _, now) => {
-        end = jar_in(now else return true).ends_at() else return true
-        alarms.get(class) is some(alarm) and alarm.at <= end
-      }),
-    )
-
-    tx.guard_rule(
-      "an experiment's jars go with it",
-      experiments.all_changes(before.experiments, (key, _, now) => {
-        now is not none or jars.all_by(it => it.experiment).under(key).count() == 0
-      }),
-    )
-
-    tx.guard_rule(
-      "a class's experiments go with it",
-      classes.all_changes(before.classes, (class, _, now) => {
-        now is not none or experiments.count_under(class) == 0
-      }),
-    )
-
-    tx.guard_rule(
-      "a class has a limited number of experiments",
-      experiments.all_changes(before.experiments, ((class, _), _, _) => {
-        experiments.count_under(class) <= max_experiments_per_class
-      }),
-      message: "The class has too many experiments.",
-    )
-
-    tx.guard_rule(
-      "a student has a limited number of jars",
-      jars.all_changes(before.jars, ((class, _), _, now) => {
-        jar = now else return true
-        jars.count_by(it => it.student, (class, jar.owner)) <= max_jars_per_student
-      }),
-      message: "That student has too many jars.",
-    )
-
-    tx.guard_rule(
-      "a member has a limited number of classes",
-      classes.count_by(it => it.teacher, user) <= max_classes_per_member
-        and students.count_by(it => it.student, user) <= max_classes_per_member,
-      message: "You have too many classes.",
-    )
-
-    tx.guard_rule(
-      "a class has a limited number of students",
-      students.all_changes(before.students, ((class, _), _, _) => {
-        students.count_under(class) <= max_students_per_class
-      }),
-      message: "The class is full.",
-    )
-  }
-}
