@@ -82,7 +82,7 @@ fn take_back(caller: SignedIn<Text>, request: Request, class: Str, id: Str) -> R
   database.write(request, caller, (state, tx) => {
     access.require_teacher(state, access.writer_for(tx), class)
     if not state.jars.has((class, id)) { fail error.not_found() }
-    state.remove_jar(class, id)
+    state.remove_jar_and_readings(class, id)
     http.empty(204)
   })
 }

@@ -1,5 +1,6 @@
-// The stored data, and the rules that every change to it has to follow.
-part state/rules, state/jar_rules, state/quotas
+// The stored data: its tables, and how jars and experiments are saved in them. The parts have the
+// rules that every change has to follow, the job that ends jars, and every kind of removal.
+part state/rules, state/jar_rules, state/quotas, state/alarms, state/removal
 
 import server/private_rows { Private }
 import server/saved_state { Tx }
@@ -173,119 +174,6 @@ pub fn State.save_jar(
   @set_alarm_for(class, jar)
   first_hour = log.first()?.hour else return
   @readings.insert((class, id, first_hour), Private(student, log))
-}
-
-fn State.set_alarm_for(edit self, class: Str, jar: Jar) {
-  at = jar.ends_at() else return
-  if @alarms.get(class) is some(alarm) and alarm.at <= at { return }
-  @alarms.put(class, Alarm { at })
-}
-
-// Ends one of a class's jars whose time is up, if it has any, and sets its alarm for the next. Ten
-// years take about 30 ms, and other changes wait for that, so this does only one.
-pub fn State.answer_alarm(edit self, edit tx: Tx, class: Str) {
-  if @next_to_end(class) is some((id, row)) {
-    var jar = jar_in(row), log = List<Reading>()
-    if jar.is_overdue(tx.now) {
-      jar.end(tx.now, edit log)
-      @save_jar(class, id, row.owner, jar, log)
-    }
-  }
-
-  alarm = @alarms.get(class) else panic("an alarm that's due is there")
-  (_, next) = @next_to_end(class) else return @alarms.remove(class)
-  end = jar_in(next).ends_at() else panic("only jars that have yet to end are in the index")
-  @alarms.put(class, Alarm { at: max(end, alarm.at + 1ms) })
-}
-
-fn State.next_to_end(self, class: Str) -> (Text, Private<Jar>)? {
-  (_, id) = try @jars.all_by(it => it.ending).under(class).limit(1).keys().first()
-  (id, try @jars.get((class, id)))
-}
-
-pub fn State.remove_jar(edit self, class: Str, id: Str) {
-  @jars.remove((class, id))
-  _ = @readings.remove_range(:under((class, id)))
-}
-
-// Their jars go with them. The readings could be too many for one change, so they follow later.
-pub fn State.remove_student(edit self, class: Str, student: Str) {
-  for (_, id) in @jars.all_with_key(it => it.student, (class, student)).keys() {
-    invariant every key: (Text, Text) {
-      if (old @jars).row(key) is some(jar) and @jars.row(key) is none {
-        key.0 == class and jar.owner == student
-      }
-    }
-
-    invariant every key: (Text, Text) {
-      @jars.row(key) is none or identical(@jars.row(key), (old @jars).row(key))
-    }
-
-    @discard_jar(class, id)
-  }
-
-  @students.remove((class, student))
-}
-
-// Its jars go with it, and their readings follow later.
-pub fn State.remove_experiment(edit self, class: Str, experiment: Str) {
-  for key in @jars.all_by(it => it.experiment).under((class, experiment)).keys() {
-    @discard_jar(class, key.1)
-  }
-
-  @experiments.remove((class, experiment))
-}
-
-fn State.discard_jar(edit self, class: Str, id: Str) {
-  @jars.remove((class, id))
-  @discarded.put((class, id), Discarded {})
-}
-
-// Its students have to have gone first, along with their jars.
-pub fn State.remove_class(edit self, class: Str) {
-  @classes.remove(class)
-  _ = @experiments.remove_range(:under(class))
-  @alarms.remove(class)
-}
-
-pub fn State.clear_discarded(edit self, edit _tx: Tx, key: (Text, Text)) {
-  if @jars.has(key) { panic("a jar's id is never used again") }
-  _ = @readings.remove_range(:under(key))
-  @discarded.remove(key)
-}
-
-// Deletes one part of a removed member's data, and returns whether to call it again. The library
-// calls it as that member.
-pub fn State.remove_member(edit self, edit tx: Tx, _member_id: Str) -> Bool {
-  // A new table won't compile until it's listed here.
-  State { classes: _, students: _, experiments: _, jars: _, readings: _, alarms: _, discarded: _ } =
-    self
-
-  if not is_for_deleted_account(tx) { panic("only a deleted account's data is removed") }
-  if @classes_taken_by(tx.user_id).first() is some(class) {
-    @remove_part_of(class, tx.user_id)
-    return true
-  }
-
-  class = @classes_taught_by(tx.user_id).first() else return false
-  match @students.all().under(class).limit(1).keys().first() {
-    some((_, student)) => @remove_part_of(class, student)
-    none => @remove_class(class)
-  }
-
-  true
-}
-
-// Removes one of a student's jars, or the student once they have none.
-fn State.remove_part_of(edit self, class: Str, student: Str) {
-  match @jars.all_with_key(it => it.student, (class, student)).keys().first() {
-    some((_, id)) => @remove_jar(class, id)
-    none => @remove_student(class, student)
-  }
-}
-
-fn is_for_deleted_account(tx: Tx) -> Bool {
-  tx.caller_id == "" and tx.members.get(tx.user_id) is none
 }
 
 // The rules and the alarms read every student's jars. This is private, so that nothing else can.

@@ -70,7 +70,7 @@ test "a jar is given empty by the teacher, to one of their students" {
 
 test "nobody takes another student's jar" {
   expect not is_allowed(each("ann", "bo", "cy"), state => put_jar(edit state, "j", "cy"))
-  expect not is_allowed("cy", state => state.remove_jar("bio", "j"))
+  expect not is_allowed("cy", state => state.remove_jar_and_readings("bio", "j"))
 }
 
 test "the teacher may visit a jar, but only its student may move it" {
@@ -124,7 +124,7 @@ test "readings are added as their jar lives, and kept until it's removed" {
     state => state.readings.put(("bio", "j", each(0, 24)), forged),
   )
   expect not is_allowed_in(before, "bo", state => state.readings.remove(("bio", "j", 0)))
-  expect is_allowed_in(before, "ann", state => state.remove_jar("bio", "j"))
+  expect is_allowed_in(before, "ann", state => state.remove_jar_and_readings("bio", "j"))
 }
 
 test "a student has at most 20 jars in a class" {
@@ -310,7 +310,7 @@ test "an alarm ends one jar at a time, soonest first, and none early" {
     expect state.alarms.get("bio")?.at == start + next
   }
 
-  state.remove_jar("bio", "a")
+  state.remove_jar_and_readings("bio", "a")
   state.answer_alarm(edit tx, "bio")
   expect state.alarms.size() == 0
 }
@@ -374,11 +374,11 @@ test "only the teacher takes away a jar that was sealed in an experiment, unless
   before.save_jar("bio", "k", "cy", jar, log)
 
   user = each("ann", "bo", "cy", "")
-  expect is_allowed_in(before, user, state => state.remove_jar("bio", "k"))
+  expect is_allowed_in(before, user, state => state.remove_jar_and_readings("bio", "k"))
     == (user == "ann" or (user == "cy" and not is_sealed))
 
   var after = copy before, tx = tx_for_deleted(user)
-  after.remove_jar("bio", "k")
+  after.remove_jar_and_readings("bio", "k")
   saved_state.run_rules(before, after, edit tx)
   expect (tx.broken_rule is none) == (user is "ann" | "cy")
 }
