@@ -4,7 +4,7 @@ import error
 import server/http
 import server/private_rows { Private }
 import server/saved_state { Tx }
-import ./jar { Contents, Jar }
+import ./jar { not_ready, Contents, Jar }
 import ./reading { Reading }
 import ./state { Class, ClassName, Experiment, State }
 
@@ -113,7 +113,7 @@ pub fn opened_jar(state: State, viewer: Viewer, class_id: Str, id: Str, now: Mom
   claim if succeeds { last jar returned found and found.jar.is_opened }
 
   found = jar(state, viewer, class_id, id)
-  found.jar.require_ready(now)
+  if found.jar.stage(now) is :opening { fail not_ready }
   contents =
     found.jar.contents() else fail error.conflict("the jar hasn't been opened", code: "not_opened")
   reader = private_rows.read_as(found.student)

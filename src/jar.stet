@@ -2,7 +2,7 @@
 //
 // Nothing runs while nobody is looking. Whatever touches a sealed jar first lives out every hour
 // that has passed, one by one, which gives exactly what following it live would have.
-part proofs/jar
+part jar/stage, proofs/jar
 
 import error
 import server/store
@@ -113,14 +113,14 @@ spec fn readings_due(jar: Jar, now: Moment) -> [Reading] {
 }
 
 // A jar whose time is up is left as it is, for `end`.
-spec fn catches_up_unless_overdue(
+spec fn catches_up_unless_time_is_up(
   earlier: Jar,
   later: Jar,
   earlier_log: [Reading],
   log: [Reading],
   now: Moment,
 ) -> Bool {
-  if earlier.is_overdue(now) {
+  if earlier.needs_ending(now) {
     return identical(later, earlier) and identical(log, earlier_log)
   }
 
@@ -148,25 +148,8 @@ pub fn Jar.ends_at(self) -> Moment? {
   min(terms.due, sealed.at + time_to_live(terms.days, @design.speed))
 }
 
-// Whether its time is up, and it's waiting for `end`.
-pub fn Jar.is_overdue(self, now: Moment) -> Bool { @ends_at() is some(end) and end <= now }
-
-// Fails if it has opened by itself, but what's inside has yet to be worked out.
-pub fn Jar.require_ready(self, now: Moment) {
-  if @sealed is not none and @is_overdue(now) { fail not_ready }
-}
-
-const not_ready = error.with_client_message(
-  error.unavailable(code: "not_ready"),
-  "a jar's outcome is still being worked out",
-)
-
-pub fn Jar.is_missed_by(self, now: Moment) -> Bool {
-  @is_missed or (@sealed is none and @is_overdue(now))
-}
-
-// Whether it's opened or missed, or is about to be.
-pub fn Jar.is_over(self, now: Moment) -> Bool { @is_opened or @is_missed or @is_overdue(now) }
+// Whether its time is up, at `due` or by having lived its days, and `end` has yet to record that.
+pub fn Jar.needs_ending(self, now: Moment) -> Bool { @ends_at() is some(end) and end <= now }
 
 // How far its clock would move if it caught up at `now`.
 pub fn Jar.hours_behind(self, now: Moment) -> Size {
@@ -193,7 +176,7 @@ pub fn Jar.restock(edit self, stock: Stock, now: Moment) {
     == (@sealed is none and not @is_over(now) and stock.excess_over(@design.choice) is none)
   claim if succeeds { @stock == stock }
 
-  @refuse_if_sealed(now)
+  @require_stage([:stocking], now)
   if stock.excess_over(@design.choice) is some(name) {
     fail error.with_field(
       error.bad_request("that's more than you were given", code: "too_much"),
@@ -208,7 +191,7 @@ pub fn Jar.seal(edit self, now: Moment) {
   claim never panics
   claim succeeds == (old @sealed is none and not (old self).is_over(now) and @stock.has_life())
 
-  @refuse_if_sealed(now)
+  @require_stage([:stocking], now)
   if not @stock.has_life() {
     fail error.conflict("put something alive in first", code: "no_life")
   }
@@ -269,13 +252,13 @@ pub fn Jar.visit(edit self, now: Moment, edit log: List<Reading>) -> Sight {
   claim never panics
   claim succeeds == (old @sealed is not none and not (old self).is_over(now))
   claim @place == old @place and @is_opened == old @is_opened
-  claim catches_up_unless_overdue(old self, self, old log, log, now)
+  claim catches_up_unless_time_is_up(old self, self, old log, log, now)
   claim (old self).may_become(self, now)
   claim if log.size > old log.size { self != old self }
   claim if succeeds and @sealed is some(inside) { result == sight.look(inside.world, inside.age) }
   claim if succeeds { result.is_at((old self).age_by(now)) }
 
-  @refuse_unless_closed(now)
+  @require_stage([:sealed], now)
   @catch_up(now, edit log)
   sealed = @sealed else never
   sight.look(sealed.world, sealed.age)
@@ -286,14 +269,14 @@ pub fn Jar.move(edit self, place: Place, now: Moment, edit log: List<Reading>) {
   claim never panics
   claim succeeds == not (old self).is_over(now)
   claim (fails or @place == place) and @is_opened == old @is_opened
-  claim @is_missed == old @is_missed and @is_overdue(now) == (old self).is_overdue(now)
+  claim @is_missed == old @is_missed and @needs_ending(now) == (old self).needs_ending(now)
   claim identical(@design, old @design)
     and identical(@stock, old @stock)
     and @sealed_at() == (old self).sealed_at()
-  claim catches_up_unless_overdue(old self, self, old log, log, now)
+  claim catches_up_unless_time_is_up(old self, self, old log, log, now)
   claim (old self).may_become(self, now)
 
-  @refuse_if_over(now)
+  @require_stage([:stocking, :sealed], now)
   @catch_up(now, edit log)
   @place = place
 }
@@ -302,10 +285,10 @@ pub fn Jar.open(edit self, now: Moment, edit log: List<Reading>) {
   claim never panics
   claim succeeds == (old @sealed is not none and not (old self).is_over(now))
   claim @place == old @place and @is_opened == (succeeds or old @is_opened)
-  claim catches_up_unless_overdue(old self, self, old log, log, now)
+  claim catches_up_unless_time_is_up(old self, self, old log, log, now)
   claim (old self).may_become(self, now)
 
-  @refuse_unless_closed(now)
+  @require_stage([:sealed], now)
   @catch_up(now, edit log)
   @is_opened = true
 }
@@ -313,7 +296,7 @@ pub fn Jar.open(edit self, now: Moment, edit log: List<Reading>) {
 // Opens a jar whose time is up, or marks it as missed. It doesn't matter how late this is, since
 // the jar's age stopped on time.
 pub fn Jar.end(edit self, now: Moment, edit log: List<Reading>) {
-  proved require @is_overdue(now)
+  proved require @needs_ending(now)
   claim never panics
   claim @place == old @place and @stock == old @stock
   claim if @sealed is some(inside) and @design.terms is some(terms) {
@@ -394,12 +377,12 @@ pub fn Jar.may_become(self, later: Jar, now: Moment) -> Bool {
   if @is_opened or @is_missed or later.design != @design { return false }
   if later.stock != @stock and later.stock.excess_over(@design.choice) is not none { return false }
 
-  if @is_overdue(now) {
+  if @needs_ending(now) {
     if @sealed is none { return later == Jar { ..self, is_missed: true } }
     if not later.is_opened or later.place != @place { return false }
   }
 
-  before = @sealed else return later.is_unused(now)
+  before = @sealed else return later.is_stocking_or_just_sealed(now)
   after = later.sealed else return false
   later.stock == @stock
     and after.at == before.at
@@ -409,7 +392,7 @@ pub fn Jar.may_become(self, later: Jar, now: Moment) -> Bool {
 }
 
 // Whether it's yet to be sealed, or was sealed `now` with just its stock inside.
-fn Jar.is_unused(self, now: Moment) -> Bool {
+fn Jar.is_stocking_or_just_sealed(self, now: Moment) -> Bool {
   if @is_opened or @is_missed { return false }
   sealed = @sealed else return true
   sealed == Sealed { at: now, age: 0, world: World(@design.liters, @stock) }
@@ -419,29 +402,6 @@ fn Jar.is_unused(self, now: Moment) -> Bool {
 pub fn Jar.is_arranged_like(self, other: Jar) -> Bool {
   (@stock, @place, @sealed_at(), @is_opened)
     == (other.stock, other.place, other.sealed_at(), other.is_opened)
-}
-
-fn Jar.refuse_if_sealed(self, now: Moment) {
-  @refuse_if_over(now)
-  if @sealed is not none { fail error.conflict("the jar is sealed", code: "sealed") }
-}
-
-// This goes by the clock, and doesn't wait for `end`.
-fn Jar.refuse_if_over(self, now: Moment) {
-  if @is_missed_by(now) {
-    fail error.conflict("the jar wasn't sealed in time", code: "missed")
-  }
-
-  if @is_opened or @is_overdue(now) {
-    fail error.conflict("the jar has been opened", code: "opened")
-  }
-}
-
-fn Jar.refuse_unless_closed(self, now: Moment) {
-  @refuse_if_over(now)
-  if @sealed is none {
-    fail error.conflict("the jar hasn't been sealed", code: "not_sealed")
-  }
 }
 
 // The age at `now` of a jar that was sealed at `start`.

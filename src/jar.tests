@@ -211,9 +211,19 @@ test "a jar's time is up when it has lived its days, or at `due`, whichever is f
 
   var jar = experiment_jar(due_in, days, speed), log = List<Reading>()
   jar.seal(start)
-  expect not jar.is_overdue(start + lifetime - 1us) and jar.is_overdue(start + lifetime)
+  expect not jar.needs_ending(start + lifetime - 1us) and jar.needs_ending(start + lifetime)
   jar.end(start + lifetime + each(0s, 1ms, 24h * 365 * 100), edit log)
   expect jar.is_opened and jar.age() == age and jar.ends_at() is none
+}
+
+test "a jar's stage goes by the clock until it has been ended, and then stays" {
+  var jar = experiment_jar(5h, days: 1), log = List<Reading>()
+  is_sealed = each(false, true)
+  if is_sealed { jar.seal(start) }
+  expect jar.stage(start + 5h - 1us) == if is_sealed { :sealed } else { :stocking }
+  expect jar.stage(start + 5h) == if is_sealed { :opening } else { :missed }
+  jar.end(start + 5h, edit log)
+  expect jar.stage(start + each(0h, 9h)) == if is_sealed { :opened } else { :missed }
 }
 
 test "a jar ends as if its student had opened it on time" (stock: Stock, minutes: u8, late: u16) {
@@ -278,7 +288,7 @@ test "a jar ends as if opened at the first `due` that came" (changes: DueChanges
   jar.seal(start)
   for (wait, is_visited, minutes) in changes {
     now += wait * 1m
-    if is_prompt and jar.is_overdue(now) { jar.end(now, edit log) }
+    if is_prompt and jar.needs_ending(now) { jar.end(now, edit log) }
     if is_visited { _ = act(edit jar, :visit, now, edit log) }
     new_due = now + minutes * 1m + 1m
     jar.change_due(new_due, now)
@@ -295,7 +305,7 @@ test "an unsealed jar keeps its stock, and is missed at its new `due`" {
   var jar = experiment_jar(5h, days: 1)
   due = start + each(2h, 5h, 9h, 24h * 365 * 7_000)
   jar.change_due(due, start + 1h)
-  expect jar.stock == balanced and not jar.is_missed_by(due - 1us) and jar.is_missed_by(due)
+  expect jar.stock == balanced and jar.stage(due - 1us) == :stocking and jar.stage(due) == :missed
 }
 
 test "a new `due` doesn't touch a jar whose time is up, or one outside an experiment" {

@@ -4,10 +4,10 @@ import error
 import json { Json }
 import server/private_rows { Private }
 import ./access { Viewer }
-import ./jar { Jar }
+import ./jar { not_ready, Jar }
 import ./reading { Reading }
 import ./report { Report }
-import ./results { Row, Stage }
+import ./results { Row, ShownStage }
 import ./sight { Sight }
 import ./state { State }
 import ./stock { Stock }
@@ -18,7 +18,7 @@ pub data JarResponse is Json {
   id: Text,
   student: Text,
   experiment: Text?,
-  stage: Stage,
+  stage: ShownStage,
   liters: Int,
   speed: Int,
   choice: Stock,
@@ -28,14 +28,17 @@ pub data JarResponse is Json {
   web_days: Int?,
 }
 
-fn stage_of(jar: Jar, now: Moment) -> Stage {
+fn shown_stage(jar: Jar, now: Moment) -> ShownStage {
   // No jar is shown as running, or as still to be sealed, once its time is up.
-  claim if succeeds and result is :sealed | :stocking { not jar.is_overdue(now) }
+  claim if succeeds and result is :sealed | :stocking { not jar.needs_ending(now) }
 
-  jar.require_ready(now)
-  if jar.is_opened { return :opened }
-  if jar.is_missed_by(now) { return :missed }
-  if jar.sealed_at() is none { :stocking } else { :sealed }
+  match jar.stage(now) {
+    :stocking => :stocking
+    :sealed => :sealed
+    :opening => fail not_ready
+    :opened => :opened
+    :missed => :missed
+  }
 }
 
 pub fn describe(id: Str, student: Str, jar: Jar, now: Moment) -> JarResponse {
@@ -43,7 +46,7 @@ pub fn describe(id: Str, student: Str, jar: Jar, now: Moment) -> JarResponse {
     id,
     student,
     experiment: jar.design.terms?.experiment,
-    stage: stage_of(jar, now),
+    stage: shown_stage(jar, now),
     liters: jar.design.liters,
     speed: jar.design.speed,
     choice: jar.design.choice,
@@ -86,7 +89,7 @@ pub fn result_row(
   now: Moment,
 ) -> Row {
   access.FoundJar { student, jar } = access.jar(state, viewer, class, id)
-  stage = stage_of(jar, now)
+  stage = shown_stage(jar, now)
   var row = Row { student, name, jar: id, stage, stock: jar.stock, place: jar.place }
   if jar.contents() is some(contents) { row.reveal_contents(contents) }
   row

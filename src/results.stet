@@ -7,8 +7,9 @@ import ./species { Species }
 import ./stock { Stock }
 import ./window { hours_per_day, Place }
 
-// Only a row of results can be `no_jar`.
-pub type Stage = stocking | sealed | opened | missed | no_jar
+// A jar's stage as a reply gives it, which is never `opening`. Only a row of results can be
+// `no_jar`.
+pub type ShownStage = stocking | sealed | opened | missed | no_jar
 
 pub data Loss { species: Species, day: Size, shortage: Shortage }
 
@@ -17,7 +18,7 @@ pub data Row {
   student: Text,
   name: Text,
   jar: Text? = none,
-  stage: Stage = :no_jar,
+  stage: ShownStage = :no_jar,
   stock: Stock? = none,
   place: Place? = none,
   rank: Int? = none,

@@ -281,7 +281,7 @@ test "nobody else can open a jar in an experiment until its time is up" {
   seal_in_experiment(edit before, "k", "cy", sealed_at)
   var jar = before.jar("k")
   now = start + 24h
-  if jar.is_overdue(now) { jar.end(now, edit log) } else { jar.open(now, edit log) }
+  if jar.needs_ending(now) { jar.end(now, edit log) } else { jar.open(now, edit log) }
   expect is_allowed_in(before, each("", "ann"), state => put_jar(edit state, "k", "cy", jar))
     == (sealed_at == start)
 }

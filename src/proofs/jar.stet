@@ -10,7 +10,7 @@ type Outcome = done | seen(Sight) | refused(error.Error)
 // A jar whose time is up is ended in the background, whatever is asked of it.
 fn outcome_of(edit jar: Jar, action: Action, now: Moment, edit log: List<Reading>) -> Outcome {
   outcome = act(edit jar, action, now, edit log)
-  if jar.is_overdue(now) { jar.end(now, edit log) }
+  if jar.needs_ending(now) { jar.end(now, edit log) }
   outcome
 }
 
@@ -88,7 +88,7 @@ pub fn visit_ignores_new_due(
 pub fn new_due_keeps_result(jar: Jar, due: Moment, now: Moment) -> ProofOnly<Bool> fails nothing {
   claim result
 
-  if not jar.is_overdue(now) { return proof_only(true) }
+  if not jar.needs_ending(now) { return proof_only(true) }
   var left = copy jar, log_of_left = List<Reading>()
   left.end(now, edit log_of_left)
 
@@ -100,10 +100,10 @@ pub fn new_due_keeps_result(jar: Jar, due: Moment, now: Moment) -> ProofOnly<Boo
 
 // A jar's time is up at `due`, or once it has lived its days, and no sooner. Outside an experiment,
 // it never is.
-pub proof fn is_overdue_on_time(jar: Jar, now: Moment) {
+pub proof fn time_is_up_on_time(jar: Jar, now: Moment) {
   require not jar.is_opened and not jar.is_missed
 
-  claim jar.is_overdue(now)
+  claim jar.needs_ending(now)
     == (jar.design.terms is some(terms)
       and (now >= terms.due
         or (jar.sealed is some(sealed)
@@ -115,7 +115,7 @@ pub fn ends_the_same_whenever(jar: Jar, one: Moment, other: Moment) -> ProofOnly
     fails nothing {
   claim result
 
-  if not jar.is_overdue(one) or not jar.is_overdue(other) { return proof_only(true) }
+  if not jar.needs_ending(one) or not jar.needs_ending(other) { return proof_only(true) }
   var first = copy jar, log_of_first = List<Reading>()
   first.end(one, edit log_of_first)
   var second = copy jar, log_of_second = List<Reading>()
@@ -139,7 +139,7 @@ pub spec fn Jar.differs_only_inside(self, other: Jar) -> Bool {
 pub proof fn twins_keep_time(one: Jar, two: Jar, now: Moment) {
   claim if one.differs_only_inside(two) {
     one.ends_at() == two.ends_at()
-      and one.is_overdue(now) == two.is_overdue(now)
+      and one.needs_ending(now) == two.needs_ending(now)
       and one.age_by(now) == two.age_by(now)
   }
 }
@@ -155,7 +155,7 @@ pub fn inside_stays_hidden(
 ) -> ProofOnly<Bool> fails nothing {
   claim result
 
-  if action is :open or one.is_overdue(now) { return proof_only(true) }
+  if action is :open or one.needs_ending(now) { return proof_only(true) }
   spec were_alike = one.differs_only_inside(two)
   var log = List<Reading>()
   first = outcome_of(edit one, action, now, edit log)

@@ -12,7 +12,7 @@ fn State.set_alarm_for(edit self, class: Str, jar: Jar) {
 pub fn State.answer_alarm(edit self, edit tx: Tx, class: Str) {
   if @next_to_end(class) is some((id, row)) {
     var jar = jar_in(row), log = List<Reading>()
-    if jar.is_overdue(tx.now) {
+    if jar.needs_ending(tx.now) {
       jar.end(tx.now, edit log)
       @save_jar(class, id, row.owner, jar, log)
     }

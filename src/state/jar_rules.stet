@@ -38,7 +38,7 @@ inline fn may_edit(
   if is_teacher and old_jar.is_arranged_like(new_jar) { return true }
 
   // Once its time is up it can only be ended, so it doesn't matter who by.
-  (is_teacher or old_jar.design == new_jar.design) and (is_student or old_jar.is_overdue(now))
+  (is_teacher or old_jar.design == new_jar.design) and (is_student or old_jar.needs_ending(now))
 }
 
 // Once it has been sealed in an experiment, only its teacher removes it, or its deleted account.
