@@ -48,11 +48,11 @@ test "nothing changes an opened jar" {
 }
 
 test "a jar lives through whole hours at its speed, for up to ten years" {
-  expect age_after(59m, 1) == 0 and age_after(1h, 1) == 1
-  expect age_after(149s, 24) == 0 and age_after(150s, 24) == 1
-  expect age_after(1s, 31_536_000) == 365 * 24
-  expect age_after(0s - 1h, 24) == 0
-  expect age_after(24h * 365 * 10_000, each(1, 31_536_000)) == 3_650 * 24
+  expect hours_lived_in(59m, 1) == 0 and hours_lived_in(1h, 1) == 1
+  expect hours_lived_in(149s, 24) == 0 and hours_lived_in(150s, 24) == 1
+  expect hours_lived_in(1s, 31_536_000) == 365 * 24
+  expect hours_lived_in(0s - 1h, 24) == 0
+  expect hours_lived_in(24h * 365 * 10_000, each(1, 31_536_000)) == 3_650 * 24
 }
 
 test "a move doesn't change the hours before it" {

@@ -147,8 +147,8 @@ pub fn visit_hides(edit state: State, asked: Asked, twins: Twins) -> ProofOnly<B
   prove if are_alike { (first is :refused(_)) == (second is :refused(_)) }
   prove if are_alike { (first is :seen(_)) == (second is :seen(_)) }
   prove if are_alike and first is not :seen(_) { identical(first, second) }
-  prove if first is :seen(a) { a.is_at(twins.one.age_by(asked.now)) }
-  prove if second is :seen(b) { b.is_at(twins.two.age_by(asked.now)) }
+  prove if first is :seen(a) { a.is_at(twins.one.spec_age(asked.now)) }
+  prove if second is :seen(b) { b.is_at(twins.two.spec_age(asked.now)) }
 
   looks_different = first is :seen(a)
     and second is :seen(b)

@@ -23,6 +23,14 @@ pub fn Jar.is_over(self, now: Moment) -> Bool {
   @stage(now) is :opening | :opened | :missed
 }
 
+// Whether it has been sealed in an experiment, so that it has a result, or will have.
+pub fn Jar.is_entered(self) -> Bool {
+  // It stays so, even once it's opened or its time is up.
+  claim if @design.terms is not none and @sealed_at() is not none { result }
+
+  @design.terms is not none and @sealed is not none
+}
+
 fn Jar.require_stage(self, allowed: [Stage], now: Moment) {
   stage = @stage(now)
   if not allowed.has(stage) { fail refusal_at(stage) }

@@ -52,8 +52,8 @@ pub fn visit_leaves_no_trace(
   outcome_of_left = outcome_of(edit left, next, now, edit log_of_left)
 
   proof if jar.sealed is some(sealed) {
-    pause = age_at(sealed, jar.design, visited_at)
-    pause_is_ignored(sealed.world, jar.place, pause, age_at(sealed, jar.design, now))
+    pause = spec_age_of(sealed, jar.design, visited_at)
+    pause_is_ignored(sealed.world, jar.place, pause, spec_age_of(sealed, jar.design, now))
   }
 
   proof_only(identical((outcome, visited, log), (outcome_of_left, left, log_of_left)))
@@ -107,7 +107,7 @@ pub proof fn time_is_up_on_time(jar: Jar, now: Moment) {
     == (jar.design.terms is some(terms)
       and (now >= terms.due
         or (jar.sealed is some(sealed)
-          and hours_between(sealed.at, now, jar.design.speed) >= 24 * terms.days)))
+          and spec_hours_between(sealed.at, now, jar.design.speed) >= 24 * terms.days)))
 }
 
 // Once its time is up, it makes no difference when a jar is ended, to it or to its readings.
@@ -140,7 +140,7 @@ pub proof fn twins_keep_time(one: Jar, two: Jar, now: Moment) {
   claim if one.differs_only_inside(two) {
     one.ends_at() == two.ends_at()
       and one.needs_ending(now) == two.needs_ending(now)
-      and one.age_by(now) == two.age_by(now)
+      and one.spec_age(now) == two.spec_age(now)
   }
 }
 
