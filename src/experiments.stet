@@ -1,12 +1,14 @@
 // The routes for experiments. The teacher sets one, and every student gets the same jar to try.
 import error
+import format { Flat }
 import json { Json }
 import server/http { Created, Reply, Request, Response, SignedIn }
 import server/jobs
 import server/private_rows { Private }
 import server/verbs { Verbs }
 import ./access { Viewer }
-import ./jar { max_days, past_due, Days, Jar, Speed }
+import ./giving { usual_liters, usual_speed }
+import ./jar { max_days, past_due, Days, Speed }
 import ./replies
 import ./results { Results, Row }
 import ./spreadsheet
@@ -35,7 +37,6 @@ data ExperimentResponse is Json {
   liters: Int,
   speed: Int,
   choice: Stock,
-  ended_jars: Int? = none,  // Only a change of `due` has this.
 }
 
 fn describe(id: Str, experiment: Experiment) -> ExperimentResponse {
@@ -47,8 +48,8 @@ data NewExperiment is Json {
   name: ClassName,
   due: Moment,
   days: Days = max_days,
-  liters: Liters = 2,
-  speed: Speed = 24,
+  liters: Liters = usual_liters,
+  speed: Speed = usual_speed,
   choice: Stock = usual_choice,
 }
 
@@ -56,7 +57,7 @@ fn create(caller: SignedIn<Text>, request: Request, class: Str, new: NewExperime
   database.write(request, caller, (state, tx) => {
     access.require_teacher(state, access.writer_for(tx), class)
     if new.due <= tx.now { fail past_due }
-    error.check(new.choice.has_life(), "the choice needs something alive", code: "no_life")
+    giving.require_life(new.choice)
 
     NewExperiment { name, due, days, liters, speed, choice } = new
     experiment = Experiment { name, due, days, liters, speed, choice }
@@ -81,6 +82,9 @@ fn list(caller: SignedIn<Text>, request: Request, class: Str) -> ExperimentsResp
 
 data NewDue is Json { due: Moment }
 
+// `ended_jars` is how many of the experiment's jars the new `due` didn't reach.
+data DueChanged is Json { experiment: Flat<ExperimentResponse>, ended_jars: Int }
+
 // It's one change, so if any jar refuses the new `due`, none gets it.
 fn change_due(
   caller: SignedIn<Text>,
@@ -96,7 +100,7 @@ fn change_due(
 
     ended_jars = change_due_of_jars(edit state, viewer, class, id, new.due, tx.now)
     state.experiments.put((class, id), Private(viewer.id, experiment))
-    http.json_of(200, ExperimentResponse { ..describe(id, experiment), ended_jars })
+    http.json_of(200, DueChanged { experiment: Flat(describe(id, experiment)), ended_jars })
   })
 }
 
@@ -139,18 +143,14 @@ data NewJar is Json { student: Text }
 fn give(caller: SignedIn<Text>, request: Request, class: Str, id: Str, new: NewJar) -> Response {
   database.write(request, caller, (state, tx) => {
     experiment = access.own_experiment(state, access.writer_for(tx), class, id)
-    if not state.students.has((class, new.student)) {
-      fail error.not_found("there's no such student in the class")
-    }
-
+    giving.require_student(state, class, new.student)
     if tx.now >= experiment.due { fail error.conflict("it's past due", code: "past_due") }
     if state.jar_for(class, id, new.student) is not none {
       fail error.conflict("they already have a jar in it", code: "has_jar")
     }
 
-    (jar_id, design) = (tx.new_id(), experiment.design(id))
-    state.give_jar(class, jar_id, new.student, design)
-    Created(replies.describe(jar_id, new.student, Jar(design), tx.now)).respond()
+    design = experiment.design(id)
+    Created(giving.give_jar(edit state, edit tx, class, new.student, design)).respond()
   })
 }
 

@@ -2,12 +2,12 @@
 import error
 import json { Json }
 import server/http { Created, Reply, Request, Response, SignedIn }
-import server/private_rows { Private }
 import server/verbs { Verbs }
 import ./access
 import ./chart
-import ./jar { Design, Jar, Speed }
-import ./replies { describe, JarResponse }
+import ./giving { usual_liters, usual_speed }
+import ./jar { Design, Speed }
+import ./replies { JarResponse }
 import ./report { Report }
 import ./state { database }
 import ./stock { usual_choice, Stock }
@@ -33,23 +33,18 @@ pub fn add_routes(edit router: http.Router<Text>) {
 
 data NewJar is Json {
   student: Text,
-  liters: Liters = 2,
-  speed: Speed = 24,
+  liters: Liters = usual_liters,
+  speed: Speed = usual_speed,
   choice: Stock = usual_choice,
 }
 
 fn give(caller: SignedIn<Text>, request: Request, class: Str, new: NewJar) -> Response {
   database.write(request, caller, (state, tx) => {
     access.require_teacher(state, access.writer_for(tx), class)
-    if not state.students.has((class, new.student)) {
-      fail error.not_found("there's no such student in the class")
-    }
-
-    error.check(new.choice.has_life(), "the choice needs something alive", code: "no_life")
-    id = tx.new_id()
-    jar = Jar(Design { liters: new.liters, speed: new.speed, choice: new.choice })
-    state.jars.insert((class, id), Private(new.student, jar))
-    Created(describe(id, new.student, jar, tx.now)).respond()
+    giving.require_student(state, class, new.student)
+    giving.require_life(new.choice)
+    design = Design { liters: new.liters, speed: new.speed, choice: new.choice }
+    Created(giving.give_jar(edit state, edit tx, class, new.student, design)).respond()
   })
 }
 
