@@ -6,7 +6,7 @@ import server/private_rows { Private }
 import server/saved_state { Tx }
 import ./jar { not_ready, Contents, Jar }
 import ./reading { Reading }
-import ./state { Class, ClassName, Experiment, State }
+import ./state { Class, Title, Experiment, State }
 
 // Who is asking.
 pub check Viewer { pub readonly id: Text }
@@ -25,7 +25,7 @@ pub fn writer_for(tx: Tx) -> Viewer {
 }
 
 // What a member sees of a class. Only its teacher has the `code`.
-pub data ClassView { name: ClassName, teacher: Text, code: Text? }
+pub data ClassView { name: Title, teacher: Text, code: Text? }
 
 pub fn class(state: State, viewer: Viewer, id: Str) -> ClassView {
   claim if succeeds {

@@ -8,7 +8,7 @@ import server/private_rows { Private }
 import server/verbs { Verbs }
 import ./access { Viewer }
 import ./replies
-import ./state { database, Class, ClassName, Enrollment, State }
+import ./state { database, Class, Title, Enrollment, State }
 
 pub fn add_routes(edit router: http.Router<Text>) {
   router.read("GET /classes", list)
@@ -44,7 +44,7 @@ fn list(caller: SignedIn<Text>, request: Request) -> ClassesResponse {
 // It has 64 random bits, so guesses need no rate limit.
 fn new_code() -> Text { codec.hex(Random.bytes(8)) }
 
-data NewClass is Json { name: ClassName }
+data NewClass is Json { name: Title }
 
 fn create(caller: SignedIn<Text>, request: Request, new: NewClass) -> Response {
   database.write(request, caller, (state, tx) => {

@@ -12,7 +12,7 @@ import ./jar { max_days, past_due, Days, Speed }
 import ./replies
 import ./results { Results, Row }
 import ./spreadsheet
-import ./state { database, has_at_most_new_due, ClassName, Experiment, State }
+import ./state { database, has_at_most_new_due, Title, Experiment, State }
 import ./stock { usual_choice, Stock }
 import ./world { Liters }
 
@@ -45,7 +45,7 @@ fn describe(id: Str, experiment: Experiment) -> ExperimentResponse {
 }
 
 data NewExperiment is Json {
-  name: ClassName,
+  name: Title,
   due: Moment,
   days: Days = max_days,
   liters: Liters = usual_liters,

@@ -19,7 +19,7 @@ pub fn add_routes(edit router: http.Router<Text>) {
   router.write("POST /classes/:class/jars", give)
   router.read("GET /classes/:class/jars", list)
   router.read("GET /classes/:class/jars/:id", show)
-  router.write("DELETE /classes/:class/jars/:id", take_back)
+  router.write("DELETE /classes/:class/jars/:id", throw_away)
   router.write("PATCH /classes/:class/jars/:id/stock", restock)
   router.write("POST /classes/:class/jars/:id/seal", seal)
   router.read("GET /classes/:class/jars/:id/report", show_report)
@@ -73,7 +73,7 @@ fn show(caller: SignedIn<Text>, request: Request, class: Str, id: Str) -> JarRes
   database.read(request, state => replies.show(state, access.viewer_for(caller), class, id, now))
 }
 
-fn take_back(caller: SignedIn<Text>, request: Request, class: Str, id: Str) -> Response {
+fn throw_away(caller: SignedIn<Text>, request: Request, class: Str, id: Str) -> Response {
   database.write(request, caller, (state, tx) => {
     access.require_teacher(state, access.writer_for(tx), class)
     if not state.jars.has((class, id)) { fail error.not_found() }

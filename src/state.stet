@@ -10,11 +10,12 @@ import ./reading { Reading }
 import ./stock { Stock }
 import ./world { Liters }
 
-pub type ClassName = Text
+// The name of a class or an experiment.
+pub type Title = Text
   where not it.is_blank() and it.size <= 200, "must have 1 to 200 bytes, and not be blank"
 
 // Students join a class with its code.
-pub data Class { name: ClassName, code: Text }
+pub data Class { name: Title, code: Text }
 
 pub data ClassIndexes { teacher: store.Index<Text>, code: store.Index<Text> }
 
@@ -33,7 +34,7 @@ pub EnrollmentIndexes is store.Indexes<(Text, Text), Enrollment> {
 }
 
 pub data Experiment {
-  name: ClassName,
+  name: Title,
   due: Moment,
   days: Days,
   liters: Liters,
