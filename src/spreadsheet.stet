@@ -1,50 +1,67 @@
-// An experiment's results as CSV.
-import csv
+// An experiment's results as CSV. The csv library isn't used, since its writer `for_programs` can't
+// be told to quote a cell for a semicolon, and `for_people` quotes and guards too many.
 import ./results { Row }
 import ./species { Species }
 
+type Column =
+  | name
+  | stage
+  | rank
+  | web_days
+  | days_sealed
+  | place
+  | portions(Species)
+  | carbonate
+  | nitrate
+  | shortage(Species)
+
+// The titles and every row are written from this one list.
+const columns: List<Column> = [Column.name, :stage, :rank, :web_days, :days_sealed, :place]
+  + Species.all.map(species => Column.portions(species))
+  + [Column.carbonate, :nitrate]
+  + Species.all.map(species => Column.shortage(species))
+
 pub fn write(rows: [Row]) -> Text {
-  // The writer `for_people` quotes and guards more cells than the format allows.
-  var sheet = csv.Writer.for_programs(',')
-  for title in ["name", "stage", "rank", "web_days", "days_sealed", "place"] {
-    sheet.write_cell(title)
-  }
-
-  for species in Species.all { sheet.write_cell(species.name) }
-  sheet.write_cell("carbonate")
-  sheet.write_cell("nitrate")
-  for species in Species.all { sheet.write_cell("{species.name}_shortage") }
-  sheet.end_row()
-
-  var text = sheet.take_text()
-  for row in rows {
-    write_after_name(edit sheet, row)
-    text.add("{name_cell(row.name)},{sheet.take_text()}")
-  }
-
-  text
+  var sheet = ""
+  add_line(edit sheet, column => column.title())
+  for row in rows { add_line(edit sheet, column => column.cell(row)) }
+  sheet
 }
 
-// Some spreadsheets split at semicolons, and the writer can't be told to quote a cell for one.
-fn name_cell(name: Str) -> Text {
-  cell = without_formula(name)
-  needs_quotes = cell.find_in(ascii_set(",;\"\r\n")) is not none or cell.starts_with("\u{feff}")
-  if needs_quotes { `"` + cell.replace(`"`, `""`) + `"` } else { cell }
-}
-
-fn write_after_name(edit sheet: csv.Writer, row: Row) {
-  sheet.write_cell(row.stage.name)
-  for amount in [row.rank, row.web_days, row.days_sealed] { sheet.write_cell(number(amount)) }
-  sheet.write_cell(row.place?.name else "")
-  for species in Species.all { sheet.write_cell(number(row.stock?.of(species))) }
-  sheet.write_cell(number(row.stock?.carbonate))
-  sheet.write_cell(number(row.stock?.nitrate))
-  for species in Species.all {
-    loss = row.extinctions?.first_where(one => one.species == species)
-    sheet.write_cell(loss?.shortage.name else "")
+fn add_line(edit sheet: Text, cell_in: fn(Column) -> Text) {
+  for at, column in columns {
+    if at > 0 { sheet.push(',') }
+    sheet.add(cell_in(column))
   }
 
-  sheet.end_row()
+  sheet.add("\r\n")
+}
+
+fn Column.title(self) -> Text {
+  match self {
+    :portions(species) => species.name
+    :shortage(species) => "{species.name}_shortage"
+    else => "{self}"  // the name of its case
+  }
+}
+
+// Only a name is written by a person, so no other cell can need quotes.
+fn Column.cell(self, row: Row) -> Text {
+  match self {
+    :name => quoted(without_formula(row.name))
+    :stage => row.stage.name
+    :rank => number(row.rank)
+    :web_days => number(row.web_days)
+    :days_sealed => number(row.days_sealed)
+    :place => row.place?.name else ""
+    :portions(species) => number(row.stock?.of(species))
+    :carbonate => number(row.stock?.carbonate)
+    :nitrate => number(row.stock?.nitrate)
+    :shortage(species) => {
+      loss = row.extinctions?.first_where(one => one.species == species)
+      loss?.shortage.name else ""
+    }
+  }
 }
 
 fn number(amount: Int?) -> Text {
@@ -54,4 +71,15 @@ fn number(amount: Int?) -> Text {
 // A student chooses their own name, and a spreadsheet would run one that looks like a formula.
 fn without_formula(name: Str) -> Text {
   if name.get(0) is some('=' | '+' | '-' | '@') { "'{name}" } else { name }
+}
+
+const byte_order_mark = "\u{feff}"
+
+// Puts a cell in quotes if it needs them. Some spreadsheets split at semicolons as well as commas.
+// The csv library quotes a leading byte-order mark too, which a reader could take for the mark at
+// the start of a file, and drop.
+fn quoted(cell: Str) -> Text {
+  needs_quotes =
+    cell.find_in(ascii_set(",;\"\r\n")) is not none or cell.starts_with(byte_order_mark)
+  if needs_quotes { `"` + cell.replace(`"`, `""`) + `"` } else { cell }
 }

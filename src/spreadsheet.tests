@@ -1,3 +1,4 @@
+import csv
 import ./results { Loss }
 import ./stock { Stock }
 
@@ -25,7 +26,7 @@ test "a name with no semicolon is quoted just as the library would" (rest: Text)
   name = each("a", "\r", "\n", "\u{feff}") + rest.replace(";", ",")
   var line = ""
   csv.add_exact_row(edit line, [name], ',')
-  expect "{name_cell(name)}\r\n" == line
+  expect "{Column.name.cell(Row { student: "s", name })}\r\n" == line
 }
 
 test "each amount and each shortage is in its own column" {
