@@ -1,5 +1,6 @@
-// Proves that no reply or refusal about a jar depends on what's hidden in it. Nothing calls this
-// code.
+// Proves that no reply or refusal about a jar depends on what's hidden in it. Each proof is about
+// one request, and `twins_stay_twins` in proofs/jar.stet carries that on to the next. Nothing calls
+// this code.
 import error
 import server/private_rows { Private }
 import ./access { Viewer }
@@ -30,31 +31,34 @@ pub type Request =
 
 pub data Asked { viewer: Viewer, class: Text, id: Text, now: Moment }
 
+// What whoever asked is told.
 type Outcome =
-  | described(JarResponse?)
+  | listed(JarResponse?)
+  | described(JarResponse)
   | reported(Report)
-  | listed(Row)
+  | in_results(Row)
   | counted(Int)
   | seen(Sight)
   | reached(Bool)
+  | may_leave
   | refused(error.Error)
 
 inline fn reply_to(edit state: State, asked: Asked, request: Request) -> Outcome {
   Asked { viewer, class, id, now } = asked
   match request {
     :list_entry => {
-      stored = state.jars.get((class, id)) else return :described(none)
-      :described(replies.list_entry(state, viewer, class, id, stored, now))
+      stored = state.jars.get((class, id)) else return :listed(none)
+      :listed(replies.list_entry(state, viewer, class, id, stored, now))
     }
     :show => :described(replies.show(state, viewer, class, id, now))
     :show_report => :reported(replies.show_report(state, viewer, class, id, now))
-    :result_row(name) => :listed(replies.result_row(state, viewer, class, id, name, now))
+    :result_row(name) => :in_results(replies.result_row(state, viewer, class, id, name, now))
     :hours_behind => :counted(replies.hours_behind(state, viewer, class, id, now))
     :visit => :seen(replies.visit(edit state, viewer, class, id, now))
     :change_due(due) => :reached(replies.change_due(edit state, viewer, class, id, due, now))
     :refuse_if_entered => {
       replies.refuse_if_entered(state, viewer, class, id)
-      :described(none)
+      :may_leave
     }
     :restock(stock) => :described(replies.restock(edit state, viewer, class, id, _ => stock, now))
     :seal => :described(replies.seal(edit state, viewer, class, id, now))
@@ -69,6 +73,8 @@ inline fn outcome_of(edit state: State, asked: Asked, request: Request) -> Outco
 
 // Two versions of the jar that's asked about, and some readings that only the second has.
 pub data Twins { student: Text, one: Jar, two: Jar, hour: Int, log: List<Reading> }
+
+spec fn Twins.are_alike(self) -> Bool { @one.differs_only_inside(@two) }
 
 // Makes the same request about each of the twins.
 inline fn outcomes(
@@ -89,62 +95,71 @@ inline fn outcomes(
 }
 
 // Whether the outcome is the same for both, if they differ only inside.
-inline fn hides_inside(
-  edit state: State,
-  asked: Asked,
-  request: Request,
-  twins: Twins,
-) -> ProofOnly<Bool> {
-  (first, second) = outcomes(edit state, asked, request, twins)
-  proof_only(if twins.one.differs_only_inside(twins.two) { identical(first, second) })
+inline fn hides_inside(twins: Twins, both: (Outcome, Outcome)) -> ProofOnly<Bool> {
+  // These follow from the result, but each caller proves them first, which saves it a long search.
+  proved require if twins.are_alike() { (both.0 is :refused(_)) == (both.1 is :refused(_)) }
+  proved require if twins.are_alike() and both is (:refused(a), :refused(b)) { identical(a, b) }
+
+  proof_only(if twins.are_alike() { identical(both.0, both.1) })
 }
 
 // Whoever asks, it makes no difference what's inside a sealed jar or what readings it has. Each
-// request has a proof of its own, since one for all of them is too long a search.
-pub fn list_hides(edit state: State, asked: Asked, twins: Twins) -> ProofOnly<Bool> {
+// function in replies.stet has a proof that's named after it, since one for all of them is too long
+// a search. Only a visit and an opening may tell more, so only their proofs differ.
+pub fn list_entry_hides(edit state: State, asked: Asked, twins: Twins) -> ProofOnly<Bool> {
   claim result
 
-  hides_inside(edit state, asked, :list_entry, twins)
+  hides_inside(twins, outcomes(edit state, asked, :list_entry, twins))
 }
 
 pub fn show_hides(edit state: State, asked: Asked, twins: Twins) -> ProofOnly<Bool> {
   claim result
 
-  hides_inside(edit state, asked, :show, twins)
+  hides_inside(twins, outcomes(edit state, asked, :show, twins))
 }
 
-pub fn report_hides(edit state: State, asked: Asked, twins: Twins) -> ProofOnly<Bool> {
+pub fn show_report_hides(edit state: State, asked: Asked, twins: Twins) -> ProofOnly<Bool> {
   claim result
 
-  (first, second) = outcomes(edit state, asked, :show_report, twins)
-  spec are_alike = twins.one.differs_only_inside(twins.two)
-  prove if are_alike and first is :refused(a) and second is :refused(b) { identical(a, b) }
-
-  proof_only(if are_alike { identical(first, second) })
+  hides_inside(twins, outcomes(edit state, asked, :show_report, twins))
 }
 
-pub fn results_hide(edit state: State, asked: Asked, twins: Twins, name: Text) -> ProofOnly<Bool> {
+pub fn result_row_hides(
+  edit state: State,
+  asked: Asked,
+  twins: Twins,
+  name: Text,
+) -> ProofOnly<Bool> {
   claim result
 
-  hides_inside(edit state, asked, :result_row(name), twins)
+  hides_inside(twins, outcomes(edit state, asked, :result_row(name), twins))
 }
 
 pub fn hours_behind_hides(edit state: State, asked: Asked, twins: Twins) -> ProofOnly<Bool> {
   claim result
 
-  hides_inside(edit state, asked, :hours_behind, twins)
+  hides_inside(twins, outcomes(edit state, asked, :hours_behind, twins))
 }
 
-// A visit may see another cloudiness or other animals, and nothing else.
+// A visit may see another cloudiness or other animals, and nothing else. So this can't use
+// `hides_inside`, which allows no difference.
 pub fn visit_hides(edit state: State, asked: Asked, twins: Twins) -> ProofOnly<Bool> {
   claim result
 
+  spec may_see = asked.viewer.id == twins.student or state.teaches(asked.viewer.id, asked.class)
   (first, second) = outcomes(edit state, asked, :visit, twins)
-  spec are_alike = twins.one.differs_only_inside(twins.two)
+  spec are_alike = twins.are_alike()
 
-  // Without these two, the next step takes a much longer search.
+  // These steps save a long search. Both visits go through or neither does, and at the same hour.
   prove first is :seen(_) | :refused(_) and second is :seen(_) | :refused(_)
-  prove if are_alike { (first is :refused(_)) == (second is :refused(_)) }
+  prove if are_alike {
+    (first is :seen(_)) == (may_see and not twins.one.is_over(asked.now))
+  }
+
+  prove if are_alike {
+    (second is :seen(_)) == (may_see and not twins.two.is_over(asked.now))
+  }
+
   prove if are_alike { (first is :seen(_)) == (second is :seen(_)) }
   prove if are_alike and first is not :seen(_) { identical(first, second) }
   prove if first is :seen(a) { a.is_at(twins.one.spec_age(asked.now)) }
@@ -164,17 +179,13 @@ pub fn change_due_hides(
 ) -> ProofOnly<Bool> {
   claim result
 
-  (first, second) = outcomes(edit state, asked, :change_due(due), twins)
-  spec are_alike = twins.one.differs_only_inside(twins.two)
-  prove if are_alike { (first is :refused(_)) == (second is :refused(_)) }
-
-  proof_only(if are_alike { identical(first, second) })
+  hides_inside(twins, outcomes(edit state, asked, :change_due(due), twins))
 }
 
-pub fn leaving_hides(edit state: State, asked: Asked, twins: Twins) -> ProofOnly<Bool> {
+pub fn refuse_if_entered_hides(edit state: State, asked: Asked, twins: Twins) -> ProofOnly<Bool> {
   claim result
 
-  hides_inside(edit state, asked, :refuse_if_entered, twins)
+  hides_inside(twins, outcomes(edit state, asked, :refuse_if_entered, twins))
 }
 
 pub fn restock_hides(
@@ -185,29 +196,19 @@ pub fn restock_hides(
 ) -> ProofOnly<Bool> {
   claim result
 
-  hides_inside(edit state, asked, :restock(stock), twins)
+  hides_inside(twins, outcomes(edit state, asked, :restock(stock), twins))
 }
 
 pub fn seal_hides(edit state: State, asked: Asked, twins: Twins) -> ProofOnly<Bool> {
   claim result
 
-  (first, second) = outcomes(edit state, asked, :seal, twins)
-  spec are_alike = twins.one.differs_only_inside(twins.two)
-  prove if are_alike { (first is :refused(_)) == (second is :refused(_)) }
-  prove if are_alike and first is :refused(a) and second is :refused(b) { identical(a, b) }
-
-  proof_only(if are_alike { identical(first, second) })
+  hides_inside(twins, outcomes(edit state, asked, :seal, twins))
 }
 
 pub fn move_hides(edit state: State, asked: Asked, twins: Twins, place: Place) -> ProofOnly<Bool> {
   claim result
 
-  (first, second) = outcomes(edit state, asked, :move(place), twins)
-  spec are_alike = twins.one.differs_only_inside(twins.two)
-  prove if are_alike { (first is :refused(_)) == (second is :refused(_)) }
-  prove if are_alike and first is :refused(a) and second is :refused(b) { identical(a, b) }
-
-  proof_only(if are_alike { identical(first, second) })
+  hides_inside(twins, outcomes(edit state, asked, :move(place), twins))
 }
 
 // Its student is meant to find out, by opening it.
@@ -215,7 +216,7 @@ pub fn open_hides(edit state: State, asked: Asked, twins: Twins) -> ProofOnly<Bo
   claim result
 
   if asked.viewer.id == twins.student { return proof_only(true) }
-  hides_inside(edit state, asked, :open, twins)
+  hides_inside(twins, outcomes(edit state, asked, :open, twins))
 }
 
 // To anyone but its student and their teacher, a jar is just like one that doesn't exist.

@@ -1,20 +1,27 @@
-// Proofs that compare two jars: that visits make no difference, and that what's inside stays
-// hidden. Nothing calls this code.
+// Proofs that compare two jars: that visits and late endings make no difference, and that jars
+// which differ only inside stay that way. Nothing calls this code.
 part of jar
 
 // Everything that can be done to a jar.
 pub type Action = restock(Stock) | seal | move(Place) | visit | open | change_due(Moment)
 
-type Outcome = done | seen(Sight) | refused(error.Error)
+// What a Jar's own method gives back. privacy.stet's `Outcome` is the whole reply that's made of
+// it.
+type ActionResult = done | seen(Sight) | refused(error.Error)
 
 // A jar whose time is up is ended in the background, whatever is asked of it.
-fn outcome_of(edit jar: Jar, action: Action, now: Moment, edit log: List<Reading>) -> Outcome {
+fn act_and_end(
+  edit jar: Jar,
+  action: Action,
+  now: Moment,
+  edit log: List<Reading>,
+) -> ActionResult {
   outcome = act(edit jar, action, now, edit log)
   if jar.needs_ending(now) { jar.end(now, edit log) }
   outcome
 }
 
-fn act(edit jar: Jar, action: Action, now: Moment, edit log: List<Reading>) -> Outcome {
+fn act(edit jar: Jar, action: Action, now: Moment, edit log: List<Reading>) -> ActionResult {
   {
     match action {
       :restock(stock) => jar.restock(stock, now)
@@ -45,11 +52,11 @@ pub fn visit_leaves_no_trace(
   if now < visited_at or next is :restock(_) | :seal | :change_due(_) { return proof_only(true) }
 
   var visited = copy jar, log = List<Reading>()
-  _ = outcome_of(edit visited, :visit, visited_at, edit log)
-  outcome = outcome_of(edit visited, next, now, edit log)
+  _ = act_and_end(edit visited, :visit, visited_at, edit log)
+  outcome = act_and_end(edit visited, next, now, edit log)
 
   var left = copy jar, log_of_left = List<Reading>()
-  outcome_of_left = outcome_of(edit left, next, now, edit log_of_left)
+  outcome_of_left = act_and_end(edit left, next, now, edit log_of_left)
 
   proof if jar.sealed is some(sealed) {
     pause = spec_age_of(sealed, jar.design, visited_at)
@@ -93,8 +100,8 @@ pub fn new_due_keeps_result(jar: Jar, due: Moment, now: Moment) -> ProofOnly<Boo
   left.end(now, edit log_of_left)
 
   var changed = copy jar, log = List<Reading>()
-  _ = outcome_of(edit changed, :change_due(due), now, edit log)
-  _ = outcome_of(edit changed, :change_due(due), now, edit log)
+  _ = act_and_end(edit changed, :change_due(due), now, edit log)
+  _ = act_and_end(edit changed, :change_due(due), now, edit log)
   proof_only(identical((changed, log), (left, log_of_left)))
 }
 
@@ -135,19 +142,22 @@ pub spec fn Jar.differs_only_inside(self, other: Jar) -> Bool {
     )
 }
 
-// What's inside has no bearing on a jar's clock.
+// What's inside has no bearing on a jar's clock or its stage.
 pub proof fn twins_keep_time(one: Jar, two: Jar, now: Moment) {
   claim if one.differs_only_inside(two) {
     one.ends_at() == two.ends_at()
       and one.needs_ending(now) == two.needs_ending(now)
+      and one.stage(now) == two.stage(now)
+      and one.is_over(now) == two.is_over(now)
       and one.spec_age(now) == two.spec_age(now)
   }
 }
 
-// Until they're opened or their time is up, whatever is done to two such jars has the same outcome,
-// unless a visit sees another cloudiness or other animals. They still differ only inside, so that
-// goes on being true.
-pub fn inside_stays_hidden(
+// privacy.stet proves that one request can't tell two such jars apart. This adds that they still
+// differ only inside afterward, so the next request can't either, until they're opened or their
+// time is up. It also proves that the action itself has the same result for both, unless a visit
+// sees another cloudiness or other animals.
+pub fn twins_stay_twins(
   take one: Jar,
   take two: Jar,
   action: Action,
@@ -158,8 +168,8 @@ pub fn inside_stays_hidden(
   if action is :open or one.needs_ending(now) { return proof_only(true) }
   spec were_alike = one.differs_only_inside(two)
   var log = List<Reading>()
-  first = outcome_of(edit one, action, now, edit log)
-  second = outcome_of(edit two, action, now, edit log)
+  first = act_and_end(edit one, action, now, edit log)
+  second = act_and_end(edit two, action, now, edit log)
   looks_different = first is :seen(a)
     and second is :seen(b)
     and (a.cloudiness != b.cloudiness or a.animals != b.animals)
