@@ -76,8 +76,8 @@ fn without_formula(name: Str) -> Text {
 const byte_order_mark = "\u{feff}"
 
 // Puts a cell in quotes if it needs them. Some spreadsheets split at semicolons as well as commas.
-// The csv library quotes a leading byte-order mark too, which a reader could take for the mark at
-// the start of a file, and drop.
+// A reader could drop a leading byte-order mark, so that's quoted too, as the csv library would.
+// Signing up refuses such a name today, but this doesn't rely on that.
 fn quoted(cell: Str) -> Text {
   needs_quotes =
     cell.find_in(ascii_set(",;\"\r\n")) is not none or cell.starts_with(byte_order_mark)
