@@ -1,13 +1,14 @@
 # A World in a Jar
 
-An idle ecology game, as an HTTP service. A teacher gives each student a jar and a choice of algae,
-grazers, snails, microbes and minerals. The student stocks it and seals it, and from then on can only
-move it nearer to the window or further away. Visits show how cloudy the water is and which animals
-can be seen. Opening the jar ends it, and reveals the population curves and the shortage behind each
-extinction. The score is the number of days for which it had both algae and animals. A teacher can also
+This is an idle ecology game for a biology class, and it runs as an HTTP service. A teacher gives each student
+a jar and a choice of algae, grazers, snails, microbes and minerals. The student stocks it and seals it, and
+from then on can only move it nearer to the window or further away. Visits show how cloudy the water is and
+which animals can be seen. Opening the jar ends it, and reveals the population curves and the shortage behind
+each extinction. The score is the number of days for which it had both algae and animals. A teacher can also
 set one experiment for the whole class, and compare the results.
 
 ## Running it
+Build the server, and start it:
 
     stet build
     tmp/main
@@ -18,36 +19,66 @@ It listens on 127.0.0.1:8080 and keeps its data in data/. `HOST`, `PORT` and `DA
 strangers can fill it, and sealing a jar then gets 507, in every class. Keep it where only your school can
 reach it.
 
-In another shell, this plays a jar in which a day takes a tenth of a second:
+Run this example in another shell. It takes about ten seconds, and needs a server on which ann, bo and cy
+haven't signed up yet. First Bo plays a jar in which a day takes a tenth of a second:
 
 ```sh
-api() { curl -s -X "$2" "127.0.0.1:8080$3" -H "Authorization: Bearer $1" ${4:+--json "$4"}; }
-sign_up() { curl -s 127.0.0.1:8080/join --json "{\"name\":\"$1\",\"password\":\"a long password\"}"; }
-field() { grep -o "\"$1\":\"[^\"]*" | head -1 | cut -d'"' -f4; }
+api() { curl -s -X "$2" "127.0.0.1:8080$3" -H "Authorization: Bearer $1" --json "$4"; echo; }
+get() { curl -s "127.0.0.1:8080$2" -H "Authorization: Bearer $1"; echo; }
+field() { grep -o "\"$1\":\"[^\"]*" | tail -1 | cut -d'"' -f4; }  # the last one with that name
+sign_up() { curl -s 127.0.0.1:8080/join -d "name=$1&password=a+long+password" | field token; }
 
-ann=$(sign_up ann | field token)
-bo=$(sign_up bo | field token)
+ann=$(sign_up ann)
+bo=$(sign_up bo)
 
 # Ann starts a class, Bo joins it, and she gives him a jar.
 class=/classes/$(api $ann POST /classes '{"name":"Biology"}' | field id)
-api $bo POST /enrollments "{\"code\":\"$(api $ann GET /classes | field code)\"}"
-student=$(api $ann GET $class/students | field id)
+code=$(get $ann /classes | field code)
+api $bo POST /enrollments "{\"code\":\"$code\"}"
+student=$(get $ann $class/students | field id)
 jar=$class/jars/$(api $ann POST $class/jars "{\"student\":\"$student\",\"speed\":864000}" | field id)
 
-# Bo stocks it, seals it, looks in on it, moves it and opens it.
-api $bo PATCH $jar/stock '{"green_algae":3,"film_algae":3,"carbonate":12,"nitrate":10}'
-api $bo PATCH $jar/stock '{"water_fleas":10,"ramshorn_snails":2,"bacteria":3}'
+# Bo stocks it, seals it, looks in on it, moves it and opens it. Its picture is saved in /tmp/jar.svg.
+stock='{"green_algae":3,"film_algae":3,"water_fleas":10,"ramshorn_snails":2,"bacteria":3,"carbonate":12,"nitrate":10}'
+api $bo PATCH $jar/stock "$stock"
 api $bo POST $jar/seal
 sleep 3; api $bo POST $jar/visit
 api $bo PUT $jar/place '{"place":"cupboard"}'
 sleep 5; api $bo POST $jar/open
-api $bo GET $jar/report.svg > /tmp/jar.svg
+get $bo $jar/report.svg > /tmp/jar.svg
 ```
+
+Then Cy joins too, and Ann sets an experiment whose jars live 100 days in one second:
+
+```sh
+cy=$(sign_up cy)
+api $cy POST /enrollments "{\"code\":\"$code\"}"
+light='{"name":"Light","due":"2099-01-01T12:00:00Z","days":100,"speed":8640000}'
+experiment=$class/experiments/$(api $ann POST $class/experiments "$light" | field id)
+
+# Each student now has a new jar. They seal the same stock, but in different places.
+take_part() {
+  jar=$class/jars/$(get $1 $class/jars | field id)
+  api $1 PATCH $jar/stock "$stock"
+  api $1 PUT $jar/place "{\"place\":\"$2\"}"
+  api $1 POST $jar/seal
+}
+take_part $bo desk
+take_part $cy cupboard
+
+# The jars open by themselves, and Ann reads the results as data and as a spreadsheet.
+sleep 2
+get $ann $experiment/results
+get $ann $experiment/results.csv
+```
+
+Bo ranks first, with a food web that's still alive after 100 days. Cy's lasted 23 days in the dark, and then
+ran out of oxygen.
 
 ## Routes
 Bodies are JSON. A write may have an `idempotency-key` header, which makes it safe to send again. NOTES.md
-says what the repeat gets.
-JAR stands for `/classes/:class/jars/:id`, and EXP for `/classes/:class/experiments/:id`.
+says what the repeat gets. JAR stands for `/classes/:class/jars/:id`, and EXP for
+`/classes/:class/experiments/:id`.
 
 | Route | Who | What |
 |-|-|-|
@@ -60,7 +91,7 @@ JAR stands for `/classes/:class/jars/:id`, and EXP for `/classes/:class/experime
 | `DELETE /classes/:class/students/:student` | either | Removes the student, with their jars. Leaving may get 409 `in_experiment` |
 | `DELETE /classes/:class` | the teacher | Removes a class that has no students, with its experiments |
 | `POST /classes/:class/jars` | the teacher | Gives out a jar: `{student, liters, speed, choice}` |
-| `GET /classes/:class/jars` | either | All the jars, or a student's own. Pass `next` as `?from=` for more |
+| `GET /classes/:class/jars` | either | A page of all the jars, or of a student's own |
 | `GET JAR` | either | Its stage, stock, place and any `experiment`, and its `web_days` once it's opened |
 | `DELETE JAR` | the teacher | Throws it away |
 | `PATCH JAR/stock` | the student | Sets the portions of the things named, until it's sealed |
@@ -78,6 +109,12 @@ JAR stands for `/classes/:class/jars/:id`, and EXP for `/classes/:class/experime
 A new jar needs only `student`. `liters` is 1 to 10, and 2 by default. `speed` is the jar's hours for
 each real hour, up to 31,536,000, and by default is 24, or a day an hour. `choice` is the most portions
 of each thing, up to 100, and what it leaves out isn't on offer.
+
+A page has up to 50 jars, unless `?limit=` gives another number from 1 to 200. To get the page after it, pass
+its `next` as `?from=`. The last page's `next` is null.
+
+`DELETE /me` needs a body with the member's `{password}`, unless they logged in or signed up less than ten
+minutes ago. Without it, the answer is 403.
 
 ## Experiments
 An experiment needs a `name` and a `due` in the future, such as `2027-03-01T12:00:00.000Z`. `days` is 1 to
@@ -105,12 +142,15 @@ it also has `rank`, `web_days`, `days_sealed`, `is_web_alive` and `extinctions`,
 student without a jar has the stage `no_jar`. `rank` is one more than the number of higher scores, and rows
 go by rank and then by name. `shortages` counts the extinctions that each shortage caused.
 
+A row's `place` is only where the jar stood last. One that spent 99 days on the desk and its last day in the
+cupboard has `cupboard`. The `places` in its report say where it stood at each dawn and dusk.
+
 ## When it's busy
 Ten years in a jar take about 30 ms to work out, and changes are saved one at a time. So visits, moves and
 openings wait their turns, class by class, and other requests go ahead of them. If 500 students open their
-ten-year jars at once, the last is answered after about 15 s. Meanwhile another class waits about 0.2 s at
-most, and so does a seal or a change of `due` in the busy class. So one that's sent a second before `due`
-counts. slow/full_rush.stet checks that, and says how to run it.
+ten-year jars at once, the last is answered after 18 to 27 s, depending on the machine and its load.
+Meanwhile another class waits about 0.2 s at most, and so does a seal or a change of `due` in the busy class.
+So one that's sent a second before `due` counts. slow/full_rush.stet checks that, and says how to run it.
 
 A request's time is still when the server gets to it, and these are the limits:
 - With more busy classes, a seal or a change of `due` waits about 0.3 s. But a jar that has over a month to
@@ -134,94 +174,79 @@ So a jar with no microbes clogs with dead matter, one with too many minerals blo
 even a good one runs down, usually in a year or two. The hours are worked out when someone next visits,
 moves or opens the jar, so it lives on while nobody looks, and while the server is down.
 
-src/world.stet has the hour, src/species.stet the species, src/jar.stet a jar's life, src/access.stet
-who may do what, src/replies.stet what they're told, src/results.stet how a class is ranked,
-src/turns.stet who waits, and src/state.stet what's saved. NOTES.md has the smaller rules.
+## What's proved
+The proofs take the store and the other libraries at their word, and assume that memory and time don't run out.
 
-## What's proved, and what isn't
-The proofs take the store and the other libraries at their word, and assume that memory and time don't
-run out. Below, a jar's readings are the points of its curves.
+**In any jar:**
+- Once it's sealed, its total carbon and nitrogen never change. Nor does its oxygen, counting what's in the
+  water, in the air and bound to dissolved carbon.
+- Each hour, the food within reach and the water's oxygen are shared out once, and nothing eats or breathes in
+  any other way. Each species gets its whole need, or if there's too little a part in proportion to it, rounded
+  down, wherever it stands in the list.
+- An extinct species stays gone, and none is added. The report gives the hour that it died in, and the shortage
+  with the highest recent cost.
+- The score is the whole days until the last algae or the last animals died, or else until the opening.
+- Working out its hours later gives the same contents and curves as following it live. A visit makes no
+  difference to a later visit, move or opening, unless the clock is set back in between.
+- A sealed jar can't be restocked or unsealed, and its age never goes back. Until it's opened or its time is
+  up, it can always be visited, moved and opened. An opened or missed jar never changes.
 
-**Proved of a jar:**
-- No hour, visit, move or opening changes a sealed jar's total carbon or nitrogen. Nor its oxygen,
-  counting what's in the water, in the air and bound to dissolved carbon.
-- In every hour, each food and the water's oxygen are shared out once, and nothing eats or breathes in
-  any other way. Each species gets its whole need if there's enough, and otherwise its part in
-  proportion to need, rounded down, wherever it stands in the list. How much food is within reach, and
-  the strength of the sun, are only tested.
-- A species that has died out stays gone, and none is added. Each one that's gone has an extinction on
-  record, with the hour that it died in and the shortage with the highest recent cost, and the report
-  gives that hour and that shortage. Working out the costs, and when too few are left, is only tested.
-- A report's score is the whole days until the last algae or the last animals died, whichever went
-  first, or until the opening if both are alive.
-- Working out a jar's hours later gives the same contents and readings as following it live. A visit
-  makes no difference to any later visit, move or opening, unless the clock is set back in between.
-- A sealed jar can't be restocked or unsealed, and its age never goes back. An opened or missed one
-  never changes.
-- An unopened, sealed jar can always be visited, moved and opened, unless its time is up: none of its
-  arithmetic overflows in any hour of its ten years. That the store then takes it, and that its report
-  and its picture can be made, is only tested.
+**In an experiment,** going by each jar's own copy of `due` and `days`:
+- A jar's time is up at `due` or once it has lived its days, and no sooner. No request can then stock, seal,
+  move, visit or open it. It lives just the hours up to then, however late they're worked out.
+- A new `due` changes nothing else in a jar, can't be before an hour that it has lived, and makes no difference
+  once its time is up. One in the future is only refused if the jar is ahead of the clock.
+- A rank is one more than the number of higher scores among the rows.
 
-**Proved of a jar in an experiment.** Each jar has its own copy of `due` and `days`, and these rules go by
-that copy. That it gets them from its experiment is only checked on every save.
-- Its time is up at `due`, or once it has lived its days, and no sooner. From then on it can't be stocked,
-  sealed, moved, visited or opened by a request.
-- It never lives an hour past its time. When it opens by itself, it has lived just the hours up to then. Its
-  contents and readings are the same however late they're worked out, and whether or not it was visited.
-  That the background job does work them out, and how soon, is only tested.
-- A new `due` changes nothing else in it, and can't be before an hour that it has lived. A jar only refuses
-  one in the future if it's ahead of the server's clock, as when that has been set back. Once its time is
-  up, a new `due` makes no difference to it, even if its result has yet to be worked out. That `ended_jars`
-  counts just those jars is only tested.
-- A rank is one more than the number of higher scores among the rows. Which rows there are, their order,
-  that they agree with the reports, the `shortages` and the spreadsheet are only tested.
+**In what's saved,** by any route or job. The first three points are checked on every save as well:
+- Only the teacher changes a class, an experiment or a jar's `due`, and nothing of an experiment but `due` can
+  change. Students enroll themselves, and only they or their teacher undo it.
+- The teacher gives a jar out empty, and it's sealed with just its stock, within the teacher's choice. Only its
+  student stocks, seals, moves or opens it. Once its time is up, it can only be opened where it stands, or missed.
+- Only its teacher or its student removes a jar. If it was sealed in an experiment, only its teacher does,
+  unless the student's account has been deleted.
+- A sealed jar that changes in more than `due` has lived just the hours on the clock, as far as its time allows,
+  where it stood. Their points on its curves are saved with it, are never rewritten, and only go once it has.
+- No change deletes more than one jar's curves, and no request lives a jar's hours without waiting for a turn.
 
-**Proved of what's saved,** for every route and job:
-- Only its teacher changes a class. Students enroll themselves, and only they or their teacher undo it.
-  That they need the class's code is only tested.
-- Only the teacher sets, changes or removes an experiment, and only its `due` can change. Only the teacher
-  changes a jar's `due`, to a time in the future, and not once the jar's time is up.
-- A jar is given out empty by the teacher. Only its student stocks, seals, moves or opens it, except that
-  once its time is up, it's opened where it stands or marked as missed, and can change in no other way.
-  Its stock is within the teacher's choice, and it's sealed with just that stock inside.
-- Only its teacher or its student removes a jar. Once it has been sealed in an experiment, only its teacher
-  does, unless its student's account has been deleted. That a student can't throw any other jar away, short of
-  leaving the class, and that those jars don't stop them from leaving, is only tested.
-- A sealed jar that changes in more than its `due` has lived exactly the hours on the clock, as far as its
-  time allows, in the place where it stood, and those hours' readings are saved with it. Readings are never
-  rewritten, and only go once their jar has.
+**In the replies** of src/replies.stet, which are a route's only way to look inside a jar:
+- Until a sealed jar is opened, no reply or refusal about it depends on what's inside, except for a visit's
+  cloudiness and visible animals. That includes its row in the results.
+- While a jar whose time is up waits to be saved as opened or missed, it's never shown as `stocking` or
+  `sealed`, except in the answer to a repeated write.
+- Anyone but its student and their teacher who asks to see, visit or change a jar gets just what they would if
+  there were no such jar.
 
-Every save is checked against those rules too, and refused if it breaks one. That check doesn't live the hours
-again: it looks at the jar's hour, totals, species and extinctions, and leaves the rest to the proof.
+## What isn't proved
+**These are checked on every save,** which is refused if it breaks one. No student has two jars in one
+experiment. A jar is given before `due`, and as its experiment says. A new `due` goes to every jar whose time
+isn't up, or to none. An experiment's jars go with it, and it goes with its class. The quotas are kept.
 
-It's also proved that no change deletes more than one jar's readings, so that a removal stays small. That
-a removed student's jars go, and then their readings, is only tested.
+**These are only tested:**
+- The ecology and the curves agree with a plain model, in src/plain.tests. That includes the sun, the food within
+  reach, what a shortage costs and when too few are left. The order of stocking makes no difference.
+- The store takes any jar, its report and picture can be made, and the picture is right. The background job
+  ends jars, and they then show the right stage.
+- The results have the right rows, order, scores and `shortages`. The spreadsheet and `ended_jars` are right.
+- Joining needs the class's code. A student can't throw a jar away, and only one that's sealed in an experiment
+  stops them from leaving. A removed student's jars and curves go.
+- The handlers pass the real caller and time, and add nothing. Lists, the other routes and other jars' replies
+  give nothing away.
+- A busy class doesn't hold others up for long, and jars whose time is up are ended soon.
+- Jars and a new `due` come through crashes, failed disks, racing requests and a clock that's set back.
 
-It's proved too that no request lives a jar's hours without waiting for a turn. That the turns are small
-enough, and so how soon anyone is answered, is only tested.
+Nothing covers what timing gives away, and a dead jar does catch up faster than a living one.
 
-**Proved of replies** (src/privacy.stet):
-- Until a sealed jar is opened, no reply or refusal about it depends on what's inside or on its readings,
-  whoever asks, except for a visit's cloudiness and animals. Those are the drifting algae and bacteria as
-  one percentage, and a count of each animal that's in view. This covers its row in the results too,
-  whether it takes a new `due` or lets its student leave, and the size of its turn.
-- Once a jar's time is up, its stage is never given as `stocking` or `sealed`. That's proved only until the
-  jar is saved as opened or missed, and from then on it's only tested. A write that's repeated with its
-  idempotency key is an exception, since it gets its first answer.
-- To anyone but its student and their teacher, a request to see, visit or change a jar gets just what it
-  would if there were no such jar.
+## Where things are
+| To find | Read |
+|-|-|
+| An hour in a jar, and the species | src/world.stet and src/species.stet |
+| A jar's life, with its stages, its clock, its checks and its specs | src/jar.stet and src/jar/ |
+| What's saved, with its rules, the job that ends jars and the removals | src/state.stet and src/state/ |
+| The routes | src/accounts.stet, src/catalog.stet, src/classes.stet, src/experiments.stet and src/jars.stet |
+| Who may do what, what they're told, and the proofs that it hides enough | src/access.stet, src/replies.stet and src/privacy.stet |
+| Who waits, and how a class is ranked | src/turns.stet and src/results.stet |
+| The tests of the whole server, in a simulation and for real | src/scenes/ and test/ |
 
-These cover the functions in src/replies.stet, which are the only way for a route to look inside a jar.
-They stop at the handlers: that those pass the real caller and time and add nothing, how a list is paged
-or ranked, and the other routes and other jars' replies are only tested, as by playing every route in two
-worlds that differ in the secret. Nothing covers timing, and a dead jar does catch up faster than a living one.
-
-**Only checked on every save:** that no student has two jars in one experiment; that a jar is given for an
-experiment before it's due, and as the experiment says; that a new `due` goes to an experiment and all of its
-jars whose time isn't up, or to none; that an experiment's jars go with it, and it goes with its class; and
-the quotas on classes, students, experiments and jars.
-
-**Only tested:** the ecology itself, hour by hour against a plain model (src/plain.tests); that the order
-of stocking makes no difference; each point of a report's curves, against the same model; what its picture
-shows; and that jars and a new `due` come through crashes, failed disks, racing requests and a clock that's
-set back.
+NOTES.md has the rules that must always hold, and the smaller ones. `stet prove` proves the claims, and
+`stet test --scripts` runs the tests.
